@@ -1,0 +1,31 @@
+# Notes
+
+## Open questions
+SPEC.md is silent on these. Each has the answer that the program gives today.
+
+1. **Which credit needs a matching order?** The publisher chooses for each design that it retires:
+   `outright` needs none, and `exchange` does. Misprints and slow sellers never need one.
+2. **What does "matching" mean?** Each cent of new designs ordered, at net prices, releases a cent
+   of that season's exchange credit. A small order releases part of it. Copies aren't matched.
+3. **How is the allowance earned?** It's money: each invoice adds the shop's own percentage of its
+   net total. It never expires, and copies that are returned later keep the allowance they earned.
+4. **Which copies come back, if a design was bought at several prices?** The oldest, even if they
+   were free. An envelope doesn't say which invoice it came on.
+5. **Does a withdrawal reach copies that were returned before it?** Yes, since the spec says
+   "never". They become misprints, which gives back their allowance and releases their held credit.
+6. **Is there a deadline for a season's reports or orders?** No. Entries have no dates, and "past"
+   means recorded earlier.
+7. **Does returning a new design shrink the order that it came on?** No. Only a revised order does.
+
+## Rules that always hold
+1. A shop is never credited for more copies than it bought and hasn't already returned.
+2. Copies are valued at their net invoiced price, so free ones earn nothing, and a shop never gets
+   back more than it paid.
+3. Designs withdrawn for printing errors never use up a shop's allowance.
+4. A shop's slow sellers never earn more than the allowance from its past invoices.
+5. Credit that needs a matching order is held until new designs of that value are on order.
+6. A shop's latest statement is never out of date: when an order shrinks, a corrected statement
+   takes back exactly the credit that's no longer matched.
+7. An entry that's rejected changes nothing.
+
+## Other rules
