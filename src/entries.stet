@@ -1,0 +1,31 @@
+// The documents that a publisher and its shops exchange, which are the library's input.
+import ./money { Amount, Money, Percent }
+
+pub type Design = distinct Text where is_name(it), "can't be empty, or begin or end with a space"
+pub type InvoiceId = distinct Text where is_name(it), "can't be empty, or begin or end with a space"
+
+// A stray space would let a repeated document pass as a new one.
+fn is_name(text: Str) -> Bool { not text.is_empty() and text.trim().size == text.size }
+
+pub type Copies = Int where it >= 1
+
+// A line of an invoice or an order. The price is for one copy, before the discount.
+pub data Line { design: Design, copies: Copies, price: Amount, discount_percent: Percent = 0 }
+
+// What the whole line costs after its discount, or none if that's too large to work out.
+pub fn Line.net(self) -> Amount? {
+  claim (result is none) == (@price.units * @copies > Int.max_value())
+  claim if result is some(net) { net.units == @net_cents() }
+  claim if @price == 0 or @discount_percent == 100 { (result else 0) == 0 }
+
+  gross = try @price.units.checked_mul(@copies)
+  money.discounted(Money.units(gross), @discount_percent)
+}
+
+pub spec fn Line.net_cents(self) -> Int {
+  (@price.units * @copies * (1_000_000 - @discount_percent.units) + 500_000) / 1_000_000
+}
+
+expect Line { design: "A", copies: 3, price: 9.95, discount_percent: 45 }.net() == 16.42
+expect Line { design: "A", copies: Int.max_value(), price: 0.02 }.net() is none
+expect Design.of(each("", " ", "A ", " A")) is none
