@@ -61,6 +61,7 @@ pub fn Lot.take_back(edit self, copies: Count) -> Amount {
   require copies <= @left()
   claim result.units == (old self).cents_for(copies)
   claim @returned == old @returned + copies and @credited == old @credited + result
+  claim result.units + @cents_for(1) == (old self).cents_for(copies + 1)
   claim @invoice == old @invoice and @bought == old @bought and @paid == old @paid
 
   value = @value_of(copies)
