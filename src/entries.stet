@@ -2,7 +2,9 @@
 import ./money { Amount, Money, Percent }
 
 pub type Design = distinct Text where is_name(it), "can't be empty, or begin or end with a space"
+pub type SeasonId = distinct Text where is_name(it), "can't be empty, or begin or end with a space"
 pub type InvoiceId = distinct Text where is_name(it), "can't be empty, or begin or end with a space"
+pub type ReportId = distinct Text where is_name(it), "can't be empty, or begin or end with a space"
 
 // A stray space would let a repeated document pass as a new one.
 fn is_name(text: Str) -> Bool { not text.is_empty() and text.trim().size == text.size }
@@ -24,6 +26,15 @@ pub fn Line.net(self) -> Amount? {
 
 pub spec fn Line.net_cents(self) -> Int {
   (@price.units * @copies * (1_000_000 - @discount_percent.units) + 500_000) / 1_000_000
+}
+
+// What some lines cost together, or none if that's too large to work out.
+pub fn net_total(lines: [Line]) -> Amount? {
+  claim if result is some(total) { total.units == lines.sum(line => line.net_cents()) }
+
+  var total: Amount = 0
+  for line in lines { total = try total.checked_add(try line.net()) }
+  total
 }
 
 expect Line { design: "A", copies: 3, price: 9.95, discount_percent: 45 }.net() == 16.42
