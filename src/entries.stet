@@ -11,6 +11,14 @@ fn is_name(text: Str) -> Bool { not text.is_empty() and text.trim().size == text
 
 pub type Copies = Int where it >= 1
 
+// The publisher's announcement of a season.
+pub data Season {
+  id: SeasonId,
+  new: List<Design> = [],       // Only these count toward the season's matching orders.
+  outright: List<Design> = [],  // These are retired, and their credit needs no order.
+  exchange: List<Design> = [],  // These are retired, and their credit needs a matching order.
+}
+
 // A line of an invoice or an order. The price is for one copy, before the discount.
 pub data Line { design: Design, copies: Copies, price: Amount, discount_percent: Percent = 0 }
 

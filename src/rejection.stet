@@ -1,10 +1,18 @@
 // The reasons why a whole entry can be rejected.
+import ./entries { Design, SeasonId }
 
-pub type Rejection = | too_large
+pub type Rejection =
+  | repeated_season(SeasonId)
+  | already_retired(Design)
+  | conflicting_terms(Design)
+  | too_large
 
 pub Rejection is Shown {
   fn text(self) -> Text {
     match self {
+      :repeated_season(season) => "season {season} has already been announced"
+      :already_retired(design) => "design {design} was retired in an earlier season"
+      :conflicting_terms(design) => "design {design} is in more than one of the season's lists"
       :too_large => "the amounts or the numbers of copies are too large to add up"
     }
   }
