@@ -1,18 +1,20 @@
-// Keeps what one shop has bought and returned.
+// Keeps what one shop has bought and returned, and its allowance for slow sellers.
+import ./catalog { Kind }
 import ./entries { Copies, Design, InvoiceId, Line, ReportId, SeasonId }
 import ./holding { Holding }
 import ./lot { Count }
-import ./money { Amount }
+import ./money { Amount, Percent }
 import ./rejection { Rejection }
 
 // Some copies of one design that a shop has asked to return.
-pub data Request { season: SeasonId, report: ReportId, design: Design, copies: Copies }
+pub data Request { season: SeasonId, report: ReportId, design: Design, kind: Kind, copies: Copies }
 
 // Some accepted copies, all from one invoice line.
 pub data Return {
   season: SeasonId,
   report: ReportId,
   design: Design,
+  kind: Kind,
   invoice: InvoiceId,
   copies: Copies,
   value: Amount,
@@ -21,6 +23,8 @@ pub data Return {
 pub type History {
   holdings: Map<Design, Holding> = Map(),
   pub readonly returns: List<Return> = [],
+  pub readonly allowance_earned: Amount = 0,
+  pub readonly allowance_used: Amount = 0,
   // Every other sum is at most one of these two, so no other needs a test for overflow.
   total_bought: Count = 0,
   total_paid: Amount = 0,
@@ -32,6 +36,13 @@ pub type History {
   claim every design: Design {
     @credited_cents(design) == (@holdings.get(design)?.credited_cents() else 0)
   }
+  // Only slow sellers use the allowance, and they never use more than was earned.
+  claim @allowance_used.units == slow_seller_cents(@returns)
+  claim @allowance_used <= @allowance_earned
+
+pub spec fn slow_seller_cents(items: [Return]) -> Int {
+  items.sum(item => if item.kind == :slow_seller { item.value.units } else { 0 })
+}
 
 pub fn History.new() -> History { History {} }
 
@@ -63,7 +74,9 @@ pub fn History.left(self, design: Design) -> Count {
   @holdings.get(design)?.left() else 0
 }
 
-pub fn History.add_invoice(edit self, invoice: InvoiceId, lines: [Line]) {
+pub fn History.allowance_left(self) -> Amount { @allowance_earned - @allowance_used }
+
+pub fn History.add_invoice(edit self, invoice: InvoiceId, lines: [Line], allowance: Percent) {
   claim if fails { identical(self, old self) }
   claim @returns == old @returns
 
@@ -75,6 +88,12 @@ pub fn History.add_invoice(edit self, invoice: InvoiceId, lines: [Line]) {
     }
   }
 
+  // The invoice earns its percentage of its net total, rounded down to a cent.
+  claim if succeeds {
+    @allowance_earned.units - old @allowance_earned.units
+      == lines.sum(line => line.net_cents()) * allowance.units / 1_000_000
+  }
+
   net = entries.net_total(lines) else fail Rejection.too_large
   total_paid = @total_paid.checked_add(net) else fail Rejection.too_large
   var total_bought: Count = @total_bought
@@ -84,6 +103,7 @@ pub fn History.add_invoice(edit self, invoice: InvoiceId, lines: [Line]) {
 
   @total_paid = total_paid
   @total_bought = total_bought
+  @allowance_earned += money.percent_of(net, allowance)
   for line in lines {
     paid = line.net() else panic("a line fits if the total does")
     @holdings.get_or_insert(line.design, Holding()).add(invoice, line.copies, paid)
@@ -100,25 +120,54 @@ pub spec fn cents_on(lines: [Line], design: Design) -> Int {
 
 // Accepts as many of the copies as it can, and returns how many that was.
 pub fn History.accept(edit self, request: Request) -> Count {
-  claim result
-    == min(request.copies, (old self).bought(request.design) - (old self).returned(request.design))
-  claim @returned(request.design) == (old self).returned(request.design) + result
-  claim every design: Design {
-    @bought(design) == (old self).bought(design)
-      and @paid_cents(design) == (old self).paid_cents(design)
+  spec was = old self
+  spec returnable = min(request.copies, was.bought(request.design) - was.returned(request.design))
+
+  // No more is accepted than was asked for, or than is left. Only a slow seller can get less.
+  claim result <= returnable
+  claim request.kind == :slow_seller or result == returnable
+
+  // The accepted copies are added to the earlier returns, each at the price of a lot that it
+  // bought.
+  claim was.returns.is_prefix_of(@returns)
+  claim @returned(request.design) == was.returned(request.design) + result
+  claim every at in was.returns.size..@returns.size {
+    @returns[at].answers(request) and was.has_price_of(@returns[at])
   }
 
-  Request { season, report, design, .. } = request
-  edit holding = @holdings.get(design) else return 0
-  portions = holding.take_back(request.copies, none)
+  claim @allowance_earned == was.allowance_earned
+  claim every design: Design {
+    @bought(design) == was.bought(design) and @paid_cents(design) == was.paid_cents(design)
+  }
+
+  Request { season, report, design, kind, .. } = request
+  budget: Amount? = if kind == :slow_seller { @allowance_left() } else { none }
+  edit owned = @holdings.get(design) else return 0
+  portions = owned.take_back(request.copies, budget)
+  prove owned.returned() <= owned.bought()  // So the portions are within what was left.
   @returns.append(portions.map(portion => Return {
     season,
     report,
     design,
+    kind,
     invoice: portion.invoice,
     copies: portion.copies,
     value: portion.value,
   }))
 
+  if kind == :slow_seller { @allowance_used += portions.sum(portion => portion.value) }
   portions.sum(portion => portion.copies)
+}
+
+pub spec fn Return.answers(self, request: Request) -> Bool {
+  @season == request.season
+    and @report == request.report
+    and @design == request.design
+    and @kind == request.kind
+}
+
+pub spec fn History.has_price_of(self, item: Return) -> Bool {
+  @holdings.get(item.design) is some(owned) and owned.lots.any(lot => {
+    lot.invoice == item.invoice and item.value.units == lot.cents_for(item.copies)
+  })
 }
