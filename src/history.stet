@@ -171,3 +171,23 @@ pub spec fn History.has_price_of(self, item: Return) -> Bool {
     lot.invoice == item.invoice and item.value.units == lot.cents_for(item.copies)
   })
 }
+
+// Turns every earlier return of a design into a misprint, and gives back the allowance that they
+// used.
+pub fn History.mark_misprinted(edit self, design: Design) {
+  spec was = old self
+
+  claim @returns == was.returns.map(item => item.after_withdrawal(design))
+  claim identical(self, History { ..was, returns: @returns, allowance_used: @allowance_used })
+  claim @allowance_used <= was.allowance_used
+
+  for edit item in @returns {
+    if item.design != design { continue }
+    if item.kind == :slow_seller { @allowance_used -= item.value }
+    item.kind = :misprint
+  }
+}
+
+pub spec fn Return.after_withdrawal(self, withdrawn: Design) -> Return {
+  if @design == withdrawn { Return { ..self, kind: :misprint } } else { self }
+}

@@ -50,3 +50,19 @@ test "other returns neither need the allowance nor use it" {
   expect history.accept(request("A", 25, each(:misprint, :outright, :exchange))) == 25
   expect history.allowance_left() == 10.00
 }
+
+test "a slow seller that turns out to be a misprint gives its allowance back, once" {
+  var history = History()
+  history.add_invoice("I-1", [Line { design: "A", copies: 10, price: 4.00 }], 10)
+  history.add_invoice("I-2", [Line { design: "B", copies: 10, price: 6.00 }], 10)
+  expect history.accept(request("A", 1, :slow_seller)) == 1
+  expect history.accept(request("B", 1, :slow_seller)) == 1
+  expect history.allowance_left() == 0
+
+  for _ in 0..2 {
+    history.mark_misprinted("A")
+    expect history.allowance_left() == 4.00
+    expect history.returns.map(item => item.kind) == [:misprint, :slow_seller]
+    expect history.left("A") == 9
+  }
+}
