@@ -2,9 +2,11 @@
 import ./money { Amount, Money, Percent }
 
 pub type Design = distinct Text where is_name(it), "can't be empty, or begin or end with a space"
+pub type ShopId = distinct Text where is_name(it), "can't be empty, or begin or end with a space"
 pub type SeasonId = distinct Text where is_name(it), "can't be empty, or begin or end with a space"
 pub type InvoiceId = distinct Text where is_name(it), "can't be empty, or begin or end with a space"
 pub type ReportId = distinct Text where is_name(it), "can't be empty, or begin or end with a space"
+pub type OrderId = distinct Text where is_name(it), "can't be empty, or begin or end with a space"
 
 // A stray space would let a repeated document pass as a new one.
 fn is_name(text: Str) -> Bool { not text.is_empty() and text.trim().size == text.size }

@@ -1,0 +1,116 @@
+// Works out a shop's credit for a season.
+import ./entries { Copies, Design, OrderId, ReportId, SeasonId, ShopId }
+import ./history { History, Return }
+import ./money { Amount, Money }
+
+// The entry that led to a statement.
+pub type Cause = report(ReportId) | order(OrderId) | withdrawal(Design)
+
+pub table Reason | label: Str {
+  never_bought   | "never bought"
+  none_left      | "more than were bought and not yet returned"
+  over_allowance | "over the allowance for slow sellers"
+}
+
+// Some reported copies that earn no credit.
+pub data Refusal { report: ReportId, design: Design, copies: Copies, reason: Reason }
+
+pub data Totals {
+  accepted: Amount,     // The value of all the accepted copies.
+  needs_order: Amount,  // The part of that which needs a matching order.
+  ordered: Amount,      // The net value of the season's new designs that are on order.
+  held: Amount,
+  credit: Amount,
+}
+
+// All of one shop's returns in one season. Each statement replaces the one before it.
+pub type Statement {
+  pub readonly shop: ShopId,
+  pub readonly season: SeasonId,
+  pub readonly number: Int,
+  pub readonly cause: Cause,
+  pub readonly accepted: List<Return>,
+  pub readonly refused: List<Refusal>,
+  pub readonly totals: Totals,
+  pub readonly previous_credit: Amount,
+  // This is what to post to the shop's account. It's negative if credit is being taken back.
+  pub readonly change: Money,
+  // This is as it stood when the statement was issued. All seasons share the allowance.
+  pub readonly allowance_left: Amount,
+}
+  claim @totals.are_right_for(@accepted)
+  claim @change == @totals.credit - @previous_credit
+
+pub spec fn Totals.are_right_for(self, items: [Return]) -> Bool {
+  @accepted.units == items.sum(item => item.value.units)
+    and @needs_order.units
+      == items.sum(item => if item.kind == :exchange { item.value.units } else { 0 })
+    and @held.units == max(0, @needs_order.units - @ordered.units)
+    and @credit.units == @accepted.units - @held.units
+}
+
+// A shop always gets the credit that needs no order, however far its order shrinks. Beyond that,
+// the publisher never pays more than is on order, or more than the copies are worth.
+pub proof fn neither_side_is_cheated(statement: Statement) {
+  spec unconditional =
+    statement.accepted.sum(item => if item.kind == :exchange { 0 } else { item.value.units })
+
+  claim unconditional
+    <= statement.totals.credit.units
+    <= unconditional + statement.totals.ordered.units
+  claim statement.totals.credit.units <= statement.accepted.sum(item => item.value.units)
+}
+
+fn Totals.new(items: [Return], ordered: Amount) -> Totals {
+  claim result.are_right_for(items) and result.ordered == ordered
+
+  accepted = items.sum(item => item.value)
+  needs_order = items.sum(item => if item.kind == :exchange { item.value } else { 0 })
+  held: Amount = if needs_order > ordered { needs_order - ordered } else { 0 }
+  Totals { accepted, needs_order, ordered, held, credit: accepted - held }
+}
+
+// Issues a season's first statement, or the one that follows `previous`.
+pub fn Statement.issue(
+  shop: ShopId,
+  season: SeasonId,
+  cause: Cause,
+  previous: read Statement?,
+  past: History,
+  ordered: Amount,
+  newly_refused: [Refusal],
+) -> Statement {
+  claim result.shop == shop and result.season == season and result.totals.ordered == ordered
+  claim result.accepted == past.returns.filter(item => item.season == season)
+  claim result.follows(previous)
+
+  accepted = past.returns.filter(item => item.season == season)
+  totals = Totals(accepted, ordered)
+  previous_credit: Amount = previous?.totals.credit else 0
+  Statement {
+    shop,
+    season,
+    number: (previous?.number else 0) + 1,
+    cause,
+    accepted,
+    refused: if previous is some(earlier) {
+      earlier.refused + newly_refused
+    } else {
+      newly_refused
+    },
+    totals,
+    previous_credit,
+    change: totals.credit - previous_credit,
+    allowance_left: past.allowance_left(),
+  }
+}
+
+// Since each statement starts from the last one's credit, their changes add up to the latest
+// credit.
+pub spec fn Statement.follows(self, previous: read Statement?) -> Bool {
+  if previous is some(earlier) {
+    @number == earlier.number + 1 and @previous_credit == earlier.totals.credit
+  } else {
+    @number == 1 and @previous_credit == 0
+  }
+}
