@@ -21,6 +21,14 @@ pub data Season {
   exchange: List<Design> = [],  // These are retired, and their credit needs a matching order.
 }
 
+// What a shop was billed for. Only invoiced copies can be returned.
+pub data Invoice { id: InvoiceId, shop: ShopId, lines: List<Line> }
+
+// A shop's count of the envelopes that it wants to return.
+pub data Report { id: ReportId, shop: ShopId, season: SeasonId, lines: List<Leftover> }
+
+pub data Leftover { design: Design, copies: Copies }
+
 // A line of an invoice or an order. The price is for one copy, before the discount.
 pub data Line { design: Design, copies: Copies, price: Amount, discount_percent: Percent = 0 }
 

@@ -74,6 +74,8 @@ pub fn History.left(self, design: Design) -> Count {
   @holdings.get(design)?.left() else 0
 }
 
+pub fn History.has_bought(self, design: Design) -> Bool { @holdings.has(design) }
+
 pub fn History.allowance_left(self) -> Amount { @allowance_earned - @allowance_used }
 
 pub fn History.add_invoice(edit self, invoice: InvoiceId, lines: [Line], allowance: Percent) {
@@ -130,7 +132,10 @@ pub fn History.accept(edit self, request: Request) -> Count {
   // The accepted copies are added to the earlier returns, each at the price of a lot that it
   // bought.
   claim was.returns.is_prefix_of(@returns)
-  claim @returned(request.design) == was.returned(request.design) + result
+  claim every design: Design {
+    @returned(design) == was.returned(design) + if design == request.design { result } else { 0 }
+  }
+
   claim every at in was.returns.size..@returns.size {
     @returns[at].answers(request) and was.has_price_of(@returns[at])
   }
@@ -190,4 +195,8 @@ pub fn History.mark_misprinted(edit self, design: Design) {
 
 pub spec fn Return.after_withdrawal(self, withdrawn: Design) -> Return {
   if @design == withdrawn { Return { ..self, kind: :misprint } } else { self }
+}
+
+pub spec fn History.treats_as_misprints(self, withdrawn: Set<Design>) -> Bool {
+  every item in @returns { (item.kind == :misprint) == withdrawn.has(item.design) }
 }

@@ -1,0 +1,68 @@
+import ./entries { Leftover, Line, Season }
+
+fn designs() -> Catalog {
+  var known = Catalog()
+  known.announce(Season { id: "Spring", new: ["N"], outright: ["O"], exchange: ["X"] })
+  known.announce(Season { id: "Fall", new: ["F"] })
+  known
+}
+
+// The shop has bought ten each of three designs at 4.00, which earns an allowance of 12.00.
+fn stocked() -> Account {
+  var account = Account("Thimble", 10)
+  bought: List<Design> = ["O", "X", "S"]
+  lines = bought.map(design => Line { design, copies: 10, price: 4.00 })
+  account.add_invoice(Invoice { id: "I-1", shop: "Thimble", lines })
+  account
+}
+
+fn Account.report(
+  edit self,
+  id: ReportId,
+  design: Design,
+  copies: Int,
+  season: SeasonId = "Spring",
+) -> Statement {
+  @settle(Report { id, shop: "Thimble", season, lines: [Leftover { design, copies }] }, designs())
+}
+
+fn reasons(issued: Statement) -> List<(Int, Reason)> {
+  issued.refused.map(refusal => (Int(refusal.copies), refusal.reason))
+}
+
+test "each refused copy has a reason" {
+  var account = stocked()
+  first = account.report("R-1", "S", 12)
+  expect first.totals.credit == 12.00 and first.allowance_left == 0
+  expect reasons(first) == [(7, :over_allowance), (2, :none_left)]
+  expect reasons(account.report("R-2", "Z", 1, "Fall")) == [(1, :never_bought)]
+}
+
+test "a second report adds to the season's statement" {
+  var account = stocked()
+  _ = account.report("R-1", "O", 11)
+  second = account.report("R-2", "S", 1)
+  expect second.number == 2 and second.totals.credit == 44.00 and second.change == 4.00
+  expect reasons(second) == [(1, :none_left)]
+}
+
+test "copies that were returned in one season can't be returned in the next" {
+  var account = stocked()
+  _ = account.report("R-1", "X", 8)
+  fall = account.report("R-2", "X", 8, "Fall")
+  expect fall.number == 1 and fall.totals.held == 8.00
+  expect reasons(fall) == [(6, :none_left)]
+}
+
+test "a document that's sent twice counts once" {
+  var account = stocked()
+  _ = account.report("R-1", "O", 1)
+  expect account.report("R-1", "O", 1, each("Spring", "Fall")) fails :repeated_report(_)
+  expect account.add_invoice(Invoice {
+    id: "I-1",
+    shop: "Thimble",
+    lines: [],
+  }) fails :repeated_invoice(_)
+
+  expect account.past.left("O") == 9
+}
