@@ -1,8 +1,9 @@
 // Settles one shop's documents, and keeps its statements up to date.
 import ./catalog { Catalog }
-import ./entries { Design, Invoice, InvoiceId, Leftover, Report, ReportId, SeasonId, ShopId }
+import ./entries { Design, Invoice, InvoiceId, Leftover, Order, Report, ReportId, SeasonId, ShopId }
 import ./history { History, Request }
 import ./money { Percent }
+import ./orders { Orders }
 import ./rejection { Rejection }
 import ./statement { Reason, Refusal, Statement }
 
@@ -10,6 +11,7 @@ pub type Account {
   pub readonly shop: ShopId,
   allowance: Percent,
   pub readonly past: History,
+  pub readonly on_order: Orders,
   invoices: Set<InvoiceId> = Set(),
   reports: Set<ReportId> = Set(),
   // The latest statement for each season in which the shop has reported.
@@ -20,9 +22,13 @@ pub type Account {
   claim every season, latest in @statements {
     latest.accepted == @past.returns.filter(item => item.season == season)
   }
+  // The latest statements go by the orders as they stand now.
+  claim every season, latest in @statements {
+    latest.totals.ordered.units == @on_order.cents_for(season)
+  }
 
 pub fn Account.new(shop: ShopId, allowance: Percent) -> Account {
-  Account { shop, allowance, past: History() }
+  Account { shop, allowance, past: History(), on_order: Orders() }
 }
 
 pub fn Account.set_allowance(edit self, allowance: Percent) { @allowance = allowance }
@@ -52,8 +58,35 @@ pub fn Account.settle(edit self, report: Report, designs: Catalog) -> Statement 
   _ = @reports.add(report.id)
   season = report.season
   refused = accept_report(edit @past, report, designs)
-  issued =
-    Statement.issue(@shop, season, :report(report.id), @statements.get(season), @past, 0, refused)
+  previous: read Statement? = @statements.get(season)
+  ordered = @on_order.total_for(season)
+  issued = Statement.issue(@shop, season, :report(report.id), previous, @past, ordered, refused)
+  @statements[season] = issued
+  issued
+}
+
+// Returns a corrected statement, if the season has one that this order puts out of date.
+pub fn Account.put_order(edit self, order: Order, designs: Catalog) -> Statement? {
+  claim if fails { identical(self, old self) }
+  claim identical(@past, old @past)
+
+  // No statement changes unless the caller is given its correction.
+  claim if succeeds {
+    every season: SeasonId {
+      if season == order.season and result is some(issued) {
+        @statements.get(season) == issued and issued.follows((old @statements).get(season))
+      } else {
+        @statements.get(season) == (old @statements).get(season)
+      }
+    }
+  }
+
+  @on_order.put(order, designs)
+  season = order.season
+  previous = try @statements.get(season)
+  ordered = @on_order.total_for(season)
+  if ordered == previous.totals.ordered { return none }
+  issued = Statement.issue(@shop, season, :order(order.id), previous, @past, ordered, [])
   @statements[season] = issued
   issued
 }

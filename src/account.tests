@@ -66,3 +66,60 @@ test "a document that's sent twice counts once" {
 
   expect account.past.left("O") == 9
 }
+
+// Orders copies at 5.00 each, after the discount.
+fn Account.order(
+  edit self,
+  id: entries.OrderId,
+  design: Design,
+  copies: Int,
+  season: SeasonId = "Spring",
+) -> Statement? {
+  var lines = List<Line>()
+  if copies > 0 {
+    lines.push(Line { design, copies, price: 10.00, discount_percent: 50 })
+  }
+
+  @put_order(Order { id, shop: "Thimble", season, lines }, designs())
+}
+
+test "credit follows an order as it's placed, cut and canceled" {
+  var account = stocked()
+  _ = account.report("R-1", "O", 1)
+  expect account.report("R-2", "X", 10).totals.held == 40.00
+  expect account.order("P-1", "N", 10)?.change == 40.00
+  expect account.order("P-1", "N", 8)?.change == 0
+  expect account.order("P-1", "N", 3)?.change == -25.00
+  expect account.order("P-1", "N", 3) is none
+  expect account.order("P-1", "N", 0) is some(last)
+    and last.change == -15.00
+    and last.totals.credit == 4.00
+}
+
+test "orders add up, can come first, and are shared by the season's reports" {
+  var account = stocked()
+  expect account.order("P-1", "N", 3) is none
+  expect account.order("P-2", "N", 2) is none
+  expect account.report("R-1", "X", 5).change == 20.00
+  expect account.report("R-2", "X", 5).change == 5.00
+}
+
+test "only the same season's new designs release credit" {
+  var account = stocked()
+  _ = account.report("R-1", "X", 10)
+  expect account.order("P-1", each("S", "X", "F"), 10) is none
+  expect account.order("P-2", "F", 10, "Fall") is none
+  expect account.order("P-2", "N", 10) fails :order_in_other_season(_)
+  expect account.statements["Spring"].totals.credit == 0
+}
+
+test "orders that are too large to add up are rejected" {
+  var account = stocked()
+  most = Int.max_value() / 1000
+  expect account.order("P-1", "N", most + 1) fails :too_large
+  _ = account.order("P-1", "N", most)
+  _ = account.order("P-2", "N", most)
+  _ = account.order("P-2", "N", most)
+  expect account.order("P-3", "N", most) fails :too_large
+  expect account.report("R-1", "X", 10).totals.credit == 40.00
+}

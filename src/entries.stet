@@ -29,6 +29,10 @@ pub data Report { id: ReportId, shop: ShopId, season: SeasonId, lines: List<Left
 
 pub data Leftover { design: Design, copies: Copies }
 
+// A shop's order for a season's replacements. To revise one, send it again with the same id and all
+// the lines that remain. To cancel it, send it with none.
+pub data Order { id: OrderId, shop: ShopId, season: SeasonId, lines: List<Line> }
+
 // A line of an invoice or an order. The price is for one copy, before the discount.
 pub data Line { design: Design, copies: Copies, price: Amount, discount_percent: Percent = 0 }
 

@@ -1,10 +1,11 @@
 // The reasons why a whole entry can be rejected.
-import ./entries { Design, InvoiceId, ReportId, SeasonId }
+import ./entries { Design, InvoiceId, OrderId, ReportId, SeasonId }
 
 pub type Rejection =
   | repeated_season(SeasonId)
   | repeated_invoice(InvoiceId)
   | repeated_report(ReportId)
+  | order_in_other_season(OrderId)
   | already_retired(Design)
   | conflicting_terms(Design)
   | too_large
@@ -15,6 +16,7 @@ pub Rejection is Shown {
       :repeated_season(season) => "season {season} has already been announced"
       :repeated_invoice(invoice) => "the shop already has an invoice {invoice}"
       :repeated_report(report) => "the shop has already sent report {report}"
+      :order_in_other_season(order) => "order {order} belongs to another season"
       :already_retired(design) => "design {design} was retired in an earlier season"
       :conflicting_terms(design) => "design {design} is in more than one of the season's lists"
       :too_large => "the amounts or the numbers of copies are too large to add up"
