@@ -91,6 +91,46 @@ pub fn Account.put_order(edit self, order: Order, designs: Catalog) -> Statement
   issued
 }
 
+// Treats earlier returns of a design as misprints, and corrects the statements that they're on.
+pub fn Account.withdraw(edit self, design: Design) -> List<Statement> {
+  claim @past.returns == (old @past).returns.map(item => item.after_withdrawal(design))
+
+  // No statement changes unless the caller is given its correction.
+  claim every season, latest in @statements {
+    (old @statements).get(season) == latest
+      or (result.has(latest) and latest.follows((old @statements).get(season)))
+  }
+
+  @past.mark_misprinted(design)
+  var corrected = List<Statement>()
+  for season, edit latest in @statements {
+    invariant every other: SeasonId { @statements.has(other) == (old @statements).has(other) }
+    invariant every other, kept in @statements {
+      if _rest.has(other) {
+        (old @statements).get(other) == kept
+      } else {
+        kept.accepted == @past.returns.filter(item => item.season == other)
+      }
+    }
+
+    invariant every other, kept in @statements {
+      (old @statements).get(other) == kept
+        or (corrected.has(kept) and kept.follows((old @statements).get(other)))
+    }
+
+    proof untouched_season_is_the_same((old @past).returns, season, design)
+    if not latest.accepted.any(item => item.design == design and item.kind != :misprint) {
+      continue
+    }
+
+    ordered = latest.totals.ordered
+    latest = Statement.issue(@shop, season, :withdrawal(design), latest, @past, ordered, [])
+    corrected.push(latest)
+  }
+
+  corrected
+}
+
 // Accepts what it can of each line, in the shop's own order, and returns the rest.
 fn accept_report(edit past: History, report: Report, designs: Catalog) -> List<Refusal> {
   spec earlier = old past.returns
@@ -147,4 +187,12 @@ spec fn refused_copies(refused: [Refusal], design: Design) -> Int {
 
 spec fn reported_copies(lines: [Leftover], design: Design) -> Int {
   lines.sum(line => if line.design == design { line.copies } else { 0 })
+}
+
+proof fn untouched_season_is_the_same(items: [history.Return], season: SeasonId, design: Design) {
+  spec listed = items.filter(item => item.season == season)
+
+  claim if not listed.any(item => item.design == design and item.kind != :misprint) {
+    items.map(item => item.after_withdrawal(design)).filter(item => item.season == season) == listed
+  }
 }

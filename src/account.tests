@@ -123,3 +123,18 @@ test "orders that are too large to add up are rejected" {
   expect account.order("P-3", "N", most) fails :too_large
   expect account.report("R-1", "X", 10).totals.credit == 40.00
 }
+
+test "a withdrawal releases held credit in each season that it touches, once" {
+  var account = stocked()
+  _ = account.report("R-1", "X", 2)
+  _ = account.report("R-2", "X", 3, "Fall")
+  expect account.withdraw("O").is_empty()
+  expect account.withdraw("X").map(issued => issued.change) == [8.00, 12.00]
+  expect account.withdraw("X").is_empty()
+}
+
+test "a withdrawn slow seller keeps its credit, and frees its allowance" {
+  var account = stocked()
+  expect account.report("R-1", "S", 3).allowance_left == 0
+  expect account.withdraw("S") is [issued] and issued.change == 0 and issued.allowance_left == 12.00
+}
