@@ -29,3 +29,24 @@ SPEC.md is silent on these. Each has the answer that the program gives today.
 7. An entry that's rejected changes nothing.
 
 ## Other rules
+- A line's discount is taken off its total, which is rounded to the nearest cent, with halves going
+  up. An invoice's allowance is rounded down.
+- Where a line's net total doesn't divide by its copies, the running credit is rounded down. Three
+  copies that cost 10.00 earn 3.33, 3.33 and 3.34.
+- A report's lines use the allowance in the order that they're listed. Only whole copies are
+  accepted, and one that doesn't fit isn't skipped for a newer, cheaper copy of the same design.
+- Free copies count as returned, and use no allowance.
+- Refused copies stay on the season's statements, and are never reconsidered. A shop can report them
+  again.
+- A retired design keeps its terms in later seasons. Its credit is matched against the orders of the
+  season that the report names.
+- A copy that was accepted as a slow seller stays one if its design is retired later.
+- A withdrawal is permanent, covers every copy and overrides a retirement. So a corrected reprint
+  needs a new design name.
+- A design that's new in a season counts toward that season's orders even if it's later retired or
+  withdrawn. An order's other lines count for nothing.
+- An order adds no copies and no allowance until it's invoiced.
+- Names and ids are compared exactly, and can't be empty or begin or end with a space. The ids of
+  invoices, reports and orders belong to each shop. A design needn't be announced before it's used.
+- An invoice or an order is rejected if a line's cents, a shop's total cents or copies, or its
+  orders for one season wouldn't fit in a signed 64-bit number.

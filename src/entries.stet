@@ -13,6 +13,21 @@ fn is_name(text: Str) -> Bool { not text.is_empty() and text.trim().size == text
 
 pub type Copies = Int where it >= 1
 
+pub type Entry =
+  | shop(Shop)
+  | season(Season)
+  | invoice(Invoice)
+  | report(Report)
+  | order(Order)
+  | withdrawal(Withdrawal)
+
+// Opens a shop's account, or changes its percentage. Each later invoice adds that share of its net
+// total to the shop's allowance for slow sellers.
+pub data Shop { id: ShopId, allowance_percent: Percent }
+
+// The publisher's notice that a design has a printing error.
+pub data Withdrawal { design: Design }
+
 // The publisher's announcement of a season.
 pub data Season {
   id: SeasonId,

@@ -1,7 +1,9 @@
 // The reasons why a whole entry can be rejected.
-import ./entries { Design, InvoiceId, OrderId, ReportId, SeasonId }
+import ./entries { Design, InvoiceId, OrderId, ReportId, SeasonId, ShopId }
 
 pub type Rejection =
+  | unknown_shop(ShopId)
+  | unknown_season(SeasonId)
   | repeated_season(SeasonId)
   | repeated_invoice(InvoiceId)
   | repeated_report(ReportId)
@@ -13,6 +15,8 @@ pub type Rejection =
 pub Rejection is Shown {
   fn text(self) -> Text {
     match self {
+      :unknown_shop(shop) => "shop {shop} has no account"
+      :unknown_season(season) => "season {season} hasn't been announced"
       :repeated_season(season) => "season {season} has already been announced"
       :repeated_invoice(invoice) => "the shop already has an invoice {invoice}"
       :repeated_report(report) => "the shop has already sent report {report}"
