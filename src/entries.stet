@@ -1,4 +1,5 @@
 // The documents that a publisher and its shops exchange, which are the library's input.
+import json { Json }
 import ./money { Amount, Money, Percent }
 
 pub type Design = distinct Text where is_name(it), "can't be empty, or begin or end with a space"
@@ -20,6 +21,8 @@ pub type Entry =
   | report(Report)
   | order(Order)
   | withdrawal(Withdrawal)
+
+pub Entry is Json { tag = :member("type") }
 
 // Opens a shop's account, or changes its percentage. Each later invoice adds that share of its net
 // total to the shop's allowance for slow sellers.
