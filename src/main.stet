@@ -1,4 +1,4 @@
-// pattern-credits [JOURNAL]
+// pattern-credits [--json] [JOURNAL]
 //
 // Records a journal's entries in a new ledger, and prints the statements that they give rise to.
 import cli
@@ -12,9 +12,13 @@ import ./printout
 // Settles a journal of pattern invoices, returns and orders, which has one JSON entry on each line.
 data Options {
   journal: cli.FileOrDash?,  // standard input is read if there's none
+  as_json: Bool,             // print each statement as one line of JSON
 }
 
-Options is cli.Cli { journal as "JOURNAL" }
+Options is cli.Cli {
+  journal as "JOURNAL"
+  as_json as "--json"
+}
 
 type BadEntry { line_number: Int, reason: Text }
 
@@ -32,8 +36,12 @@ fn settle(options: Options) -> Text {
     }
 
     for issued in statements {
-      if not output.is_empty() { output.add("\n\n") }
-      output.add(printout.text(issued))
+      if options.as_json {
+        output.add("{json.encode(issued)}\n")
+      } else {
+        if not output.is_empty() { output.add("\n\n") }
+        output.add(printout.text(issued))
+      }
     }
   })
 

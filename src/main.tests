@@ -18,6 +18,18 @@ test "the demo is settled from a file or from standard input" with scenarios {
   })
 }
 
+test "--json prints each statement on a line" with scenarios {
+  corrected = `{"shop":"Thimble","season":"Spring 2027","number":2,"cause":{"order":"P-1"},`
+  totals = `"totals":{"accepted":83.00,"needs_order":60.00,"ordered":35.00,"held":25.00,`
+    + `"credit":58.00},"previous_credit":83.00,"change":-25.00,"allowance_left":3.50}`
+  with_tool(() => {
+    lines = run_command("--json in").stdout.lines().map(line => Text(line))
+    expect lines.size == 2 and lines[1].starts_with(corrected) and lines[1].ends_with(totals)
+    expect lines[1].contains(`"kind":"misprint","invoice":"I-2","copies":5,"value":15.00}`)
+    expect lines[1].contains(`"design":"skirt","copies":2,"reason":"over_allowance"}`)
+  })
+}
+
 // Each of these is one change to the demo.
 table Mistake | right: Str       | wrong: Str      | message: Str {
   no_copies   | `"copies":13`    | `"copies":0`    | `line 7: "lines[0].copies": must be at least 1`

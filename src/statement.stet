@@ -1,4 +1,5 @@
 // Works out a shop's credit for a season.
+import json { Json }
 import ./entries { Copies, Design, OrderId, ReportId, SeasonId, ShopId }
 import ./history { History, Return }
 import ./money { Amount, Money }
@@ -40,6 +41,8 @@ pub type Statement {
 }
   claim @totals.are_right_for(@accepted)
   claim @change == @totals.credit - @previous_credit
+
+pub Statement is Json
 
 pub spec fn Totals.are_right_for(self, items: [Return]) -> Bool {
   @accepted.units == items.sum(item => item.value.units)
