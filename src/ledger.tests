@@ -61,3 +61,13 @@ test "an entry for an unknown shop or season is rejected" {
   expect ledger.record(:invoice(invoice)) fails :unknown_shop(_)
   expect ledger.allowance_left("Thimbel") is none
 }
+
+test "the largest invoice is credited once, however often it's reported" {
+  var ledger = two_shops()
+  most = Int.max_value()
+  _ = ledger.record(:shop(Shop { id: "Chain", allowance_percent: 100 }))
+  lines: List<Line> = [Line { design: "A", copies: most, price: 0.01 }]
+  _ = ledger.record(:invoice(Invoice { id: "I-1", shop: "Chain", lines }))
+  expect ledger.record(report("R-1", "Chain", most))[0].change.units == most
+  expect ledger.record(report("R-2", "Chain", most))[0].change == 0
+}
