@@ -2,7 +2,7 @@
 import ./catalog { Kind }
 import ./entries { Copies, Design, InvoiceId, Line, ReportId, SeasonId }
 import ./holding { Holding }
-import ./lot { Count }
+import ./lot { Count, Lot }
 import ./money { Amount, Percent }
 import ./rejection { Rejection }
 
@@ -90,6 +90,14 @@ pub fn History.add_invoice(edit self, invoice: InvoiceId, lines: [Line], allowan
     }
   }
 
+  // Each new lot has one line's own price, so free copies are never averaged with paid ones.
+  claim every design: Design {
+    every each in @lots_of(design) {
+      (old self).lots_of(design).has(each)
+        or lines.any(line => line.design == design and is_lot_for(each, invoice, line))
+    }
+  }
+
   // The invoice earns its percentage of its net total, rounded down to a cent.
   claim if succeeds {
     @allowance_earned.units - old @allowance_earned.units
@@ -110,6 +118,14 @@ pub fn History.add_invoice(edit self, invoice: InvoiceId, lines: [Line], allowan
     paid = line.net() else panic("a line fits if the total does")
     @holdings.get_or_insert(line.design, Holding()).add(invoice, line.copies, paid)
   }
+}
+
+pub spec fn History.lots_of(self, design: Design) -> [Lot] {
+  if @holdings.get(design) is some(owned) { owned.lots } else { [] }
+}
+
+pub spec fn is_lot_for(added: Lot, invoice: InvoiceId, line: Line) -> Bool {
+  added.invoice == invoice and added.bought == line.copies and added.paid.units == line.net_cents()
 }
 
 pub spec fn copies_on(lines: [Line], design: Design) -> Int {

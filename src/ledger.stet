@@ -29,6 +29,13 @@ pub fn Ledger.record(edit self, entry: Entry) -> List<Statement> fails Rejection
   // An entry that's rejected changes nothing.
   claim if fails { identical(self, old self) }
 
+  // A design is withdrawn from the moment that its notice is recorded, and for good.
+  claim every design: Design {
+    @designs.withdrawn.has(design)
+      == ((old @designs).withdrawn.has(design)
+        or (entry is :withdrawal(notice) and notice.design == design))
+  }
+
   match entry {
     :shop(shop) => {
       edit books = @accounts.get_or_insert(shop.id, Account(shop.id, shop.allowance_percent))
@@ -56,7 +63,9 @@ pub fn Ledger.record(edit self, entry: Entry) -> List<Statement> fails Rejection
 }
 
 fn Ledger.withdraw(edit self, design: Design) -> List<Statement> {
-  claim @designs.withdrawn.has(design)
+  claim every other: Design {
+    @designs.withdrawn.has(other) == (other == design or (old @designs).withdrawn.has(other))
+  }
 
   @designs.withdraw(design)
   var corrected = List<Statement>()
