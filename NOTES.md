@@ -24,8 +24,8 @@ SPEC.md is silent on these. Each has the answer that the program gives today.
 3. Designs withdrawn for printing errors never use up a shop's allowance.
 4. A shop's slow sellers never earn more than the allowance from its past invoices.
 5. Credit that needs a matching order is held until new designs of that value are on order.
-6. A shop's latest statement is never out of date: when an order shrinks, a corrected statement
-   takes back exactly the credit that's no longer matched.
+6. The credit on a shop's latest statement is never out of date: when an order shrinks, a corrected
+   statement takes back exactly the credit that's no longer matched.
 7. An entry that's rejected changes nothing.
 
 ## Other rules
