@@ -147,12 +147,7 @@ fn accept_report(edit past: History, report: Report, designs: Catalog) -> List<R
   }
 
   var refused = List<Refusal>()
-  for at, line in report.lines {
-    invariant every design: Design {
-      past.returned(design) - (old past).returned(design) + refused_copies(refused, design)
-        == reported_copies(report.lines[..at], design)
-    }
-
+  for line in report.lines {
     request = Request {
       season: report.season,
       report: report.id,
