@@ -71,3 +71,71 @@ test "the largest invoice is credited once, however often it's reported" {
   expect ledger.record(report("R-1", "Chain", most))[0].change.units == most
   expect ledger.record(report("R-2", "Chain", most))[0].change == 0
 }
+
+// Thimble has returned its ten copies of X, which is retired for exchange, and has an order that
+// covers all 40.00 of their credit. It has an allowance of 16.00.
+fn matched_exchange() -> Ledger {
+  var ledger = two_shops()
+  _ = ledger.record(:season(Season { id: "Summer", new: ["N"], exchange: ["X"] }))
+  lines: List<Line> = [Line { ..ten_copies, design: "X" }]
+  _ = ledger.record(:invoice(Invoice { id: "I-2", shop: "Thimble", lines }))
+  _ = ledger.record(summer_order(10))
+  unsold = Leftover { design: "X", copies: 10 }
+  _ = ledger.record(:report(Report {
+    id: "R-1",
+    shop: "Thimble",
+    season: "Summer",
+    lines: [unsold],
+  }))
+
+  ledger
+}
+
+fn summer_order(copies: Int) -> Entry {
+  line = Line { design: "N", copies, price: 4.00 }
+  :order(Order { id: "P-1", shop: "Thimble", season: "Summer", lines: [line] })
+}
+
+test "a new design still counts toward its season's orders once it's retired or withdrawn" {
+  var ledger = matched_exchange()
+  _ = ledger.record(
+    each(
+      Entry.season(Season { id: "Fall", outright: ["N"] }),
+      Entry.season(Season { id: "Fall", exchange: ["N"] }),
+      Entry.withdrawal(Withdrawal { design: "N" }),
+    )
+  )
+  expect ledger.record(summer_order(10)).is_empty()
+  expect ledger.record(summer_order(9)) is [issued] and issued.change == -4.00
+}
+
+test "the latest statement is the last correction, which names its own cause" {
+  var ledger = matched_exchange()
+  expect ledger.latest_statement("Thimble", "Summer")?.cause == :report("R-1")
+
+  cut = ledger.record(summer_order(5))[0]
+  expect cut.number == 2 and cut.cause == :order("P-1")
+  expect ledger.latest_statement("Thimble", "Summer") == cut
+
+  released = ledger.record(:withdrawal(Withdrawal { design: "X" }))[0]
+  expect released.number == 3 and released.cause == :withdrawal("X")
+  expect ledger.latest_statement("Thimble", "Summer") == released
+}
+
+test "a correction shows the allowance as it stands, after invoices and other seasons' reports" {
+  var ledger = matched_exchange()
+  _ = ledger.record(:invoice(Invoice { id: "I-3", shop: "Thimble", lines: [ten_copies] }))
+  expect ledger.latest_statement("Thimble", "Summer")?.allowance_left == 16.00
+  expect ledger.record(summer_order(9))[0].allowance_left == 24.00
+  _ = ledger.record(report("R-2", "Thimble", 1))
+  expect ledger.record(summer_order(8))[0].allowance_left == 20.00
+}
+
+test "a slow seller stays one if its design is retired later" {
+  var ledger = two_shops()
+  _ = ledger.record(report("R-1", "Thimble", 2))
+  expect ledger.record(:season(Season { id: "Fall", exchange: ["A"] })).is_empty()
+  issued = ledger.record(report("R-2", "Thimble", 3))[0]
+  expect issued.accepted.map(item => item.kind) == [:slow_seller, :exchange]
+  expect issued.totals.credit == 8.00 and issued.totals.held == 12.00 and issued.allowance_left == 0
+}
