@@ -1,9 +1,11 @@
 // Compares the ledger with a slow model that follows each envelope. The model is written from
-// SPEC.md and NOTES.md, works in plain cents, and calls none of the library's code.
+// SPEC.md, README.md and NOTES.md, works in plain cents, and calls none of the library's code.
+import ./catalog { Kind }
 import ./entries { Design, Entry, InvoiceId, OrderId, ReportId, SeasonId, ShopId }
+import ./history { Return }
 import ./ledger { Ledger }
 import ./money { Money, Rate }
-import ./statement { Statement }
+import ./statement { Cause, Reason, Refusal, Statement, Totals }
 
 // With so few of each, generated steps often meet.
 table Store | id: ShopId {
@@ -16,11 +18,11 @@ table Term | id: SeasonId {
   fall     | "Fall"
 }
 
-table Pattern | id: Design | terms: Str {
-  coat        | "coat"     | "exchange"
-  vest        | "vest"     | "outright"
-  dress       | "dress"    | "slow_seller"
-  skirt       | "skirt"    | "slow_seller"
+table Pattern | id: Design | terms: Kind {
+  coat        | "coat"     | :exchange
+  vest        | "vest"     | :outright
+  dress       | "dress"    | :slow_seller
+  skirt       | "skirt"    | :slow_seller
 }
 
 type Few = Int where 1 <= it <= 7
@@ -37,68 +39,205 @@ type Step =
   | set_percent(Store, Share)
   | withdraw(Pattern)
 
-data Envelope { store: Store, pattern: Pattern, cents: Int, returned_in: Term? = none }
+// A line of an invoice or a report, by the document's number and the line's position in it.
+data Place { number: Int, line: Int }
+
+data Envelope { store: Store, pattern: Pattern, cents: Int, bought_on: Place }
+
+// An envelope that was accepted, with the terms that its design had then.
+data Accepted { envelope: Envelope, term: Term, reported_on: Place, terms: Kind }
+
+data Refused { store: Store, term: Term, pattern: Pattern, reported_on: Place, reason: Reason }
+
+// All that a statement says.
+data Sheet {
+  shop: ShopId,
+  season: SeasonId,
+  number: Int,
+  cause: Cause,
+  accepted: List<Return>,
+  refused: List<Refusal>,
+  totals: Totals,
+  previous_credit: Money,
+  change: Money,
+  allowance_left: Money,
+}
 
 type Model {
-  envelopes: List<Envelope> = [],
+  in_stock: List<Envelope> = [],
+  accepted: List<Accepted> = [],
+  refused: List<Refused> = [],
   withdrawn: List<Pattern> = [],
   percent: [Int; 2] = [15, 15],
   earned: [Int; 2] = [0, 0],
   orders: Map<(Store, Term, Bool), Int> = Map(),
-  refused: List<(Store, Term)> = [],
+  sent: List<Sheet> = [],
 }
 
 fn net(goods: Goods) -> Int { (goods.copies * goods.cents * (100 - goods.off) + 50) / 100 }
+fn invoice_id(number: Int) -> InvoiceId { InvoiceId("I-{number}") }
+fn report_id(number: Int) -> ReportId { ReportId("R-{number}") }
+fn order_id(term: Term, is_second: Bool) -> OrderId { OrderId("P-{term.name}-{is_second}") }
 
-fn Model.terms(self, pattern: Pattern) -> Text {
-  if @withdrawn.has(pattern) { "misprint" } else { pattern.terms }
+// A withdrawal is the only thing that changes the terms of an envelope that's been accepted.
+fn Model.terms_of(self, back: Accepted) -> Kind {
+  if @withdrawn.has(back.envelope.pattern) { :misprint } else { back.terms }
 }
 
-fn Model.cents_on(self, envelopes: [Envelope], terms: Str) -> Int {
-  envelopes.filter(envelope => @terms(envelope.pattern) == terms).sum(envelope => envelope.cents)
+fn Model.cents_on(self, returned: [Accepted], terms: Kind) -> Int {
+  returned.filter(back => @terms_of(back) == terms).sum(back => back.envelope.cents)
 }
 
 fn Model.allowance_left(self, store: Store) -> Int {
-  back = @envelopes.filter(envelope => envelope.store == store and envelope.returned_in is not none)
-  @earned[Int(store)] - @cents_on(back, "slow_seller")
+  @earned[Int(store)]
+    - @cents_on(@accepted.filter(back => back.envelope.store == store), :slow_seller)
 }
 
-fn Model.return_one(edit self, store: Store, term: Term, pattern: Pattern) -> Bool {
-  oldest = @envelopes.find_where(envelope => {
-    envelope.store == store and envelope.pattern == pattern and envelope.returned_in is none
-  })
+fn Model.accepted_in(self, store: Store, term: Term) -> List<Accepted> {
+  @accepted.filter(back => back.envelope.store == store and back.term == term)
+}
 
-  at = oldest else return false
-  if @terms(pattern) == "slow_seller" and @envelopes[at].cents > @allowance_left(store) {
-    return false
+fn Model.ordered(self, store: Store, term: Term) -> Int {
+  [false, true].sum(is_second => @orders.get((store, term, is_second)) else 0)
+}
+
+fn Model.latest(self, store: Store, term: Term) -> Sheet? {
+  @sent.filter(sheet => sheet.shop == store.id and sheet.season == term.id).last()
+}
+
+fn Model.buy(edit self, store: Store, basket: Basket, number: Int) {
+  @earned[Int(store)] += basket.sum(net) * @percent[Int(store)] / 100
+  for line, goods in basket {
+    bought_on = Place { number, line }
+    for nth in 0..goods.copies {
+      cents = net(goods) * (nth + 1) / goods.copies - net(goods) * nth / goods.copies
+      @in_stock.push(Envelope { store, pattern: goods.pattern, cents, bought_on })
+    }
   }
-
-  @envelopes[at].returned_in = term
-  true
 }
 
-fn Model.apply(edit self, step: Step) {
-  match step {
-    :buy(store, basket) => {
-      @earned[Int(store)] += basket.sum(net) * @percent[Int(store)] / 100
-      for goods in basket {
-        for nth in 0..goods.copies {
-          cents = net(goods) * (nth + 1) / goods.copies - net(goods) * nth / goods.copies
-          @envelopes.push(Envelope { store, pattern: goods.pattern, cents })
-        }
+// Accepts or refuses the envelopes of one line of a report.
+fn Model.send_back(
+  edit self,
+  store: Store,
+  term: Term,
+  pattern: Pattern,
+  copies: Int,
+  reported_on: Place,
+) {
+  owned = (@in_stock + @accepted.map(back => back.envelope)).any(
+    envelope => envelope.store == store and envelope.pattern == pattern
+  )
+  stock = @in_stock.filter(envelope => envelope.store == store and envelope.pattern == pattern)
+  uses_allowance = pattern.terms == :slow_seller and not @withdrawn.has(pattern)
+  var is_stopped = false
+  for nth in 0..copies {
+    envelope = stock.get(nth) else {
+      reason: Reason = if owned { :none_left } else { :never_bought }
+      @refused.push(Refused { store, term, pattern, reported_on, reason })
+      continue
+    }
+
+    if uses_allowance and envelope.cents > @allowance_left(store) { is_stopped = true }
+    if is_stopped {
+      @refused.push(Refused { store, term, pattern, reported_on, reason: :over_allowance })
+    } else {
+      @in_stock.remove(@in_stock.find(envelope) else panic("it came from the stock"))
+      @accepted.push(Accepted { envelope, term, reported_on, terms: pattern.terms })
+    }
+  }
+}
+
+// A statement has a row for the envelopes that share a report's line and an invoice's line.
+fn Model.accepted_rows(self, returned: [Accepted]) -> List<Return> {
+  returned.chunks_by(back => (back.reported_on, back.envelope.bought_on)).map(run => Return {
+    season: run[0].term.id,
+    report: report_id(run[0].reported_on.number),
+    design: run[0].envelope.pattern.id,
+    kind: @terms_of(run[0]),
+    invoice: invoice_id(run[0].envelope.bought_on.number),
+    copies: run.size,
+    value: Money.units(run.sum(back => back.envelope.cents)),
+  })
+}
+
+fn Model.refused_rows(self, store: Store, term: Term) -> List<Refusal> {
+  refused = @refused.filter(envelope => envelope.store == store and envelope.term == term)
+  refused.chunks_by(envelope => (envelope.reported_on, envelope.reason)).map(run => Refusal {
+    report: report_id(run[0].reported_on.number),
+    design: run[0].pattern.id,
+    copies: run.size,
+    reason: run[0].reason,
+  })
+}
+
+// Works a statement out from scratch. Its change is whatever brings the shop's postings so far up
+// or down to its credit.
+fn Model.send_statement(edit self, store: Store, term: Term, cause: Cause) {
+  returned = @accepted_in(store, term)
+  value = returned.sum(back => back.envelope.cents)
+  needs_order = @cents_on(returned, :exchange)
+  held = max(0, needs_order - @ordered(store, term))
+  earlier = @sent.filter(sheet => sheet.shop == store.id and sheet.season == term.id)
+  posted = earlier.sum(sheet => sheet.change.units)
+  @sent.push(Sheet {
+    shop: store.id,
+    season: term.id,
+    number: earlier.size + 1,
+    cause,
+    accepted: @accepted_rows(returned),
+    refused: @refused_rows(store, term),
+    totals: Totals {
+      accepted: Money.units(value),
+      needs_order: Money.units(needs_order),
+      ordered: Money.units(@ordered(store, term)),
+      held: Money.units(held),
+      credit: Money.units(value - held),
+    },
+    previous_credit: Money.units(posted),
+    change: Money.units(value - held - posted),
+    allowance_left: Money.units(@allowance_left(store)),
+  })
+}
+
+// Shops are corrected in the order that they opened, and seasons in the order of their first
+// reports.
+fn Model.withdraw(edit self, pattern: Pattern) {
+  if @withdrawn.has(pattern) { return }
+  @withdrawn.push(pattern)
+  for store in Store.all {
+    terms = Term.all.sorted_by(term => {
+      @sent.find_where(sheet => sheet.shop == store.id and sheet.season == term.id) else 0
+    })
+
+    for term in terms {
+      if @accepted_in(store, term).any(back => back.envelope.pattern == pattern) {
+        @send_statement(store, term, :withdrawal(pattern.id))
       }
     }
-    :report(store, term, pile) => for (pattern, copies) in pile {
-      for _ in 0..copies {
-        if not @return_one(store, term, pattern) { @refused.push((store, term)) }
+  }
+}
+
+fn Model.apply(edit self, step: Step, number: Int) {
+  match step {
+    :buy(store, basket) => @buy(store, basket, number)
+    :report(store, term, pile) => {
+      for line, (pattern, copies) in pile {
+        @send_back(store, term, pattern, copies, Place { number, line })
       }
+
+      @send_statement(store, term, :report(report_id(number)))
     }
     :order(store, term, is_second, basket) => {
+      before = @ordered(store, term)
       new: Pattern = if term == :spring { :dress } else { :skirt }
       @orders[(store, term, is_second)] = basket.filter(goods => goods.pattern == new).sum(net)
+      if @ordered(store, term) != before and @latest(store, term) is not none {
+        @send_statement(store, term, :order(order_id(term, is_second)))
+      }
     }
     :set_percent(store, percent) => @percent[Int(store)] = percent
-    :withdraw(pattern) => @withdrawn.push(pattern)
+    :withdraw(pattern) => @withdraw(pattern)
   }
 }
 
@@ -113,17 +252,14 @@ fn lines_of(basket: Basket) -> List<entries.Line> {
 
 fn entry_of(step: Step, number: Int) -> Entry {
   match step {
-    :buy(store, basket) => :invoice(entries.Invoice {
-      id: InvoiceId("I-{number}"),
-      shop: store.id,
-      lines: lines_of(basket),
-    })
+    :buy(store, basket) =>
+      :invoice(entries.Invoice { id: invoice_id(number), shop: store.id, lines: lines_of(basket) })
     :report(store, term, pile) => {
       lines = pile.map(((pattern, copies)) => entries.Leftover { design: pattern.id, copies })
-      :report(entries.Report { id: ReportId("R-{number}"), shop: store.id, season: term.id, lines })
+      :report(entries.Report { id: report_id(number), shop: store.id, season: term.id, lines })
     }
     :order(store, term, is_second, basket) => {
-      id = OrderId("P-{term.name}-{is_second}")
+      id = order_id(term, is_second)
       :order(entries.Order { id, shop: store.id, season: term.id, lines: lines_of(basket) })
     }
     :set_percent(store, percent) =>
@@ -132,35 +268,44 @@ fn entry_of(step: Step, number: Int) -> Entry {
   }
 }
 
-// Judges the ledger by the statements that it has sent, since those are all that a shop sees.
-fn expect_statements_agree(model: Model, sent: [Statement], store: Store, term: Term) {
-  back =
-    model.envelopes.filter(envelope => envelope.store == store and envelope.returned_in == term)
-  ordered = [false, true].sum(is_second => model.orders.get((store, term, is_second)) else 0)
-  held = max(0, model.cents_on(back, "exchange") - ordered)
-  credit = back.sum(envelope => envelope.cents) - held
-
-  received = sent.filter(issued => issued.shop == store.id and issued.season == term.id)
-  expect received.sum(issued => issued.change.units) == credit
-  latest = received.last() else {
-    expect back.is_empty()
-    return
-  }
-
-  expect latest.number == received.size
-  expect latest.totals.credit.units == credit and latest.totals.held.units == held
-  expect latest.totals.ordered.units == ordered
-  expect latest.refused.sum(refusal => refusal.copies)
-    == model.refused.count(key => key == (store, term))
-  for pattern in Pattern.all {
-    listed = latest.accepted.filter(item => item.design == pattern.id)
-    expect listed.sum(item => item.copies) == back.count(envelope => envelope.pattern == pattern)
-    expect listed.all(item => item.kind.name == model.terms(pattern))
+fn sheet_of(issued: Statement) -> Sheet {
+  Sheet {
+    shop: issued.shop,
+    season: issued.season,
+    number: issued.number,
+    cause: issued.cause,
+    accepted: issued.accepted,
+    refused: issued.refused,
+    totals: issued.totals,
+    previous_credit: issued.previous_credit,
+    change: issued.change,
+    allowance_left: issued.allowance_left,
   }
 }
 
+fn expect_queries_agree(books: Ledger, model: Model, store: Store) {
+  expect books.allowance_left(store.id)?.units == model.allowance_left(store)
+  for pattern in Pattern.all {
+    expect books.copies_left(store.id, pattern.id)
+      == model.in_stock.count(envelope => envelope.store == store and envelope.pattern == pattern)
+  }
+
+  for term in Term.all {
+    expect books.latest_statement(store.id, term.id).map(sheet_of) == model.latest(store, term)
+  }
+}
+
+// Whichever statements were sent, what a shop has posted from them is what it's owed now.
+fn expect_postings_are_current(sent: [Sheet], model: Model, store: Store, term: Term) {
+  returned = model.accepted_in(store, term)
+  held = max(0, model.cents_on(returned, :exchange) - model.ordered(store, term))
+  received = sent.filter(sheet => sheet.shop == store.id and sheet.season == term.id)
+  expect received.sum(sheet => sheet.change.units)
+    == returned.sum(back => back.envelope.cents) - held
+}
+
 test "the ledger agrees with a model of single envelopes" (steps: List<Step>) {
-  var books = Ledger(), model = Model {}, sent = List<Statement>()
+  var books = Ledger(), model = Model {}, sent = List<Sheet>()
   spring = entries.Season { id: "Spring", new: ["dress"], outright: ["vest"], exchange: ["coat"] }
   _ = books.record(:season(spring))
   _ = books.record(:season(entries.Season { id: "Fall", new: ["skirt"] }))
@@ -172,11 +317,13 @@ test "the ledger agrees with a model of single envelopes" (steps: List<Step>) {
   })
 
   for number, step in opening + steps {
-    sent.append(books.record(entry_of(step, number)))
-    model.apply(step)
+    before = sent.size
+    sent.append(books.record(entry_of(step, number)).map(sheet_of))
+    model.apply(step, number)
+    expect sent[before..] == model.sent[before..]
     for store in Store.all {
-      expect books.allowance_left(store.id)?.units == model.allowance_left(store)
-      for term in Term.all { expect_statements_agree(model, sent, store, term) }
+      expect_queries_agree(books, model, store)
+      for term in Term.all { expect_postings_are_current(sent, model, store, term) }
     }
   }
 }
