@@ -1,10 +1,12 @@
 // Compares the ledger with a slow model that follows each envelope. The model is written from
 // SPEC.md, README.md and NOTES.md, works in plain cents, and calls none of the library's code.
+import random
 import ./catalog { Kind }
 import ./entries { Design, Entry, InvoiceId, OrderId, ReportId, SeasonId, ShopId }
 import ./history { Return }
 import ./ledger { Ledger }
 import ./money { Money, Rate }
+import ./rejection { Rejection }
 import ./statement { Cause, Reason, Refusal, Statement, Totals }
 
 // With so few of each, generated steps often meet.
@@ -16,14 +18,20 @@ table Store | id: ShopId {
 table Term | id: SeasonId {
   spring   | "Spring"
   fall     | "Fall"
+  winter   | "Winter"
 }
 
-table Pattern | id: Design | terms: Kind {
-  coat        | "coat"     | :exchange
-  vest        | "vest"     | :outright
-  dress       | "dress"    | :slow_seller
-  skirt       | "skirt"    | :slow_seller
+table Pattern | id: Design {
+  coat        | "coat"
+  vest        | "vest"
+  dress       | "dress"
+  skirt       | "skirt"
 }
+
+type Listing = new | outright | exchange
+
+// A shop has two order ids for each season, and one that it may try to use in any of them.
+type Slot = first | second | any_season
 
 type Few = Int where 1 <= it <= 7
 type Cents = Int where 0 <= it <= 500
@@ -31,13 +39,18 @@ type Share = Int where 0 <= it <= 100
 data Goods { pattern: Pattern, copies: Few, cents: Cents, off: Share }
 type Basket = List<Goods> where it.size <= 3
 type Pile = List<(Pattern, Few)> where it.size <= 3
+type Notice = List<(Pattern, Listing)> where it.size <= 3
 
 type Step =
+  | announce(Term, Notice)
   | buy(Store, Basket)
   | report(Store, Term, Pile)
-  | order(Store, Term, Bool, Basket)
+  | order(Store, Term, Slot, Basket)
   | set_percent(Store, Share)
   | withdraw(Pattern)
+
+// Something is either done for the first time, or an earlier entry is sent again.
+type Move = fresh(Step) | resend(u8)
 
 // A line of an invoice or a report, by the document's number and the line's position in it.
 data Place { number: Int, line: Int }
@@ -68,16 +81,30 @@ type Model {
   accepted: List<Accepted> = [],
   refused: List<Refused> = [],
   withdrawn: List<Pattern> = [],
-  percent: [Int; 2] = [15, 15],
+  notices: Map<Term, Notice> = Map(),
+  percent: Map<Store, Int> = Map(),
+  recorded_steps: List<Int> = [],
   earned: [Int; 2] = [0, 0],
-  orders: Map<(Store, Term, Bool), Int> = Map(),
+  orders: Map<(Store, Term, Slot), Int> = Map(),
   sent: List<Sheet> = [],
 }
 
 fn net(goods: Goods) -> Int { (goods.copies * goods.cents * (100 - goods.off) + 50) / 100 }
 fn invoice_id(number: Int) -> InvoiceId { InvoiceId("I-{number}") }
 fn report_id(number: Int) -> ReportId { ReportId("R-{number}") }
-fn order_id(term: Term, is_second: Bool) -> OrderId { OrderId("P-{term.name}-{is_second}") }
+
+fn order_id(term: Term, slot: Slot) -> OrderId {
+  if slot == :any_season { "P" } else { OrderId("P-{term.name}-{slot.name}") }
+}
+
+fn Model.retirement(self, pattern: Pattern) -> Kind? {
+  for _, notice in @notices {
+    if notice.has((pattern, :outright)) { return :outright }
+    if notice.has((pattern, :exchange)) { return :exchange }
+  }
+
+  none
+}
 
 // A withdrawal is the only thing that changes the terms of an envelope that's been accepted.
 fn Model.terms_of(self, back: Accepted) -> Kind {
@@ -98,7 +125,7 @@ fn Model.accepted_in(self, store: Store, term: Term) -> List<Accepted> {
 }
 
 fn Model.ordered(self, store: Store, term: Term) -> Int {
-  [false, true].sum(is_second => @orders.get((store, term, is_second)) else 0)
+  Slot.all.sum(slot => @orders.get((store, term, slot)) else 0)
 }
 
 fn Model.latest(self, store: Store, term: Term) -> Sheet? {
@@ -106,7 +133,7 @@ fn Model.latest(self, store: Store, term: Term) -> Sheet? {
 }
 
 fn Model.buy(edit self, store: Store, basket: Basket, number: Int) {
-  @earned[Int(store)] += basket.sum(net) * @percent[Int(store)] / 100
+  @earned[Int(store)] += basket.sum(net) * @percent[store] / 100
   for line, goods in basket {
     bought_on = Place { number, line }
     for nth in 0..goods.copies {
@@ -129,7 +156,8 @@ fn Model.send_back(
     envelope => envelope.store == store and envelope.pattern == pattern
   )
   stock = @in_stock.filter(envelope => envelope.store == store and envelope.pattern == pattern)
-  uses_allowance = pattern.terms == :slow_seller and not @withdrawn.has(pattern)
+  terms: Kind = @retirement(pattern) else :slow_seller
+  uses_allowance = terms == :slow_seller and not @withdrawn.has(pattern)
   var is_stopped = false
   for nth in 0..copies {
     envelope = stock.get(nth) else {
@@ -143,7 +171,7 @@ fn Model.send_back(
       @refused.push(Refused { store, term, pattern, reported_on, reason: :over_allowance })
     } else {
       @in_stock.remove(@in_stock.find(envelope) else panic("it came from the stock"))
-      @accepted.push(Accepted { envelope, term, reported_on, terms: pattern.terms })
+      @accepted.push(Accepted { envelope, term, reported_on, terms })
     }
   }
 }
@@ -205,7 +233,7 @@ fn Model.send_statement(edit self, store: Store, term: Term, cause: Cause) {
 fn Model.withdraw(edit self, pattern: Pattern) {
   if @withdrawn.has(pattern) { return }
   @withdrawn.push(pattern)
-  for store in Store.all {
+  for store in @percent.keys() {
     terms = Term.all.sorted_by(term => {
       @sent.find_where(sheet => sheet.shop == store.id and sheet.season == term.id) else 0
     })
@@ -218,8 +246,46 @@ fn Model.withdraw(edit self, pattern: Pattern) {
   }
 }
 
-fn Model.apply(edit self, step: Step, number: Int) {
+// Everything that's wrong with a step. The ledger may give any one of these as its reason.
+fn Model.faults(self, step: Step, number: Int) -> List<Rejection> {
+  var faults = List<Rejection>()
+  is_repeat = @recorded_steps.has(number)
+  if step is :buy(store, _) | :report(store, _, _) | :order(store, _, _, _) {
+    if not @percent.has(store) { faults.push(:unknown_shop(store.id)) }
+  }
+
+  if step is :report(_, term, _) | :order(_, term, _, _) {
+    if not @notices.has(term) { faults.push(:unknown_season(term.id)) }
+  }
+
   match step {
+    :announce(term, notice) => {
+      if @notices.has(term) { faults.push(:repeated_season(term.id)) }
+      for (pattern, listing) in notice {
+        if @retirement(pattern) is not none { faults.push(:already_retired(pattern.id)) }
+        if Listing.all.any(other => other != listing and notice.has((pattern, other))) {
+          faults.push(:conflicting_terms(pattern.id))
+        }
+      }
+    }
+    :buy(_, _) => if is_repeat { faults.push(:repeated_invoice(invoice_id(number))) }
+    :report(_, _, _) => if is_repeat { faults.push(:repeated_report(report_id(number))) }
+    :order(store, term, slot, _) => {
+      is_elsewhere = Term.all.any(other => other != term and @orders.has((store, other, slot)))
+      if slot == :any_season and is_elsewhere {
+        faults.push(:order_in_other_season(order_id(term, slot)))
+      }
+    }
+    :set_percent(_, _) | :withdraw(_) => {}
+  }
+
+  faults
+}
+
+fn Model.apply(edit self, step: Step, number: Int) {
+  @recorded_steps.push(number)
+  match step {
+    :announce(term, notice) => @notices[term] = notice
     :buy(store, basket) => @buy(store, basket, number)
     :report(store, term, pile) => {
       for line, (pattern, copies) in pile {
@@ -228,15 +294,15 @@ fn Model.apply(edit self, step: Step, number: Int) {
 
       @send_statement(store, term, :report(report_id(number)))
     }
-    :order(store, term, is_second, basket) => {
+    :order(store, term, slot, basket) => {
       before = @ordered(store, term)
-      new: Pattern = if term == :spring { :dress } else { :skirt }
-      @orders[(store, term, is_second)] = basket.filter(goods => goods.pattern == new).sum(net)
+      new = basket.filter(goods => @notices[term].has((goods.pattern, :new)))
+      @orders[(store, term, slot)] = new.sum(net)
       if @ordered(store, term) != before and @latest(store, term) is not none {
-        @send_statement(store, term, :order(order_id(term, is_second)))
+        @send_statement(store, term, :order(order_id(term, slot)))
       }
     }
-    :set_percent(store, percent) => @percent[Int(store)] = percent
+    :set_percent(store, percent) => @percent[store] = percent
     :withdraw(pattern) => @withdraw(pattern)
   }
 }
@@ -250,16 +316,26 @@ fn lines_of(basket: Basket) -> List<entries.Line> {
   })
 }
 
+fn listed(notice: Notice, listing: Listing) -> List<Design> {
+  notice.filter(item => item.1 == listing).map(item => item.0.id)
+}
+
 fn entry_of(step: Step, number: Int) -> Entry {
   match step {
+    :announce(term, notice) => :season(entries.Season {
+      id: term.id,
+      new: listed(notice, :new),
+      outright: listed(notice, :outright),
+      exchange: listed(notice, :exchange),
+    })
     :buy(store, basket) =>
       :invoice(entries.Invoice { id: invoice_id(number), shop: store.id, lines: lines_of(basket) })
     :report(store, term, pile) => {
       lines = pile.map(((pattern, copies)) => entries.Leftover { design: pattern.id, copies })
       :report(entries.Report { id: report_id(number), shop: store.id, season: term.id, lines })
     }
-    :order(store, term, is_second, basket) => {
-      id = order_id(term, is_second)
+    :order(store, term, slot, basket) => {
+      id = order_id(term, slot)
       :order(entries.Order { id, shop: store.id, season: term.id, lines: lines_of(basket) })
     }
     :set_percent(store, percent) =>
@@ -284,10 +360,12 @@ fn sheet_of(issued: Statement) -> Sheet {
 }
 
 fn expect_queries_agree(books: Ledger, model: Model, store: Store) {
-  expect books.allowance_left(store.id)?.units == model.allowance_left(store)
+  is_open = model.percent.has(store)
+  expect books.allowance_left(store.id)?.units
+    == if is_open { model.allowance_left(store) } else { none }
   for pattern in Pattern.all {
-    expect books.copies_left(store.id, pattern.id)
-      == model.in_stock.count(envelope => envelope.store == store and envelope.pattern == pattern)
+    left = model.in_stock.count(envelope => envelope.store == store and envelope.pattern == pattern)
+    expect books.copies_left(store.id, pattern.id) == if is_open { left } else { none }
   }
 
   for term in Term.all {
@@ -304,26 +382,77 @@ fn expect_postings_are_current(sent: [Sheet], model: Model, store: Store, term: 
     == returned.sum(back => back.envelope.cents) - held
 }
 
-test "the ledger agrees with a model of single envelopes" (steps: List<Step>) {
-  var books = Ledger(), model = Model {}, sent = List<Sheet>()
-  spring = entries.Season { id: "Spring", new: ["dress"], outright: ["vest"], exchange: ["coat"] }
-  _ = books.record(:season(spring))
-  _ = books.record(:season(entries.Season { id: "Fall", new: ["skirt"] }))
-  for store in Store.all { _ = books.record(entry_of(:set_percent(store, 15), 0)) }
-
-  // One shop starts with stock, so that most runs have returns to settle.
-  opening = Pattern.all.map(pattern => {
-    Step.buy(:thimble, [Goods { pattern, copies: 7, cents: 199, off: 45 }])
-  })
-
-  for number, step in opening + steps {
+// Makes each move in a new ledger and in a new model, and compares the two after every one.
+fn expect_agreement(moves: [Move]) {
+  var books = Ledger(), model = Model {}, sent = List<Sheet>(), steps = List<Step>()
+  for move in moves {
+    if move is :fresh(step) { steps.push(step) }
+    if steps.is_empty() { continue }
+    number = if move is :resend(which) { Int(which) % steps.size } else { steps.size - 1 }
     before = sent.size
-    sent.append(books.record(entry_of(step, number)).map(sheet_of))
-    model.apply(step, number)
+    faults = model.faults(steps[number], number)
+    var rejection: Rejection? = none
+    issued = books.record(entry_of(steps[number], number)) catch e {
+      rejection = e
+      []
+    }
+
+    expect if rejection is some(reason) { faults.has(reason) } else { faults.is_empty() }
+    if faults.is_empty() { model.apply(steps[number], number) }
+    sent.append(issued.map(sheet_of))
     expect sent[before..] == model.sent[before..]
     for store in Store.all {
       expect_queries_agree(books, model, store)
       for term in Term.all { expect_postings_are_current(sent, model, store, term) }
     }
   }
+}
+
+test "the ledger agrees with a model of single envelopes" (moves: List<Move>) {
+  var opening: List<Step> = [
+    :announce(:spring, [(:dress, :new), (:vest, :outright), (:coat, :exchange)]),
+    :announce(:fall, [(:skirt, :new)]),
+    :set_percent(:thimble, 15),
+    :set_percent(:bobbin, 15),
+  ]
+
+  // One shop starts with stock, so that most runs have returns to settle.
+  for pattern in Pattern.all {
+    opening.push(:buy(:thimble, [Goods { pattern, copies: 7, cents: 199, off: 45 }]))
+  }
+
+  expect_agreement(opening.map(step => Move.fresh(step)) + moves)
+}
+
+fn pick<T: Copy>(edit rng: random.Rng, choices: [T]) -> T { choices[rng.below(choices.size)] }
+
+fn random_basket(edit rng: random.Rng) -> Basket {
+  List.filled_by(rng.between(0, 3), _ => Goods {
+    pattern: pick(edit rng, Pattern.all),
+    copies: rng.between(1, 7),
+    cents: if rng.chance(0.15) { 0 } else { rng.between(1, 500) },
+    off: pick(edit rng, [0, 0, 33, 45, 50, 100]),
+  })
+}
+
+fn random_move(edit rng: random.Rng) -> Move {
+  store = pick(edit rng, Store.all)
+  term = pick(edit rng, Term.all)
+  basket = random_basket(edit rng)
+  :fresh(match rng.below(40) {
+    0..=5 => :announce(term, basket.map(goods => (goods.pattern, pick(edit rng, Listing.all))))
+    6..=9 => :set_percent(store, pick(edit rng, [0, 5, 15, 40, 100]))
+    10..=16 => :buy(store, basket)
+    17..=25 => :report(store, term, basket.map(goods => (goods.pattern, goods.copies)))
+    26..=35 => :order(store, term, pick(edit rng, Slot.all), basket)
+    36 => :withdraw(pick(edit rng, Pattern.all))
+    else => return :resend(u8(rng.below(256)))
+  })
+}
+
+// Generated lists are short, and seldom retire a design after it was ordered or returned. These
+// runs are long, and start with no shops or seasons, so that those can come at any point.
+test "the ledger agrees with the model over a long journal" (seed: u64) {
+  var rng = random.new(seed)
+  expect_agreement(List.filled_by(80, _ => random_move(edit rng)))
 }
