@@ -124,6 +124,13 @@ test "orders that are too large to add up are rejected" {
   expect account.report("R-1", "X", 10).totals.credit == 40.00
 }
 
+test "a line that's too large rejects its order, even if its design isn't new" {
+  var account = stocked()
+  most = Int.max_value() / 1000
+  expect account.order("P-1", "S", most + 1) fails :too_large
+  expect account.order("P-1", "S", most) is none
+}
+
 test "a withdrawal releases held credit in each season that it touches, once" {
   var account = stocked()
   _ = account.report("R-1", "X", 2)

@@ -54,6 +54,7 @@ pub fn Orders.put(edit self, order: Order, designs: Catalog) {
     others -= earlier.new_designs
   }
 
+  if order.lines.any(line => line.net() is none) { fail Rejection.too_large }
   lines = order.lines.filter(line => designs.is_new(order.season, line.design))
   new_designs = entries.net_total(lines) else fail Rejection.too_large
   if others.checked_add(new_designs) is none { fail Rejection.too_large }
