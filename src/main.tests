@@ -47,6 +47,40 @@ test "a bad entry is reported with its line" with scenarios {
   })
 }
 
+// Each of these is added to the end of the demo, after a second season.
+table Addition | entry: Str                                  | message: Str {
+  season       | `{"type":"season","id":"Fall"}`             | "season Fall has already been announced"
+  retired      | `{"type":"season","id":"W","new":["coat"]}` | "design coat was retired in an earlier season"
+  two_lists    | `{"type":"season","id":"W","new":["A"],"outright":["A"]}` | "design A is in more than one of the season's lists"
+  no_season    | `{"type":"report","id":"R-2","shop":"Thimble","season":"W","lines":[]}` | "season W hasn't been announced"
+  report       | `{"type":"report","id":"R-1","shop":"Thimble","season":"Fall","lines":[]}` | "the shop has already sent report R-1"
+  moved        | `{"type":"order","id":"P-1","shop":"Thimble","season":"Fall","lines":[]}` | "order P-1 belongs to another season"
+}
+
+test "a rejected entry is explained, and blank lines count toward its line number" with scenarios {
+  added = each(Addition.all)
+  input = journal + `{"type":"season","id":"Fall"}` + "\n\n" + added.entry
+  with_tool(() => {
+    expect run_command("", input: input)
+      == CommandResult { exit_code: 1, stderr: "pattern-credits: line 11: {added.message}\n" }
+  })
+}
+
+test "an amount that's too large is explained" with scenarios {
+  message = "line 2: the amounts or the numbers of copies are too large to add up"
+  with_tool(() => {
+    expect run_command("", input: journal.replace("12.00", "92233720368547758.07"))
+      == CommandResult { exit_code: 1, stderr: "pattern-credits: {message}\n" }
+  })
+}
+
+test "an unknown option settles nothing" with scenarios {
+  stderr = "pattern-credits: unknown option --jsno. Did you mean --json? (see --help)\n"
+  with_tool(() => {
+    expect run_command("--jsno in") == CommandResult { exit_code: 2, stderr }
+  })
+}
+
 test "a misspelled discount or a fraction of a cent isn't passed over" with scenarios {
   input = each(journal.replace("discount_percent", "discount"), journal.replace("12.00", "12.005"))
   with_tool(() => { expect run_command("", input: input).exit_code == 1 })
