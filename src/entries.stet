@@ -56,7 +56,7 @@ pub data Line { design: Design, copies: Copies, price: Amount, discount_percent:
 
 // What the whole line costs after its discount, or none if that's too large to work out.
 pub fn Line.net(self) -> Amount? {
-  claim (result is none) == (@price.units * @copies > Int.max_value())
+  claim (result is none) == @is_too_large()
   claim if result is some(net) { net.units == @net_cents() }
   claim if @price == 0 or @discount_percent == 100 { (result else 0) == 0 }
 
@@ -64,12 +64,17 @@ pub fn Line.net(self) -> Amount? {
   money.discounted(Money.units(gross), @discount_percent)
 }
 
+pub spec fn Line.is_too_large(self) -> Bool { @price.units * @copies > Int.max_value() }
+
 pub spec fn Line.net_cents(self) -> Int {
   (@price.units * @copies * (1_000_000 - @discount_percent.units) + 500_000) / 1_000_000
 }
 
 // What some lines cost together, or none if that's too large to work out.
 pub fn net_total(lines: [Line]) -> Amount? {
+  claim (result is none)
+    == (lines.any(line => line.is_too_large())
+      or lines.sum(line => line.net_cents()) > Int.max_value())
   claim if result is some(total) { total.units == lines.sum(line => line.net_cents()) }
 
   var total: Amount = 0
