@@ -2,7 +2,7 @@
 import ./catalog { Kind }
 import ./entries { Copies, Design, InvoiceId, Line, ReportId, SeasonId }
 import ./holding { Holding }
-import ./lot { Count, Lot }
+import ./lot { Count, Lot, Purchase }
 import ./money { Amount, Percent }
 import ./rejection { Rejection }
 
@@ -36,6 +36,8 @@ pub type History {
   claim every design: Design {
     @credited_cents(design) == (@holdings.get(design)?.credited_cents() else 0)
   }
+  // Each return is at the net price of a line for its design, on the invoice that it names.
+  claim every item in @returns { @has_line_for(item) }
   // Only slow sellers use the allowance, and they never use more than was earned.
   claim @allowance_used.units == slow_seller_cents(@returns)
   claim @allowance_used <= @allowance_earned
@@ -44,7 +46,18 @@ pub spec fn slow_seller_cents(items: [Return]) -> Int {
   items.sum(item => if item.kind == :slow_seller { item.value.units } else { 0 })
 }
 
+pub spec fn History.has_line_for(self, item: Return) -> Bool {
+  @holdings.get(item.design) is some(owned) and owned.lots.any(lot => {
+    lot.invoice == item.invoice and lot.purchase().has_share(item.copies, item.value.units)
+  })
+}
+
 pub fn History.new() -> History { History {} }
+
+// The shop's invoice lines for a design, oldest first.
+pub spec fn History.purchases(self, design: Design) -> [Purchase] {
+  if @holdings.get(design) is some(owned) { owned.purchases() } else { [] }
+}
 
 pub spec fn History.bought(self, design: Design) -> Int { @holdings.get(design)?.bought() else 0 }
 
@@ -79,29 +92,10 @@ pub fn History.has_bought(self, design: Design) -> Bool { @holdings.has(design) 
 pub fn History.allowance_left(self) -> Amount { @allowance_earned - @allowance_used }
 
 pub fn History.add_invoice(edit self, invoice: InvoiceId, lines: [Line], allowance: Percent) {
-  claim if fails { identical(self, old self) }
-  claim @returns == old @returns
-
-  // What the shop has bought and paid grows by exactly what the invoice says.
-  claim if succeeds {
-    every design: Design {
-      @bought(design) == (old self).bought(design) + copies_on(lines, design)
-        and @paid_cents(design) == (old self).paid_cents(design) + cents_on(lines, design)
-    }
-  }
-
-  // Each new lot has one line's own price, so free copies are never averaged with paid ones.
-  claim every design: Design {
-    every each in @lots_of(design) {
-      (old self).lots_of(design).has(each)
-        or lines.any(line => line.design == design and is_lot_for(each, invoice, line))
-    }
-  }
-
-  // The invoice earns its percentage of its net total, rounded down to a cent.
-  claim if succeeds {
-    @allowance_earned.units - old @allowance_earned.units
-      == lines.sum(line => line.net_cents()) * allowance.units / 1_000_000
+  claim if fails {
+    identical(self, old self)
+  } else {
+    @has_added(old self, invoice, lines, allowance)
   }
 
   net = entries.net_total(lines) else fail Rejection.too_large
@@ -114,18 +108,61 @@ pub fn History.add_invoice(edit self, invoice: InvoiceId, lines: [Line], allowan
   @total_paid = total_paid
   @total_bought = total_bought
   @allowance_earned += money.percent_of(net, allowance)
-  for line in lines {
+  for at, line in lines {
+    invariant every design: Design {
+      @purchases(design)
+        == (old self).purchases(design) + purchases_on(invoice, lines[..at], design)
+    }
+
+    invariant every design: Design {
+      @bought(design) == (old self).bought(design) + copies_on(lines[..at], design)
+    }
+
+    invariant every design: Design {
+      @paid_cents(design) == (old self).paid_cents(design) + cents_on(lines[..at], design)
+    }
+
     paid = line.net() else panic("a line fits if the total does")
     @holdings.get_or_insert(line.design, Holding()).add(invoice, line.copies, paid)
   }
 }
 
-pub spec fn History.lots_of(self, design: Design) -> [Lot] {
-  if @holdings.get(design) is some(owned) { owned.lots } else { [] }
+pub spec fn History.has_added(
+  self,
+  was: History,
+  invoice: InvoiceId,
+  lines: [Line],
+  allowance: Percent,
+) -> Bool {
+  @returns == was.returns
+    // Each line is added once, in order and at its own price, so free copies are never averaged
+    // with paid ones.
+    and every design: Design {
+      @purchases(design) == was.purchases(design) + purchases_on(invoice, lines, design)
+    }
+    // What the shop has bought and paid grows by exactly what the invoice says.
+    and every design: Design {
+      @bought(design) == was.bought(design) + copies_on(lines, design)
+        and @paid_cents(design) == was.paid_cents(design) + cents_on(lines, design)
+    }
+    // The invoice earns its percentage of its net total, rounded down to a cent.
+    and @allowance_earned.units - was.allowance_earned.units
+      == lines.sum(line => line.net_cents()) * allowance.units / 1_000_000
 }
 
-pub spec fn is_lot_for(added: Lot, invoice: InvoiceId, line: Line) -> Bool {
-  added.invoice == invoice and added.bought == line.copies and added.paid.units == line.net_cents()
+// Nothing has been bought since `was`, and nothing that was bought has been lost or repriced.
+pub spec fn History.has_same_invoices(self, was: History) -> Bool {
+  @allowance_earned == was.allowance_earned and every design: Design {
+    @purchases(design) == was.purchases(design)
+      and @bought(design) == was.bought(design)
+      and @paid_cents(design) == was.paid_cents(design)
+  }
+}
+
+pub spec fn purchases_on(invoice: InvoiceId, lines: [Line], design: Design) -> [Purchase] {
+  lines
+    .filter(line => line.design == design)
+    .map(line => Purchase { invoice, copies: line.copies, cents: line.net_cents() })
 }
 
 pub spec fn copies_on(lines: [Line], design: Design) -> Int {
@@ -156,10 +193,7 @@ pub fn History.accept(edit self, request: Request) -> Count {
     @returns[at].answers(request) and was.has_price_of(@returns[at])
   }
 
-  claim @allowance_earned == was.allowance_earned
-  claim every design: Design {
-    @bought(design) == was.bought(design) and @paid_cents(design) == was.paid_cents(design)
-  }
+  claim @has_same_invoices(was)
 
   Request { season, report, design, kind, .. } = request
   budget: Amount? = if kind == :slow_seller { @allowance_left() } else { none }

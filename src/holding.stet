@@ -1,6 +1,6 @@
 // Chooses which of a shop's copies of one design come back.
 import ./entries { Copies, InvoiceId }
-import ./lot { Count, Lot }
+import ./lot { Count, Lot, Purchase }
 import ./money { Amount }
 
 // Every purchase that a shop has made of one design, oldest first.
@@ -11,6 +11,7 @@ pub data Portion { invoice: InvoiceId, copies: Copies, value: Amount }
 
 pub fn Holding.new() -> Holding { Holding { lots: [] } }
 
+pub spec fn Holding.purchases(self) -> [Purchase] { @lots.map(lot => lot.purchase()) }
 pub spec fn Holding.bought(self) -> Int { @lots.sum(lot => lot.bought) }
 pub spec fn Holding.returned(self) -> Int { @lots.sum(lot => lot.returned) }
 pub spec fn Holding.paid_cents(self) -> Int { @lots.sum(lot => lot.paid.units) }
@@ -37,6 +38,7 @@ pub fn Holding.take_back(edit self, wanted: Count, budget: Amount?) -> List<Port
   // The portions add up to what the lots gave, and the purchases stay as they were.
   claim @returned() == was.returned() + result.sum(portion => portion.copies)
   claim @credited_cents() == was.credited_cents() + result.sum(portion => portion.value.units)
+  claim @purchases() == was.purchases()
   claim @bought() == was.bought() and @paid_cents() == was.paid_cents()
   claim result.sum(portion => portion.copies) <= wanted
   claim if budget is some(limit) {
@@ -63,6 +65,7 @@ pub fn Holding.take_back(edit self, wanted: Count, budget: Amount?) -> List<Port
   var portions = List<Portion>(), missing: Count = wanted, spent: Amount = 0
   for at, edit lot in @lots {
     invariant @lots.size == was.lots.size
+    invariant @purchases() == was.purchases()
     invariant every done in 0..at { @lots[done].left() == 0 }
     invariant every later in at..@lots.size { @lots[later] == was.lots[later] }
     invariant missing == wanted - portions.sum(portion => portion.copies)
@@ -91,5 +94,7 @@ pub fn Holding.take_back(edit self, wanted: Count, budget: Amount?) -> List<Port
 }
 
 pub spec fn is_priced_by(portion: Portion, lot: Lot) -> Bool {
-  portion.invoice == lot.invoice and portion.value.units == lot.cents_for(portion.copies)
+  portion.invoice == lot.invoice
+    and portion.value.units == lot.cents_for(portion.copies)
+    and lot.purchase().has_share(portion.copies, portion.value.units)
 }

@@ -22,6 +22,19 @@ pub type Lot {
   // A shop that returns every copy gets back every cent.
   claim if @returned == @bought { @credited == @paid }
 
+// What an invoice line says, which no return changes.
+pub spec data Purchase { invoice: InvoiceId, copies: Int, cents: Int }
+
+pub spec fn Lot.purchase(self) -> Purchase {
+  Purchase { invoice: @invoice, copies: @bought, cents: @paid.units }
+}
+
+// Whether some of the line's copies are worth `cents`, at its net price and to less than a cent.
+// So free copies are worth nothing, and a price that divides evenly is exact.
+pub spec fn Purchase.has_share(self, copies: Int, cents: Int) -> Bool {
+  copies <= @copies and (cents - 1) * @copies < @cents * copies < (cents + 1) * @copies
+}
+
 pub fn Lot.new(invoice: InvoiceId, bought: Copies, paid: Amount) -> Lot {
   Lot { invoice, bought, paid }
 }
@@ -60,6 +73,7 @@ pub fn Lot.most_within(self, wanted: Count, budget: Amount) -> Count {
 pub fn Lot.take_back(edit self, copies: Count) -> Amount {
   require copies <= @left()
   claim result.units == (old self).cents_for(copies)
+  claim @purchase().has_share(copies, result.units)
   claim @returned == old @returned + copies and @credited == old @credited + result
   claim result.units + @cents_for(1) == (old self).cents_for(copies + 1)
   claim @invoice == old @invoice and @bought == old @bought and @paid == old @paid
