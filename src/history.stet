@@ -29,6 +29,8 @@ pub type History {
   total_bought: Count = 0,
   total_paid: Amount = 0,
 }
+  claim @total_bought == @holdings.values().sum(owned => owned.bought())
+  claim @total_paid.units == @holdings.values().sum(owned => owned.paid_cents())
   // The returns that statements list agree with the lots that they came from.
   claim every design: Design {
     @returned(design) == (@holdings.get(design)?.returned() else 0)
@@ -92,6 +94,7 @@ pub fn History.has_bought(self, design: Design) -> Bool { @holdings.has(design) 
 pub fn History.allowance_left(self) -> Amount { @allowance_earned - @allowance_used }
 
 pub fn History.add_invoice(edit self, invoice: InvoiceId, lines: [Line], allowance: Percent) {
+  claim fails == (old self).has_no_room_for(lines)
   claim if fails {
     identical(self, old self)
   } else {
@@ -122,9 +125,33 @@ pub fn History.add_invoice(edit self, invoice: InvoiceId, lines: [Line], allowan
       @paid_cents(design) == (old self).paid_cents(design) + cents_on(lines[..at], design)
     }
 
+    invariant @holdings.values().sum(owned => owned.bought())
+      == old @total_bought + lines[..at].sum(each => each.copies)
+    invariant @holdings.values().sum(owned => owned.paid_cents())
+      == old @total_paid.units + lines[..at].sum(each => each.net_cents())
+
     paid = line.net() else panic("a line fits if the total does")
     @holdings.get_or_insert(line.design, Holding()).add(invoice, line.copies, paid)
+    proof one_more_line(invoice, lines, at)
   }
+}
+
+proof fn one_more_line(invoice: InvoiceId, lines: [Line], at: Int) {
+  require 0 <= at < lines.size
+
+  spec added = Purchase { invoice, copies: lines[at].copies, cents: lines[at].net_cents() }
+
+  claim every design: Design {
+    purchases_on(invoice, lines[..at + 1], design)
+      == purchases_on(invoice, lines[..at], design)
+        + if lines[at].design == design { [added] } else { [] }
+  }
+}
+
+pub spec fn History.has_no_room_for(self, lines: [Line]) -> Bool {
+  lines.any(line => line.is_too_large())
+    or @total_paid.units + lines.sum(line => line.net_cents()) > Int.max_value()
+    or @total_bought + lines.sum(line => line.copies) > Int.max_value()
 }
 
 pub spec fn History.has_added(

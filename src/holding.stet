@@ -26,6 +26,7 @@ pub fn Holding.left(self) -> Count {
 
 pub fn Holding.add(edit self, invoice: InvoiceId, copies: Copies, paid: Amount) {
   claim @lots == old @lots + [Lot(invoice, copies, paid)]
+  claim @purchases() == (old self).purchases() + [Purchase { invoice, copies, cents: paid.units }]
 
   @lots.push(Lot(invoice, copies, paid))
 }
