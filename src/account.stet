@@ -5,11 +5,11 @@ import ./history { History, Request }
 import ./money { Percent }
 import ./orders { Orders }
 import ./rejection { Rejection }
-import ./statement { Reason, Refusal, Statement }
+import ./statement { Cause, Reason, Refusal, Statement, refusals_on }
 
 pub type Account {
   pub readonly shop: ShopId,
-  allowance: Percent,
+  pub readonly allowance: Percent,
   pub readonly past: History,
   pub readonly on_order: Orders,
   invoices: Set<InvoiceId> = Set(),
@@ -17,6 +17,7 @@ pub type Account {
   // The latest statement for each season in which the shop has reported.
   pub readonly statements: Map<SeasonId, Statement> = Map(),
 }
+  claim every season, latest in @statements { latest.shop == @shop and latest.season == season }
   // Each return is on its own season's latest statement, and on no other's.
   claim every item in @past.returns { @statements.has(item.season) }
   claim every season, latest in @statements {
@@ -34,22 +35,31 @@ pub fn Account.new(shop: ShopId, allowance: Percent) -> Account {
 pub fn Account.set_allowance(edit self, allowance: Percent) { @allowance = allowance }
 
 pub fn Account.add_invoice(edit self, invoice: Invoice) {
-  claim if fails { identical(self, old self) }
-  claim @past.returns == old @past.returns
+  claim fails == (old self).rejects_invoice(invoice)
+  claim if fails { identical(self, old self) } else { @has_added(old self, invoice) }
 
   if @invoices.has(invoice.id) { fail Rejection.repeated_invoice(invoice.id) }
   @past.add_invoice(invoice.id, invoice.lines, @allowance)
   _ = @invoices.add(invoice.id)
 }
 
-pub fn Account.settle(edit self, report: Report, designs: Catalog) -> Statement {
-  claim fails == (old @reports).has(report.id)
-  claim if fails { identical(self, old self) }
-  claim if succeeds {
-    @statements.get(report.season) == result
-      and result.follows((old @statements).get(report.season))
-  }
+pub spec fn Account.rejects_invoice(self, invoice: Invoice) -> Bool {
+  @invoices.has(invoice.id) or @past.has_no_room_for(invoice.lines)
+}
 
+// The invoice's lines have been added once, at the shop's percentage, and its id is used up.
+pub spec fn Account.has_added(self, was: Account, invoice: Invoice) -> Bool {
+  @past.has_added(was.past, invoice.id, invoice.lines, was.allowance)
+    and every id: InvoiceId {
+      @invoices.has(id) == (id == invoice.id or was.invoices.has(id))
+    }
+    and identical(self, Account { ..was, past: @past, invoices: @invoices })
+}
+
+pub fn Account.settle(edit self, report: Report, designs: Catalog) -> Statement {
+  claim fails == (old self).rejects_report(report)
+  claim if fails { identical(self, old self) } else { @has_settled(old self, report, designs) }
+  claim if succeeds { @statements.get(report.season) == result }
   claim if (old @past).treats_as_misprints(designs.withdrawn) {
     @past.treats_as_misprints(designs.withdrawn)
   }
@@ -65,19 +75,51 @@ pub fn Account.settle(edit self, report: Report, designs: Catalog) -> Statement 
   issued
 }
 
+pub spec fn Account.rejects_report(self, report: Report) -> Bool { @reports.has(report.id) }
+
+// The report's lines have been answered once, on a new statement, and its id is used up.
+pub spec fn Account.has_settled(self, was: Account, report: Report, designs: Catalog) -> Bool {
+  earlier = refusals_on(was.statements.get(report.season))
+  refused = refusals_on(@statements.get(report.season))
+  @has_reissued(was, report.season, :report(report.id))
+    and @has_kept_other_statements(was, report.season)
+    and earlier.is_prefix_of(refused)
+    and is_answered(report, designs, was.past, @past, refused[earlier.size..])
+    and every id: ReportId { @reports.has(id) == (id == report.id or was.reports.has(id)) }
+    and identical(self, Account { ..was, past: @past, reports: @reports, statements: @statements })
+}
+
+// The season has its next statement, which names its own cause and today's allowance.
+pub spec fn Account.has_reissued(self, was: Account, season: SeasonId, cause: Cause) -> Bool {
+  @statements.get(season) is some(issued)
+    and issued.follows(was.statements.get(season))
+    and issued.cause == cause
+    and issued.allowance_left.units == @past.allowance_earned.units - @past.allowance_used.units
+}
+
+// The same, for an entry that can't change which copies were refused.
+pub spec fn Account.has_corrected(self, was: Account, season: SeasonId, cause: Cause) -> Bool {
+  @has_reissued(was, season, cause)
+    and refusals_on(@statements.get(season)) == refusals_on(was.statements.get(season))
+}
+
+spec fn Account.has_kept_other_statements(self, was: Account, season: SeasonId) -> Bool {
+  every other: SeasonId {
+    other == season or @statements.get(other) == was.statements.get(other)
+  }
+}
+
 // Returns a corrected statement, if the season has one that this order puts out of date.
 pub fn Account.put_order(edit self, order: Order, designs: Catalog) -> Statement? {
-  claim if fails { identical(self, old self) }
-  claim identical(@past, old @past)
+  claim fails == (old @on_order).rejects(order, designs)
+  claim if fails { identical(self, old self) } else { @has_put(old self, order, designs) }
 
   // No statement changes unless the caller is given its correction.
   claim if succeeds {
-    every season: SeasonId {
-      if season == order.season and result is some(issued) {
-        @statements.get(season) == issued and issued.follows((old @statements).get(season))
-      } else {
-        @statements.get(season) == (old @statements).get(season)
-      }
+    if (old self).is_outdated_by(order, designs) {
+      result == @statements.get(order.season)
+    } else {
+      result is none
     }
   }
 
@@ -89,6 +131,23 @@ pub fn Account.put_order(edit self, order: Order, designs: Catalog) -> Statement
   issued = Statement.issue(@shop, season, :order(order.id), previous, @past, ordered, [])
   @statements[season] = issued
   issued
+}
+
+pub spec fn Account.is_outdated_by(self, order: Order, designs: Catalog) -> Bool {
+  @statements.has(order.season)
+    and @on_order.cents_with(order, designs) != @on_order.cents_for(order.season)
+}
+
+// The order counts once, and its season's statement has been corrected if the total changed.
+pub spec fn Account.has_put(self, was: Account, order: Order, designs: Catalog) -> Bool {
+  @on_order.has_put(was.on_order, order, designs)
+    and (if was.is_outdated_by(order, designs) {
+      @has_corrected(was, order.season, :order(order.id))
+    } else {
+      @statements.get(order.season) == was.statements.get(order.season)
+    })
+    and @has_kept_other_statements(was, order.season)
+    and identical(self, Account { ..was, on_order: @on_order, statements: @statements })
 }
 
 // Treats earlier returns of a design as misprints, and corrects the statements that they're on.
@@ -133,21 +192,32 @@ pub fn Account.withdraw(edit self, design: Design) -> List<Statement> {
 
 // Accepts what it can of each line, in the shop's own order, and returns the rest.
 fn accept_report(edit past: History, report: Report, designs: Catalog) -> List<Refusal> {
-  spec earlier = old past.returns
-
-  claim earlier.is_prefix_of(past.returns)
-  claim every item in past.returns[earlier.size..] {
-    item.season == report.season and item.kind == designs.kind(item.design)
-  }
-
-  // Every reported copy is either accepted or refused.
-  claim every design: Design {
-    past.returned(design) - (old past).returned(design) + refused_copies(result, design)
-      == reported_copies(report.lines, design)
-  }
+  claim is_answered(report, designs, old past, past, result)
 
   var refused = List<Refusal>()
-  for line in report.lines {
+  for at, line in report.lines {
+    invariant past.has_same_invoices(old past)
+    invariant (old past).returns.is_prefix_of(past.returns)
+    invariant every item in past.returns[(old past).returns.size..] {
+      item.season == report.season
+        and item.report == report.id
+        and item.kind == designs.kind(item.design)
+    }
+
+    invariant every refusal in refused { refusal.report == report.id }
+    invariant every design: Design {
+      past.returned(design) - (old past).returned(design) + refused_copies(refused, design)
+        == reported_copies(report.lines[..at], design)
+    }
+
+    invariant every design: Design {
+      designs.kind(design) == :slow_seller
+        or past.returned(design) == min(
+          (old past).returned(design) + reported_copies(report.lines[..at], design),
+          past.bought(design),
+        )
+    }
+
     request = Request {
       season: report.season,
       report: report.id,
@@ -166,7 +236,39 @@ fn accept_report(edit past: History, report: Report, designs: Catalog) -> List<R
   refused
 }
 
+spec fn is_answered(
+  report: Report,
+  designs: Catalog,
+  was: History,
+  now: History,
+  refused: [Refusal],
+) -> Bool {
+  now.has_same_invoices(was)
+    and was.returns.is_prefix_of(now.returns)
+    and every item in now.returns[was.returns.size..] {
+      item.season == report.season
+        and item.report == report.id
+        and item.kind == designs.kind(item.design)
+    }
+    and every refusal in refused { refusal.report == report.id }
+    // Every reported copy is either accepted or refused.
+    and every design: Design {
+      now.returned(design) - was.returned(design) + refused_copies(refused, design)
+        == reported_copies(report.lines, design)
+    }
+    // Unless it's a slow seller, a copy is only refused if the shop has no more to return.
+    and every design: Design {
+      designs.kind(design) == :slow_seller
+        or now.returned(design)
+          == min(was.returned(design) + reported_copies(report.lines, design), was.bought(design))
+    }
+}
+
 fn refuse(edit refused: List<Refusal>, request: Request, copies: Int, reason: Reason) {
+  claim every refusal in refused {
+    (old refused).has(refusal) or refusal.report == request.report
+  }
+
   claim every design: Design {
     refused_copies(refused, design) - refused_copies(old refused, design)
       == if design == request.design { copies } else { 0 }

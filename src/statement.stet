@@ -85,7 +85,9 @@ pub fn Statement.issue(
 ) -> Statement {
   claim result.shop == shop and result.season == season and result.totals.ordered == ordered
   claim result.accepted == past.returns.filter(item => item.season == season)
-  claim result.follows(previous)
+  claim result.follows(previous) and result.cause == cause
+  claim result.allowance_left.units == past.allowance_earned.units - past.allowance_used.units
+  claim result.refused == refusals_on(previous) + newly_refused
 
   accepted = past.returns.filter(item => item.season == season)
   totals = Totals(accepted, ordered)
@@ -106,6 +108,10 @@ pub fn Statement.issue(
     change: totals.credit - previous_credit,
     allowance_left: past.allowance_left(),
   }
+}
+
+pub spec fn refusals_on(issued: read Statement?) -> [Refusal] {
+  if issued is some(sent) { sent.refused } else { [] }
 }
 
 // Since each statement starts from the last one's credit, their changes add up to the latest
