@@ -5,7 +5,7 @@ import ./history { History, Request }
 import ./money { Percent }
 import ./orders { Orders }
 import ./rejection { Rejection }
-import ./statement { Cause, Reason, Refusal, Statement, refusals_on }
+import ./statement { Cause, Reason, Refusal, Statement, if_changed, refusals_on }
 
 pub type Account {
   pub readonly shop: ShopId,
@@ -152,12 +152,13 @@ pub spec fn Account.has_put(self, was: Account, order: Order, designs: Catalog) 
 
 // Treats earlier returns of a design as misprints, and corrects the statements that they're on.
 pub fn Account.withdraw(edit self, design: Design) -> List<Statement> {
-  claim @past.returns == (old @past).returns.map(item => item.after_withdrawal(design))
+  claim @has_withdrawn(old self, design)
 
-  // No statement changes unless the caller is given its correction.
-  claim every season, latest in @statements {
-    (old @statements).get(season) == latest
-      or (result.has(latest) and latest.follows((old @statements).get(season)))
+  // The caller is given each correction once, and nothing else.
+  claim every issued in result { issued.shop == @shop }
+  claim every season: SeasonId {
+    result.filter(issued => issued.season == season)
+      == if_changed((old @statements).get(season), @statements.get(season))
   }
 
   @past.mark_misprinted(design)
@@ -173,8 +174,20 @@ pub fn Account.withdraw(edit self, design: Design) -> List<Statement> {
     }
 
     invariant every other, kept in @statements {
-      (old @statements).get(other) == kept
-        or (corrected.has(kept) and kept.follows((old @statements).get(other)))
+      if not _rest.has(other) and (old self).has_sound_copies(other, design) {
+        kept.follows((old @statements).get(other))
+          and kept.cause == :withdrawal(design)
+          and kept.allowance_left.units == @past.allowance_earned.units - @past.allowance_used.units
+          and kept.refused == refusals_on((old @statements).get(other))
+      } else {
+        (old @statements).get(other) == kept
+      }
+    }
+
+    invariant every issued in corrected { issued.shop == @shop }
+    invariant every other: SeasonId {
+      corrected.filter(issued => issued.season == other)
+        == if_changed((old @statements).get(other), @statements.get(other))
     }
 
     proof untouched_season_is_the_same((old @past).returns, season, design)
@@ -188,6 +201,26 @@ pub fn Account.withdraw(edit self, design: Design) -> List<Statement> {
   }
 
   corrected
+}
+
+// Whether the season's statement lists copies of a design that it doesn't yet count as misprints.
+spec fn Account.has_sound_copies(self, season: SeasonId, design: Design) -> Bool {
+  @statements.get(season) is some(latest)
+    and latest.accepted.any(item => item.design == design and item.kind != :misprint)
+}
+
+// The design's returns are now misprints, and just the statements that they're on are corrected.
+pub spec fn Account.has_withdrawn(self, was: Account, design: Design) -> Bool {
+  @past.returns == was.past.returns.map(item => item.after_withdrawal(design))
+    and @past.has_same_invoices(was.past)
+    and every season: SeasonId {
+      if was.has_sound_copies(season, design) {
+        @has_corrected(was, season, :withdrawal(design))
+      } else {
+        @statements.get(season) == was.statements.get(season)
+      }
+    }
+    and identical(self, Account { ..was, past: @past, statements: @statements })
 }
 
 // Accepts what it can of each line, in the shop's own order, and returns the rest.

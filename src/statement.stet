@@ -114,6 +114,11 @@ pub spec fn refusals_on(issued: read Statement?) -> [Refusal] {
   if issued is some(sent) { sent.refused } else { [] }
 }
 
+// What has to be sent to a shop whose latest statement was `was`, and is now `now`.
+pub spec fn if_changed(was: read Statement?, now: read Statement?) -> [Statement] {
+  if now is some(issued) and was != now { [issued] } else { [] }
+}
+
 // Since each statement starts from the last one's credit, their changes add up to the latest
 // credit.
 pub spec fn Statement.follows(self, previous: read Statement?) -> Bool {
