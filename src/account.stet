@@ -29,10 +29,34 @@ pub type Account {
   }
 
 pub fn Account.new(shop: ShopId, allowance: Percent) -> Account {
+  claim result.shop == shop and result.allowance == allowance and result.is_blank()
+
   Account { shop, allowance, past: History(), on_order: Orders() }
 }
 
-pub fn Account.set_allowance(edit self, allowance: Percent) { @allowance = allowance }
+pub spec fn Account.is_blank(self) -> Bool {
+  every design: Design {
+    @past.purchases(design).is_empty()
+      and @past.bought(design) == 0
+      and @past.paid_cents(design) == 0
+  }
+    and @past.returns.is_empty()
+    and @past.allowance_earned == 0
+    and @on_order.placed.is_empty()
+    and @invoices.is_empty()
+    and @reports.is_empty()
+    and @statements.is_empty()
+}
+
+pub fn Account.set_allowance(edit self, allowance: Percent) {
+  claim @has_set_allowance(old self, allowance)
+
+  @allowance = allowance
+}
+
+pub spec fn Account.has_set_allowance(self, was: Account, allowance: Percent) -> Bool {
+  identical(self, Account { ..was, allowance })
+}
 
 pub fn Account.add_invoice(edit self, invoice: Invoice) {
   claim fails == (old self).rejects_invoice(invoice)

@@ -9,6 +9,7 @@ import ./rejection { Rejection }
 import ./statement { Statement }
 
 pub type Ledger { designs: Catalog, accounts: Map<ShopId, Account> }
+  claim every shop, books in @accounts { books.shop == shop }
   // Every return of a withdrawn design counts as a misprint, whichever came first. No other does.
   claim every _, books in @accounts { books.past.treats_as_misprints(@designs.withdrawn) }
 
@@ -22,12 +23,20 @@ pub proof fn misprints_use_no_allowance(ledger: Ledger, shop: ShopId) {
   }
 }
 
-pub fn Ledger.new() -> Ledger { Ledger { designs: Catalog(), accounts: Map() } }
+pub fn Ledger.new() -> Ledger {
+  claim result.accounts.is_empty() and identical(result.designs, Catalog())
+
+  Ledger { designs: Catalog(), accounts: Map() }
+}
 
 // Records an entry, and returns the statements that it gives rise to.
 pub fn Ledger.record(edit self, entry: Entry) -> List<Statement> fails Rejection {
-  // An entry that's rejected changes nothing.
+  // An entry is only rejected for cause, and then it changes nothing.
+  claim fails == (old self).rejects(entry)
   claim if fails { identical(self, old self) }
+
+  // Any other entry is recorded once, in the account of the shop that it names.
+  claim if succeeds { @has_recorded(old self, entry) }
 
   // A design is withdrawn from the moment that its notice is recorded, and for good.
   claim every design: Design {
@@ -62,10 +71,61 @@ pub fn Ledger.record(edit self, entry: Entry) -> List<Statement> fails Rejection
   []
 }
 
-fn Ledger.withdraw(edit self, design: Design) -> List<Statement> {
-  claim every other: Design {
-    @designs.withdrawn.has(other) == (other == design or (old @designs).withdrawn.has(other))
+spec fn Ledger.rejects(self, entry: Entry) -> Bool {
+  match entry {
+    :shop(_) | :withdrawal(_) => false
+    :season(season) => @designs.rejects(season)
+    :invoice(invoice) => @accounts.get(invoice.shop)?.rejects_invoice(invoice) else true
+    :report(report) => not @designs.has_season(report.season)
+      or (@accounts.get(report.shop)?.rejects_report(report) else true)
+    :order(order) => not @designs.has_season(order.season)
+      or (@accounts.get(order.shop)?.on_order.rejects(order, @designs) else true)
   }
+}
+
+spec fn Ledger.has_recorded(self, was: Ledger, entry: Entry) -> Bool {
+  match entry {
+    :shop(shop) => @has_changed_only(was, shop.id)
+      and @accounts.get(shop.id) is some(books)
+      and if was.accounts.get(shop.id) is some(before) {
+        books.has_set_allowance(before, shop.allowance_percent)
+      } else {
+        books.is_blank() and books.allowance == shop.allowance_percent
+      }
+    :season(season) =>
+      @designs.has_announced(was.designs, season) and identical(@accounts, was.accounts)
+    :invoice(invoice) => @has_changed_only(was, invoice.shop)
+      and @accounts.get(invoice.shop) is some(books)
+      and was.accounts.get(invoice.shop) is some(before)
+      and books.has_added(before, invoice)
+    :report(report) => @has_changed_only(was, report.shop)
+      and @accounts.get(report.shop) is some(books)
+      and was.accounts.get(report.shop) is some(before)
+      and books.has_settled(before, report, @designs)
+    :order(order) => @has_changed_only(was, order.shop)
+      and @accounts.get(order.shop) is some(books)
+      and was.accounts.get(order.shop) is some(before)
+      and books.has_put(before, order, @designs)
+    :withdrawal(notice) => @has_withdrawn(was, notice.design)
+  }
+}
+
+spec fn Ledger.has_changed_only(self, was: Ledger, shop: ShopId) -> Bool {
+  identical(@designs, was.designs) and every other: ShopId {
+    other == shop or identical(@accounts.get(other), was.accounts.get(other))
+  }
+}
+
+spec fn Ledger.has_withdrawn(self, was: Ledger, design: Design) -> Bool {
+  @designs.has_withdrawn(was.designs, design)
+    and every shop: ShopId { @accounts.has(shop) == was.accounts.has(shop) }
+    and every shop, books in @accounts {
+      was.accounts.get(shop) is some(before) and books.has_withdrawn(before, design)
+    }
+}
+
+fn Ledger.withdraw(edit self, design: Design) -> List<Statement> {
+  claim @has_withdrawn(old self, design)
 
   @designs.withdraw(design)
   var corrected = List<Statement>()
@@ -76,6 +136,16 @@ fn Ledger.withdraw(edit self, design: Design) -> List<Statement> {
       } else {
         kept.past.treats_as_misprints(@designs.withdrawn)
       }
+    }
+
+    invariant every shop: ShopId { @accounts.has(shop) == (old @accounts).has(shop) }
+    invariant every shop, kept in @accounts {
+      (old @accounts).get(shop) is some(before)
+        and if _rest.has(shop) {
+          identical(kept, before)
+        } else {
+          kept.has_withdrawn(before, design)
+        }
     }
 
     corrected.append(books.withdraw(design))
