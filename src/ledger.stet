@@ -6,7 +6,8 @@ import ./entries { Design, Entry, SeasonId, ShopId }
 import ./lot { Count }
 import ./money { Amount }
 import ./rejection { Rejection }
-import ./statement { Statement }
+import ./statement { Statement, if_changed }
+import ./history
 
 pub type Ledger { designs: Catalog, accounts: Map<ShopId, Account> }
   claim every shop, books in @accounts { books.shop == shop }
@@ -37,6 +38,21 @@ pub fn Ledger.record(edit self, entry: Entry) -> List<Statement> fails Rejection
 
   // Any other entry is recorded once, in the account of the shop that it names.
   claim if succeeds { @has_recorded(old self, entry) }
+
+  // The caller is given each new statement once, and nothing else.
+  claim if succeeds { @has_sent(old self, result) }
+
+  // So a shop that posts each statement's change always has exactly the credit on its latest one.
+  claim if succeeds {
+    every shop: ShopId {
+      every season: SeasonId {
+        (old self).credit_cents(shop, season) + posted_cents(result, shop, season)
+          == @credit_cents(shop, season)
+      }
+    }
+  } by {
+    postings_follow_the_credit(old self, entry, self, result)
+  }
 
   // A design is withdrawn from the moment that its notice is recorded, and for good.
   claim every design: Design {
@@ -124,8 +140,33 @@ spec fn Ledger.has_withdrawn(self, was: Ledger, design: Design) -> Bool {
     }
 }
 
+spec fn Ledger.has_sent(self, was: Ledger, sent: [Statement]) -> Bool {
+  every shop: ShopId {
+    every season: SeasonId {
+      sent_to(sent, shop, season) == if_changed(was.latest(shop, season), @latest(shop, season))
+    }
+  }
+}
+
+spec fn posted_cents(sent: [Statement], shop: ShopId, season: SeasonId) -> Int {
+  sent_to(sent, shop, season).sum(issued => issued.change.units)
+}
+
+spec fn sent_to(sent: [Statement], shop: ShopId, season: SeasonId) -> [Statement] {
+  sent.filter(issued => issued.shop == shop and issued.season == season)
+}
+
+spec fn Ledger.latest(self, shop: ShopId, season: SeasonId) -> read Statement? {
+  if @accounts.get(shop) is some(books) { books.statements.get(season) } else { none }
+}
+
+spec fn Ledger.credit_cents(self, shop: ShopId, season: SeasonId) -> Int {
+  @latest(shop, season)?.totals.credit.units else 0
+}
+
 fn Ledger.withdraw(edit self, design: Design) -> List<Statement> {
   claim @has_withdrawn(old self, design)
+  claim @has_sent(old self, result)
 
   @designs.withdraw(design)
   var corrected = List<Statement>()
@@ -148,24 +189,77 @@ fn Ledger.withdraw(edit self, design: Design) -> List<Statement> {
         }
     }
 
-    corrected.append(books.withdraw(design))
+    invariant every shop: ShopId {
+      every season: SeasonId {
+        sent_to(corrected, shop, season) == if_changed(
+          (old self).latest(shop, season),
+          if @accounts.get(shop) is some(kept) { kept.statements.get(season) } else { none },
+        )
+      }
+    }
+
+    issued = books.withdraw(design)
+    proof sent_to_one_shop(corrected, issued, books.shop)
+    corrected.append(issued)
     prove books.past.treats_as_misprints(@designs.withdrawn)
   }
 
   corrected
 }
 
+proof fn postings_follow_the_credit(was: Ledger, entry: Entry, now: Ledger, sent: [Statement]) {
+  require now.has_recorded(was, entry) and now.has_sent(was, sent)
+  claim every shop: ShopId {
+    every season: SeasonId {
+      was.credit_cents(shop, season) + posted_cents(sent, shop, season)
+        == now.credit_cents(shop, season)
+    }
+  } by {
+    prove now.latest(shop, season) == was.latest(shop, season)
+      or (now.latest(shop, season) is some(issued) and issued.follows(was.latest(shop, season)))
+    prove sent_to(sent, shop, season)
+      == if_changed(was.latest(shop, season), now.latest(shop, season))
+  }
+}
+
+proof fn sent_to_one_shop(earlier: [Statement], added: [Statement], receiver: ShopId) {
+  require every issued in added { issued.shop == receiver }
+  claim every shop: ShopId {
+    every season: SeasonId {
+      sent_to(earlier + added, shop, season)
+        == sent_to(earlier, shop, season)
+          + if shop == receiver { added.filter(issued => issued.season == season) } else { [] }
+    }
+  }
+}
+
 // A shop's latest statement for a season, if it has reported in that season.
 pub fn Ledger.latest_statement(self, shop: ShopId, season: SeasonId) -> Statement? {
+  claim result == @latest(shop, season)
+
   (try @accounts.get(shop)).statements.get(season)
 }
 
 // What a shop can still get for slow sellers, or none if there's no such shop.
 pub fn Ledger.allowance_left(self, shop: ShopId) -> Amount? {
+  claim if @accounts.get(shop) is some(books) {
+    result is some(left)
+      and left.units
+        == books.past.allowance_earned.units - history.slow_seller_cents(books.past.returns)
+  } else {
+    result is none
+  }
+
   @accounts.get(shop)?.past.allowance_left()
 }
 
 // The copies of a design that a shop bought and hasn't returned, or none if there's no such shop.
 pub fn Ledger.copies_left(self, shop: ShopId, design: Design) -> Count? {
+  claim if @accounts.get(shop) is some(books) {
+    result is some(left) and left == books.past.bought(design) - books.past.returned(design)
+  } else {
+    result is none
+  }
+
   @accounts.get(shop)?.past.left(design)
 }
