@@ -2,6 +2,7 @@
 import ./catalog { Catalog }
 import ./entries { Design, Invoice, InvoiceId, Leftover, Order, Report, ReportId, SeasonId, ShopId }
 import ./history { History, Request }
+import ./lot { Count }
 import ./money { Percent }
 import ./orders { Orders }
 import ./rejection { Rejection }
@@ -321,7 +322,7 @@ spec fn is_answered(
     }
 }
 
-fn refuse(edit refused: List<Refusal>, request: Request, copies: Int, reason: Reason) {
+fn refuse(edit refused: List<Refusal>, request: Request, copies: Count, reason: Reason) {
   claim every refusal in refused {
     (old refused).has(refusal) or refusal.report == request.report
   }

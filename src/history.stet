@@ -31,6 +31,9 @@ pub type History {
 }
   claim @total_bought == @holdings.values().sum(owned => owned.bought())
   claim @total_paid.units == @holdings.values().sum(owned => owned.paid_cents())
+  claim @allowance_earned <= @total_paid
+  claim @returns.sum(item => item.value.units)
+    == @holdings.values().sum(owned => owned.credited_cents())
   // The returns that statements list agree with the lots that they came from.
   claim every design: Design {
     @returned(design) == (@holdings.get(design)?.returned() else 0)
@@ -82,6 +85,22 @@ pub proof fn never_more_than_was_bought(history: History, design: Design) {
   claim history.credited_cents(design) <= history.paid_cents(design)
 }
 
+pub proof fn all_credit_fits(history: History) {
+  claim history.returns.sum(item => item.value.units) <= Int.max_value()
+
+  prove every owned in history.holdings.values() { owned.credited_cents() <= owned.paid_cents() }
+
+  sum_le(history.holdings.values(), owned => owned.credited_cents(), owned => owned.paid_cents())
+}
+
+proof fn one_holding_is_within_all(holdings: Map<Design, Holding>, design: Design) {
+  claim (holdings.get(design)?.bought() else 0) <= holdings.values().sum(owned => owned.bought())
+  claim (holdings.get(design)?.paid_cents() else 0)
+    <= holdings.values().sum(owned => owned.paid_cents())
+
+  prove every owned in holdings.values() { owned.bought() >= 0 and owned.paid_cents() >= 0 }
+}
+
 // The copies of a design that the shop bought and hasn't returned.
 pub fn History.left(self, design: Design) -> Count {
   claim result == @bought(design) - @returned(design)
@@ -108,6 +127,8 @@ pub fn History.add_invoice(edit self, invoice: InvoiceId, lines: [Line], allowan
     total_bought = total_bought.checked_add(line.copies) else fail Rejection.too_large
   }
 
+  prove total_bought == @total_bought + lines.sum(line => line.copies)
+  prove @allowance_earned.units + net.units <= total_paid.units
   @total_paid = total_paid
   @total_bought = total_bought
   @allowance_earned += money.percent_of(net, allowance)
@@ -130,7 +151,11 @@ pub fn History.add_invoice(edit self, invoice: InvoiceId, lines: [Line], allowan
     invariant @holdings.values().sum(owned => owned.paid_cents())
       == old @total_paid.units + lines[..at].sum(each => each.net_cents())
 
-    paid = line.net() else panic("a line fits if the total does")
+    paid = line.net() else never  // A line fits if the total does.
+    proof one_holding_is_within_all(@holdings, line.design)
+    prove lines[..at].sum(each => each.copies) + line.copies <= lines.sum(each => each.copies)
+    prove lines[..at].sum(each => each.net_cents()) + paid.units
+      <= lines.sum(each => each.net_cents())
     @holdings.get_or_insert(line.design, Holding()).add(invoice, line.copies, paid)
     proof one_more_line(invoice, lines, at)
   }
@@ -238,7 +263,9 @@ pub fn History.accept(edit self, request: Request) -> Count {
   }))
 
   if kind == :slow_seller { @allowance_used += portions.sum(portion => portion.value) }
-  portions.sum(portion => portion.copies)
+  var accepted: Count = 0
+  for portion in portions { accepted += portion.copies }
+  accepted
 }
 
 pub spec fn Return.answers(self, request: Request) -> Bool {

@@ -5,6 +5,7 @@ import ./money { Amount }
 
 // Every purchase that a shop has made of one design, oldest first.
 pub type Holding { pub readonly lots: List<Lot> }
+  claim @bought() <= Int.max_value() and @paid_cents() <= Int.max_value()
 
 // The copies that a return took from one lot, and their value.
 pub data Portion { invoice: InvoiceId, copies: Copies, value: Amount }
@@ -21,10 +22,14 @@ pub spec fn Holding.credited_cents(self) -> Int { @lots.sum(lot => lot.credited.
 pub fn Holding.left(self) -> Count {
   claim result == @bought() - @returned()
 
-  @lots.sum(lot => lot.left())
+  var left: Count = 0
+  for lot in @lots { left += lot.left() }
+  left
 }
 
 pub fn Holding.add(edit self, invoice: InvoiceId, copies: Copies, paid: Amount) {
+  proved require @bought() + copies <= Int.max_value()
+    and @paid_cents() + paid.units <= Int.max_value()
   claim @lots == old @lots + [Lot(invoice, copies, paid)]
   claim @purchases() == (old self).purchases() + [Purchase { invoice, copies, cents: paid.units }]
 
@@ -73,6 +78,8 @@ pub fn Holding.take_back(edit self, wanted: Count, budget: Amount?) -> List<Port
     invariant spent.units == portions.sum(portion => portion.value.units)
     invariant if budget is some(limit) { spent <= limit }
     invariant @returned() == was.returned() + wanted - missing and @bought() == was.bought()
+    invariant @credited_cents() == was.credited_cents() + spent.units
+      and @paid_cents() == was.paid_cents()
     invariant every portion in portions { was.lots.any(each => is_priced_by(portion, each)) }
 
     offered = min(missing, lot.left())
@@ -82,6 +89,7 @@ pub fn Holding.take_back(edit self, wanted: Count, budget: Amount?) -> List<Port
       portions.push(Portion { invoice: lot.invoice, copies, value })
       prove is_priced_by(portions[portions.size - 1], was.lots[at])
       missing -= copies
+      prove spent.units + value.units <= @credited_cents() <= @paid_cents()
       spent += value
     }
 

@@ -44,6 +44,7 @@ pub fn Lot.left(self) -> Count { @bought - @returned }
 // What the next `copies` copies would earn.
 pub fn Lot.value_of(self, copies: Count) -> Amount {
   require copies <= @left()
+  claim never panics
   claim result.units == @cents_for(copies)
 
   total =
@@ -58,6 +59,7 @@ pub spec fn Lot.cents_for(self, copies: Int) -> Int {
 // The most copies, up to `wanted`, whose value is within the budget.
 pub fn Lot.most_within(self, wanted: Count, budget: Amount) -> Count {
   require wanted <= @left()
+  claim never panics
   claim result <= wanted and @cents_for(result) <= budget.units
   claim result == wanted or @cents_for(result + 1) > budget.units
 

@@ -1,6 +1,9 @@
 // pattern-credits [--json] [JOURNAL]
 //
 // Records a journal's entries in a new ledger, and prints the statements that they give rise to.
+
+must only panic explicitly
+
 import cli
 import io
 import json

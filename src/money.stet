@@ -11,6 +11,7 @@ const whole = 1_000_000
 
 // Takes a discount off an amount. What's left is rounded to the nearest cent, with halves going up.
 pub fn discounted(amount: Amount, discount: Percent) -> Amount {
+  claim never panics
   claim result.units == (amount.units * (1_000_000 - discount.units) + 500_000) / 1_000_000
   claim result <= amount
 
@@ -20,6 +21,7 @@ pub fn discounted(amount: Amount, discount: Percent) -> Amount {
 
 // A percentage of an amount, rounded down to a cent.
 pub fn percent_of(amount: Amount, percent: Percent) -> Amount {
+  claim never panics
   claim result.units == amount.units * percent.units / 1_000_000
   claim result <= amount
 

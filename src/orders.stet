@@ -8,6 +8,7 @@ import ./rejection { Rejection }
 pub data Placed { season: SeasonId, new_designs: Amount }
 
 pub type Orders { pub readonly placed: Map<OrderId, Placed> }
+  claim every season: SeasonId { @cents_for(season) <= Int.max_value() }
 
 pub fn Orders.new() -> Orders { Orders { placed: Map() } }
 

@@ -65,9 +65,15 @@ pub proof fn neither_side_is_cheated(statement: Statement) {
 }
 
 fn Totals.new(items: [Return], ordered: Amount) -> Totals {
+  proved require items.sum(item => item.value.units) <= Int.max_value()
   claim result.are_right_for(items) and result.ordered == ordered
 
   accepted = items.sum(item => item.value)
+  prove every n in 0..=items.size {
+    items[..n].sum(item => if item.kind == :exchange { item.value.units } else { 0 })
+      <= accepted.units
+  }
+
   needs_order = items.sum(item => if item.kind == :exchange { item.value } else { 0 })
   held: Amount = if needs_order > ordered { needs_order - ordered } else { 0 }
   Totals { accepted, needs_order, ordered, held, credit: accepted - held }
@@ -90,12 +96,13 @@ pub fn Statement.issue(
   claim result.refused == refusals_on(previous) + newly_refused
 
   accepted = past.returns.filter(item => item.season == season)
+  proof history.all_credit_fits(past)
   totals = Totals(accepted, ordered)
   previous_credit: Amount = previous?.totals.credit else 0
   Statement {
     shop,
     season,
-    number: (previous?.number else 0) + 1,
+    number: (previous?.number else 0).checked_add(1) else panic("no journal has 2^63 entries"),
     cause,
     accepted,
     refused: if previous is some(earlier) {
