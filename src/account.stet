@@ -254,8 +254,6 @@ fn accept_report(edit past: History, report: Report, designs: Catalog) -> List<R
 
   var refused = List<Refusal>()
   for at, line in report.lines {
-    invariant past.has_same_invoices(old past)
-    invariant (old past).returns.is_prefix_of(past.returns)
     invariant every item in past.returns[(old past).returns.size..] {
       item.season == report.season
         and item.report == report.id

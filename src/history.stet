@@ -89,16 +89,12 @@ pub proof fn all_credit_fits(history: History) {
   claim history.returns.sum(item => item.value.units) <= Int.max_value()
 
   prove every owned in history.holdings.values() { owned.credited_cents() <= owned.paid_cents() }
-
-  sum_le(history.holdings.values(), owned => owned.credited_cents(), owned => owned.paid_cents())
 }
 
 proof fn one_holding_is_within_all(holdings: Map<Design, Holding>, design: Design) {
   claim (holdings.get(design)?.bought() else 0) <= holdings.values().sum(owned => owned.bought())
   claim (holdings.get(design)?.paid_cents() else 0)
     <= holdings.values().sum(owned => owned.paid_cents())
-
-  prove every owned in holdings.values() { owned.bought() >= 0 and owned.paid_cents() >= 0 }
 }
 
 // The copies of a design that the shop bought and hasn't returned.

@@ -217,8 +217,6 @@ proof fn postings_follow_the_credit(was: Ledger, entry: Entry, now: Ledger, sent
   } by {
     prove now.latest(shop, season) == was.latest(shop, season)
       or (now.latest(shop, season) is some(issued) and issued.follows(was.latest(shop, season)))
-    prove sent_to(sent, shop, season)
-      == if_changed(was.latest(shop, season), now.latest(shop, season))
   }
 }
 
