@@ -26,7 +26,8 @@ SPEC.md is silent on these. Each has the answer that the program gives today.
 5. Credit that needs a matching order is held until new designs of that value are on order.
 6. The credit on a shop's latest statement is never out of date: when an order shrinks, a corrected
    statement takes back exactly the credit that's no longer matched.
-7. An entry that's rejected changes nothing.
+7. An entry that's rejected changes nothing. Any other is recorded once, and each statement that it
+   gives rise to is handed back once.
 
 ## Other rules
 - A line's discount is taken off its total, which is rounded to the nearest cent, with halves going
@@ -43,6 +44,10 @@ SPEC.md is silent on these. Each has the answer that the program gives today.
 - A copy that was accepted as a slow seller stays one if its design is retired later.
 - A withdrawal is permanent, covers every copy and overrides a retirement. So a corrected reprint
   needs a new design name.
+- A withdrawal corrects shops in the order that they opened, and each shop's seasons in the order of
+  their first reports. Withdrawing a design again does nothing.
+- A statement shows the allowance that was left when it was issued. A change in the allowance alone
+  doesn't lead to a new one.
 - A design that's new in a season counts toward that season's orders even if it's later retired or
   withdrawn. An order's other lines count for nothing.
 - An order adds no copies and no allowance until it's invoiced.

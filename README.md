@@ -75,7 +75,7 @@ A season, an invoice or a report whose id has been used is rejected.
 A statement covers all of one shop's returns in one season, and replaces the one before it. So post
 only its `change`, and only once for each shop, season and `number`. After a season's first report,
 there's a new one for each further report, each change in the value of new designs on order, and
-each withdrawal of a design that was accepted.
+the first withdrawal of each design that was accepted.
 
 The exit code is 1 for a bad entry, 2 for bad arguments or unreadable input, and 3 for lost output.
 A bad entry is named by its line, and then no statements are printed. For that, the output is held
@@ -94,23 +94,53 @@ program to start from:
 
 ## What's proved
 
-- Over all seasons, a shop is never credited for more copies of a design than it bought, or with
-  more money than it paid for them. Every reported copy is either accepted or refused.
-- Accepted copies earn their share of their own invoice line's net price, so free ones earn nothing.
+These hold for any entries given to `Ledger.record`, in any order. The claims start there, in
+[src/ledger.stet](src/ledger.stet).
+
+- An entry is rejected just when it names an unknown shop or season, repeats the id of a season, an
+  invoice or a report, moves an order to another season, lists a retired design or gives a design
+  conflicting terms, or is too large. A rejected entry changes nothing.
+- Any other invoice, report or order is recorded once, for the shop that it names and no other. Each
+  invoice line keeps its own net price, and the invoice earns the shop's percentage at that time.
+- Over all seasons, a shop is never credited for more copies of a design than its invoices list, or
+  with more money than it paid for them.
+- Every reported copy is either accepted, on its design's terms at that time, or refused. Unless
+  it's a slow seller, it's only refused if the shop has no more to return.
+- Accepted copies earn their share of the net price of a line for their design, on the invoice that
+  their row names, to less than a cent. So free ones earn nothing.
 - Every return of a withdrawn design counts as a misprint and uses no allowance, even if it came
-  before the withdrawal.
+  before the withdrawal. Nothing else changes an earlier return.
 - Slow sellers never earn more than the allowance that the shop's invoices have earned.
-- A shop's latest statement for a season lists exactly that season's returns. Its credit is their
-  value, less the exchange credit that the shop's current orders don't cover.
-- A corrected statement's change is the difference from the previous statement's credit.
-- An entry that's rejected changes nothing.
+- Only an order's latest version counts, and only its lines for the designs that its season
+  announced as new. Those still count once they're retired or withdrawn.
+- A shop's latest statement for a season lists exactly that season's returns and refused copies. Its
+  credit is the returns' value, less the exchange credit that the shop's current orders don't cover.
+- A statement is issued just when "The command" above says. It has the next number, and names its
+  own cause and the allowance that's left at that time.
+- `record` hands back each new statement once. So a shop that posts each `change` always has exactly
+  the credit on its latest statement.
+- `latest_statement`, `allowance_left` and `copies_left` give the current values.
+- No sum of money or copies overflows, and no index or amount is out of range, in the code in src/.
+
+The proofs stop at the library's edge: they start from an `Entry`, and end at a `Statement`. They
+take Stet's own libraries as given, and don't cover running out of memory. The library saves
+nothing, so they can't stop a caller from posting the statements of a second run again.
 
 ## What's only tested
 
-- That each entry reaches the right shop, with that shop's percentage and that season's list of new
-  designs; that slow sellers can use all of the allowance; and that `record` hands back every
-  statement, with its refused copies. These are compared with a model that follows single envelopes.
-- Which entries are rejected, and which reason a refused copy is given.
-- Reading a journal, printing statements as text or JSON, and the exit codes.
-- That nothing crashes. Totals that would overflow are rejected as they come in, and the sums after
-  that are checked at run time.
+A model that follows single envelopes predicts every field of every statement, and each rejection,
+over generated journals. It's the widest check of the first three here.
+
+- That slow sellers can use all of the allowance, line by line, and that a report takes the oldest
+  copies first. That's proved for one design and a given budget, but not for a whole report.
+- Which reason a rejected entry or a refused copy is given.
+- The order of a statement's rows, and of a withdrawal's corrections.
+- Reading a journal, printing statements as text or JSON, the exit codes, and that damaged input
+  doesn't crash the command.
+
+## What's checked at run time
+
+- Names, copies, prices and percentages are checked against their limits as a journal is read. A
+  caller of the library that builds one outside its limits gets a panic, unless it uses `of`, as in
+  `Design.of(text)`.
+- A statement's number, and the command's count of lines, would panic beyond 2^63 - 1.

@@ -85,6 +85,7 @@ pub proof fn never_more_than_was_bought(history: History, design: Design) {
   claim history.credited_cents(design) <= history.paid_cents(design)
 }
 
+// So a statement's totals can't overflow.
 pub proof fn all_credit_fits(history: History) {
   claim history.returns.sum(item => item.value.units) <= Int.max_value()
 

@@ -3,11 +3,11 @@
 import ./account { Account }
 import ./catalog { Catalog }
 import ./entries { Design, Entry, SeasonId, ShopId }
+import ./history
 import ./lot { Count }
 import ./money { Amount }
 import ./rejection { Rejection }
 import ./statement { Statement, if_changed }
-import ./history
 
 pub type Ledger { designs: Catalog, accounts: Map<ShopId, Account> }
   claim every shop, books in @accounts { books.shop == shop }
@@ -99,6 +99,7 @@ spec fn Ledger.rejects(self, entry: Entry) -> Bool {
   }
 }
 
+// What each kind of entry does. The details are in account.stet and catalog.stet.
 spec fn Ledger.has_recorded(self, was: Ledger, entry: Entry) -> Bool {
   match entry {
     :shop(shop) => @has_changed_only(was, shop.id)
