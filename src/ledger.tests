@@ -139,3 +139,32 @@ test "a slow seller stays one if its design is retired later" {
   expect issued.accepted.map(item => item.kind) == [:slow_seller, :exchange]
   expect issued.totals.credit == 8.00 and issued.totals.held == 12.00 and issued.allowance_left == 0
 }
+
+// Thimble ordered and bought ten copies of N when it was new, in the summer. The fall has retired
+// it for exchange, and the shop has ordered nothing since.
+fn retired_in_the_fall() -> Ledger {
+  var ledger = two_shops()
+  _ = ledger.record(:season(Season { id: "Summer", new: ["N"] }))
+  _ = ledger.record(summer_order(10))
+  lines: List<Line> = [Line { ..ten_copies, design: "N" }]
+  _ = ledger.record(:invoice(Invoice { id: "I-2", shop: "Thimble", lines }))
+  _ = ledger.record(:season(Season { id: "Fall", new: ["F"], exchange: ["N"] }))
+  ledger
+}
+
+fn report_of_n(id: entries.ReportId, season: SeasonId, copies: Int = 10) -> Entry {
+  :report(Report { id, shop: "Thimble", season, lines: [Leftover { design: "N", copies }] })
+}
+
+test "the order that bought a design doesn't count as its replacement" {
+  var ledger = retired_in_the_fall()
+  expect ledger.record(report_of_n("R-1", "Summer"))[0].totals.credit == 0
+}
+
+test "a report for an earlier season doesn't cost a shop its exchange" {
+  var ledger = retired_in_the_fall()
+  _ = ledger.record(report_of_n("R-1", "Spring"))
+  lines: List<Line> = [Line { ..ten_copies, design: "F" }]
+  _ = ledger.record(:order(Order { id: "P-2", shop: "Thimble", season: "Fall", lines }))
+  expect ledger.record(report_of_n("R-2", "Fall"))[0].totals.credit == 40.00
+}
