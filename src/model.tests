@@ -382,6 +382,18 @@ fn expect_postings_are_current(sent: [Sheet], model: Model, store: Store, term: 
     == returned.sum(back => back.envelope.cents) - held
 }
 
+// A replacement is a design that's new in the season that retires the old one, or in a later
+// season.
+fn expect_exchanges_follow_retirement(issued: Statement, model: Model) {
+  var retired = List<Design>()
+  for term, notice in model.notices {
+    retired.append(listed(notice, :exchange))
+    if term.id == issued.season { break }
+  }
+
+  expect issued.accepted.all(item => item.kind != :exchange or retired.has(item.design))
+}
+
 // Makes each move in a new ledger and in a new model, and compares the two after every one.
 fn expect_agreement(moves: [Move]) {
   var books = Ledger(), model = Model {}, sent = List<Sheet>(), steps = List<Step>()
@@ -399,6 +411,7 @@ fn expect_agreement(moves: [Move]) {
 
     expect if rejection is some(reason) { faults.has(reason) } else { faults.is_empty() }
     if faults.is_empty() { model.apply(steps[number], number) }
+    for sheet in issued { expect_exchanges_follow_retirement(sheet, model) }
     sent.append(issued.map(sheet_of))
     expect sent[before..] == model.sent[before..]
     for store in Store.all {
