@@ -16,6 +16,9 @@ SPEC.md is silent on these. Each has the answer that the program gives today.
 6. **Is there a deadline for a season's reports or orders?** No. Entries have no dates, and "past"
    means recorded earlier.
 7. **Does returning a new design shrink the order that it came on?** No. Only a revised order does.
+8. **What if a report names a season from before a design was retired for exchange?** Those copies
+   are refused, since that season's orders can't be their replacements, and the shop can report them
+   again under a later season. They could instead be taken as slow sellers, or moved to that season.
 
 ## Rules that always hold
 1. A shop is never credited for more copies than it bought and hasn't already returned.
@@ -23,7 +26,8 @@ SPEC.md is silent on these. Each has the answer that the program gives today.
    back more than it paid.
 3. Designs withdrawn for printing errors never use up a shop's allowance.
 4. A shop's slow sellers never earn more than the allowance from its past invoices.
-5. Credit that needs a matching order is held until new designs of that value are on order.
+5. Credit that needs a matching order is held until new designs of that value are on order, in the
+   season that retired the design or a later one.
 6. The credit on a shop's latest statement is never out of date: when an order shrinks, a corrected
    statement takes back exactly the credit that's no longer matched.
 7. An entry that's rejected changes nothing. Any other is recorded once, and each statement that it
@@ -40,7 +44,8 @@ SPEC.md is silent on these. Each has the answer that the program gives today.
 - Refused copies stay on the season's statements, and are never reconsidered. A shop can report them
   again.
 - A retired design keeps its terms in later seasons. Its credit is matched against the orders of the
-  season that the report names.
+  season that the report names. Seasons are in the order that they were announced.
+- A design that's retired outright, or withdrawn, can be reported under any season.
 - A copy that was accepted as a slow seller stays one if its design is retired later.
 - A withdrawal is permanent, covers every copy and overrides a retirement. So a corrected reprint
   needs a new design name.

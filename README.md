@@ -12,6 +12,9 @@ corrected statement. [NOTES.md](NOTES.md) has the choices that were made where t
 | retired for exchange | `exchange` | no | yes |
 | anything else | `slow_seller` | yes | no |
 
+A design that's retired for exchange has to be reported under the season that retired it, or a later
+one. Under an earlier season its copies are refused, and the shop can report them again.
+
 ## The command
 
     stet build
@@ -104,8 +107,11 @@ These hold for any entries given to `Ledger.record`, in any order. The claims st
   invoice line keeps its own net price, and the invoice earns the shop's percentage at that time.
 - Over all seasons, a shop is never credited for more copies of a design than its invoices list, or
   with more money than it paid for them.
-- Every reported copy is either accepted, on its design's terms at that time, or refused. Unless
-  it's a slow seller, it's only refused if the shop has no more to return.
+- Every reported copy is either accepted, on its design's terms at that time, or refused. It's only
+  refused if the shop has no more to return, if it's a slow seller, or if it's an exchange that's
+  reported under too early a season.
+- An exchange is never matched against the orders of a season from before its design was retired, or
+  against an order for that same design.
 - Accepted copies earn their share of the net price of a line for their design, on the invoice that
   their row names, to less than a cent. So free ones earn nothing.
 - Every return of a withdrawn design counts as a misprint and uses no allowance, even if it came

@@ -258,6 +258,7 @@ fn accept_report(edit past: History, report: Report, designs: Catalog) -> List<R
       item.season == report.season
         and item.report == report.id
         and item.kind == designs.kind(item.design)
+        and (item.kind != :exchange or designs.can_exchange(item.season, item.design))
     }
 
     invariant every refusal in refused { refusal.report == report.id }
@@ -268,6 +269,7 @@ fn accept_report(edit past: History, report: Report, designs: Catalog) -> List<R
 
     invariant every design: Design {
       designs.kind(design) == :slow_seller
+        or (designs.kind(design) == :exchange and not designs.can_exchange(report.season, design))
         or past.returned(design) == min(
           (old past).returned(design) + reported_copies(report.lines[..at], design),
           past.bought(design),
@@ -283,9 +285,11 @@ fn accept_report(edit past: History, report: Report, designs: Catalog) -> List<R
     }
 
     returnable = min(line.copies, past.left(line.design))
-    accepted = past.accept(request)
+    is_too_early = designs.is_too_early(report.season, line.design)
+    accepted = if is_too_early { 0 } else { past.accept(request) }
+    obstacle: Reason = if is_too_early { :retired_later } else { :over_allowance }
     shortage: Reason = if past.has_bought(line.design) { :none_left } else { :never_bought }
-    refuse(edit refused, request, returnable - accepted, :over_allowance)
+    refuse(edit refused, request, returnable - accepted, obstacle)
     refuse(edit refused, request, line.copies - returnable, shortage)
   }
 
@@ -305,6 +309,7 @@ spec fn is_answered(
       item.season == report.season
         and item.report == report.id
         and item.kind == designs.kind(item.design)
+        and (item.kind != :exchange or designs.can_exchange(item.season, item.design))
     }
     and every refusal in refused { refusal.report == report.id }
     // Every reported copy is either accepted or refused.
@@ -312,9 +317,11 @@ spec fn is_answered(
       now.returned(design) - was.returned(design) + refused_copies(refused, design)
         == reported_copies(report.lines, design)
     }
-    // Unless it's a slow seller, a copy is only refused if the shop has no more to return.
+    // Unless it's a slow seller, or an exchange in too early a season, a copy is only refused if
+    // the shop has no more to return.
     and every design: Design {
       designs.kind(design) == :slow_seller
+        or (designs.kind(design) == :exchange and not designs.can_exchange(report.season, design))
         or now.returned(design)
           == min(was.returned(design) + reported_copies(report.lines, design), was.bought(design))
     }

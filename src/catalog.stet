@@ -10,12 +10,22 @@ pub table Kind | label: Str {
   slow_seller  | "slow seller"  // It's still current, and its credit comes out of the allowance.
 }
 
+// Seasons are numbered from 0, in the order that they were announced.
+data Announced { number: Int, new: Set<Design> }
+
 pub type Catalog {
-  new_designs: Map<SeasonId, Set<Design>> = Map(),
+  seasons: Map<SeasonId, Announced> = Map(),
   outright: Set<Design> = Set(),
-  exchange: Set<Design> = Set(),
+  exchange: Map<Design, Int> = Map(),  // The number of the season that retired each design.
   pub readonly withdrawn: Set<Design> = Set(),
 }
+  claim every _, season in @seasons { season.number < @seasons.size }
+  claim every _, number in @exchange { number < @seasons.size }
+  claim every season: SeasonId {
+    every design: Design {
+      not (@can_exchange(season, design) and @is_new(season, design))
+    }
+  }
 
 pub fn Catalog.new() -> Catalog {
   claim every season: SeasonId { not result.has_season(season) }
@@ -26,12 +36,24 @@ pub fn Catalog.new() -> Catalog {
   Catalog {}
 }
 
-pub fn Catalog.has_season(self, season: SeasonId) -> Bool { @new_designs.has(season) }
+pub fn Catalog.has_season(self, season: SeasonId) -> Bool { @seasons.has(season) }
 
 pub fn Catalog.is_new(self, season: SeasonId, design: Design) -> Bool {
   claim if result { @has_season(season) }
 
-  @new_designs.get(season) is some(designs) and designs.has(design)
+  @seasons.get(season) is some(announced) and announced.new.has(design)
+}
+
+// Whether the design was retired for exchange in this season or an earlier one.
+pub fn Catalog.can_exchange(self, season: SeasonId, design: Design) -> Bool {
+  @seasons.get(season) is some(announced)
+    and @exchange.get(design) is some(retired_in)
+    and retired_in <= announced.number
+}
+
+// The orders of a season from before a design was retired can't be its replacements.
+pub fn Catalog.is_too_early(self, season: SeasonId, design: Design) -> Bool {
+  @kind(design) == :exchange and not @can_exchange(season, design)
 }
 
 fn Catalog.is_retired(self, design: Design) -> Bool {
@@ -65,9 +87,17 @@ pub fn Catalog.announce(edit self, season: Season) {
     if new.has(design) or outright.has(design) { fail Rejection.conflicting_terms(design) }
   }
 
-  @new_designs[season.id] = new
+  number = @seasons.size
+  @seasons[season.id] = Announced { number, new }
   @outright.extend(season.outright)
-  @exchange.extend(season.exchange)
+  for at, design in season.exchange {
+    invariant every other: Design {
+      @exchange.get(other)
+        == if season.exchange[..at].has(other) { number } else { (old @exchange).get(other) }
+    }
+
+    @exchange[design] = number
+  }
 }
 
 pub spec fn Catalog.rejects(self, season: Season) -> Bool {
@@ -91,6 +121,14 @@ pub spec fn Catalog.has_announced(self, was: Catalog, season: Season) -> Bool {
     and every design: Design {
       @is_retired(design)
         == (was.is_retired(design) or season.outright.has(design) or season.exchange.has(design))
+    }
+    // Every design that's been retired for exchange can be exchanged in it. Earlier seasons don't
+    // gain the ones that it retires.
+    and every id: SeasonId {
+      every design: Design {
+        @can_exchange(id, design)
+          == if id == season.id { @exchange.has(design) } else { was.can_exchange(id, design) }
+      }
     }
     // The designs that it retires get the announced terms, unless they're misprints, and no other
     // design's terms change.
@@ -123,6 +161,9 @@ pub spec fn Catalog.has_withdrawn(self, was: Catalog, design: Design) -> Bool {
   }
     and every id: SeasonId { @has_season(id) == was.has_season(id) }
     and every id: SeasonId {
-      every other: Design { @is_new(id, other) == was.is_new(id, other) }
+      every other: Design {
+        @is_new(id, other) == was.is_new(id, other)
+          and @can_exchange(id, other) == was.can_exchange(id, other)
+      }
     }
 }

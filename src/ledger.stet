@@ -13,7 +13,13 @@ pub type Ledger { designs: Catalog, accounts: Map<ShopId, Account> }
   claim every shop, books in @accounts { books.shop == shop }
   // Every return of a withdrawn design counts as a misprint, whichever came first. No other does.
   claim every _, books in @accounts { books.past.treats_as_misprints(@designs.withdrawn) }
-  // An order for a design never releases that design's own exchange credit.
+  // An exchange is matched against the season that retired its design, or a later one.
+  claim every _, books in @accounts {
+    every item in books.past.returns {
+      if item.kind == :exchange { @designs.can_exchange(item.season, item.design) }
+    }
+  }
+  // So an order for a design never releases that design's own exchange credit.
   claim every _, books in @accounts {
     every item in books.past.returns {
       if item.kind == :exchange { not @designs.is_new(item.season, item.design) }

@@ -135,9 +135,13 @@ test "a slow seller stays one if its design is retired later" {
   var ledger = two_shops()
   _ = ledger.record(report("R-1", "Thimble", 2))
   expect ledger.record(:season(Season { id: "Fall", exchange: ["A"] })).is_empty()
-  issued = ledger.record(report("R-2", "Thimble", 3))[0]
-  expect issued.accepted.map(item => item.kind) == [:slow_seller, :exchange]
-  expect issued.totals.credit == 8.00 and issued.totals.held == 12.00 and issued.allowance_left == 0
+  spring = ledger.record(report("R-2", "Thimble", 3))[0]
+  expect spring.accepted.map(item => item.kind) == [:slow_seller]
+  expect spring.totals.credit == 8.00 and spring.totals.held == 0 and spring.allowance_left == 0
+
+  fall = ledger.record(report("R-3", "Thimble", 3, "Fall"))[0]
+  expect fall.accepted.map(item => item.kind) == [:exchange]
+  expect fall.totals.credit == 0 and fall.totals.held == 12.00 and fall.allowance_left == 0
 }
 
 // Thimble ordered and bought ten copies of N when it was new, in the summer. The fall has retired
@@ -167,4 +171,19 @@ test "a report for an earlier season doesn't cost a shop its exchange" {
   lines: List<Line> = [Line { ..ten_copies, design: "F" }]
   _ = ledger.record(:order(Order { id: "P-2", shop: "Thimble", season: "Fall", lines }))
   expect ledger.record(report_of_n("R-2", "Fall"))[0].totals.credit == 40.00
+}
+
+test "copies that are reported too early are refused, and the statement says why" {
+  var ledger = retired_in_the_fall()
+  issued = ledger.record(report_of_n("R-1", "Summer", 12))[0]
+  expect issued.refused.map(refusal => (Int(refusal.copies), refusal.reason.label)) == [
+    (10, "retired for exchange in a later season"),
+    (2, "more than were bought and not yet returned"),
+  ]
+}
+
+test "a misprint is accepted in any season, even if it was retired for exchange" {
+  var ledger = retired_in_the_fall()
+  _ = ledger.record(:withdrawal(Withdrawal { design: "N" }))
+  expect ledger.record(report_of_n("R-1", each("Spring", "Summer", "Fall")))[0].change == 40.00
 }

@@ -106,6 +106,16 @@ fn Model.retirement(self, pattern: Pattern) -> Kind? {
   none
 }
 
+// Whether a season that was announced after this one retired the design for exchange.
+fn Model.is_exchanged_after(self, term: Term, pattern: Pattern) -> Bool {
+  for later in @notices.keys().reversed() {
+    if later == term { break }
+    if @notices[later].has((pattern, :exchange)) { return true }
+  }
+
+  false
+}
+
 // A withdrawal is the only thing that changes the terms of an envelope that's been accepted.
 fn Model.terms_of(self, back: Accepted) -> Kind {
   if @withdrawn.has(back.envelope.pattern) { :misprint } else { back.terms }
@@ -158,6 +168,7 @@ fn Model.send_back(
   stock = @in_stock.filter(envelope => envelope.store == store and envelope.pattern == pattern)
   terms: Kind = @retirement(pattern) else :slow_seller
   uses_allowance = terms == :slow_seller and not @withdrawn.has(pattern)
+  is_early = @is_exchanged_after(term, pattern) and not @withdrawn.has(pattern)
   var is_stopped = false
   for nth in 0..copies {
     envelope = stock.get(nth) else {
@@ -167,7 +178,9 @@ fn Model.send_back(
     }
 
     if uses_allowance and envelope.cents > @allowance_left(store) { is_stopped = true }
-    if is_stopped {
+    if is_early {
+      @refused.push(Refused { store, term, pattern, reported_on, reason: :retired_later })
+    } else if is_stopped {
       @refused.push(Refused { store, term, pattern, reported_on, reason: :over_allowance })
     } else {
       @in_stock.remove(@in_stock.find(envelope) else panic("it came from the stock"))

@@ -11,6 +11,7 @@ pub table Reason | label: Str {
   never_bought   | "never bought"
   none_left      | "more than were bought and not yet returned"
   over_allowance | "over the allowance for slow sellers"
+  retired_later  | "retired for exchange in a later season"
 }
 
 // Some reported copies that earn no credit.
