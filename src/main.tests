@@ -113,3 +113,12 @@ test "a missing file and lost output have their own exit codes" with scenarios {
     expect process.wait_for_exit(1m) == 3
   })
 }
+
+test "an invoice that's pasted again with a no-break space isn't credited twice" with scenarios {
+  input = journal + journal.lines()[1].replace("I-1", "I-1\u{a0}")
+  message = `line 9: "id": can't be empty, or begin or end with a space`
+  with_tool(() => {
+    expect run_command("", input: input)
+      == CommandResult { exit_code: 1, stderr: "pattern-credits: {message}\n" }
+  })
+}
