@@ -56,7 +56,8 @@ SPEC.md is silent on these. Each has the answer that the program gives today.
 - A design that's new in a season counts toward that season's orders even if it's later retired or
   withdrawn. An order's other lines count for nothing.
 - An order adds no copies and no allowance until it's invoiced.
-- Names and ids are compared exactly, and can't be empty or begin or end with a space. The ids of
-  invoices, reports and orders belong to each shop. A design needn't be announced before it's used.
+- Names and ids are compared exactly, and can't be empty or begin or end with a space of any kind,
+  such as a no-break or a zero-width one. The ids of invoices, reports and orders belong to each
+  shop. A design needn't be announced before it's used.
 - An invoice or an order is rejected if a line's cents, a shop's total cents or copies, or its
   orders for one season wouldn't fit in a signed 64-bit number.

@@ -1,5 +1,6 @@
 // The documents that a publisher and its shops exchange, which are the library's input.
 import json { Json }
+import unicode
 import ./money { Amount, Money, Percent }
 
 pub type Design = distinct Text where is_name(it), "can't be empty, or begin or end with a space"
@@ -10,7 +11,12 @@ pub type ReportId = distinct Text where is_name(it), "can't be empty, or begin o
 pub type OrderId = distinct Text where is_name(it), "can't be empty, or begin or end with a space"
 
 // A stray space would let a repeated document pass as a new one.
-fn is_name(text: Str) -> Bool { not text.is_empty() and text.trim().size == text.size }
+fn is_name(text: Str) -> Bool {
+  not text.is_empty() and unicode.trim_where(text, c => is_any_space(c)).size == text.size
+}
+
+// Unicode doesn't count the three spaces that have no width as whitespace.
+fn is_any_space(c: Char) -> Bool { c.is_space() or c is '\u{200b}' | '\u{2060}' | '\u{feff}' }
 
 pub type Copies = Int where it >= 1
 
