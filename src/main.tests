@@ -31,12 +31,13 @@ test "--json prints each statement on a line" with scenarios {
 }
 
 // Each of these is one change to the demo.
-table Mistake | right: Str       | wrong: Str      | message: Str {
-  no_copies   | `"copies":13`    | `"copies":0`    | `line 7: "lines[0].copies": must be at least 1`
-  negative    | "12.00"          | "-12.00"        | `line 2: "lines[0].price": can't be negative`
-  over_100    | ":50"            | ":101"          | `line 2: "lines[0].discount_percent": must be from 0 to 100`
-  repeated    | "I-2"            | "I-1"           | "line 3: the shop already has an invoice I-1"
-  no_shop     | `"id":"Thimble"` | `"id":"Bobbin"` | "line 2: shop Thimble has no account"
+table Mistake | right: Str         | wrong: Str      | message: Str {
+  no_copies   | `"copies":13`      | `"copies":0`    | `line 7: "lines[0].copies": must be at least 1`
+  negative    | "12.00"            | "-12.00"        | `line 2: "lines[0].price": can't be negative`
+  over_100    | ":50"              | ":101"          | `line 2: "lines[0].discount_percent": must be from 0 to 100`
+  repeated    | "I-2"              | "I-1"           | "line 3: the shop already has an invoice I-1"
+  misspelled  | "discount_percent" | "discount"      | `line 2: "lines[0]": the name at column 99 isn't allowed here. Did you mean discount_percent?`
+  no_shop     | `"id":"Thimble"`   | `"id":"Bobbin"` | "line 2: shop Thimble has no account"
 }
 
 test "a bad entry is reported with its line" with scenarios {
