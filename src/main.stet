@@ -34,10 +34,12 @@ fn settle(options: Options) -> Text {
     if line.trim().is_empty() { return }
 
     // A misspelled field is an error, since skipping a discount would overpay the shop.
-    statements = books.record(json.decode_strict<Entry>(line)) catch e {
-      fail BadEntry { line_number, reason: "{e}" }
+    entry = json.decode_strict<Entry>(line) catch e {
+      // The reader is given one line at a time, so it calls each of them line 1.
+      fail BadEntry { line_number, reason: "{e}".replace("line 1: ", "") }
     }
 
+    statements = books.record(entry) catch e { fail BadEntry { line_number, reason: "{e}" } }
     for issued in statements {
       if options.as_json {
         output.add("{json.encode(issued)}\n")
