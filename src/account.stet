@@ -93,6 +93,7 @@ pub fn Account.settle(edit self, report: Report, designs: Catalog) -> Statement 
   _ = @reports.add(report.id)
   season = report.season
   refused = accept_report(edit @past, report, designs)
+  proof other_seasons_are_the_same((old @past).returns, @past.returns, season)
   previous: read Statement? = @statements.get(season)
   ordered = @on_order.total_for(season)
   issued = Statement.issue(@shop, season, :report(report.id), previous, @past, ordered, refused)
@@ -354,5 +355,17 @@ proof fn untouched_season_is_the_same(items: [history.Return], season: SeasonId,
 
   claim if not listed.any(item => item.design == design and item.kind != :misprint) {
     items.map(item => item.after_withdrawal(design)).filter(item => item.season == season) == listed
+  }
+}
+
+proof fn other_seasons_are_the_same(
+  was: [history.Return],
+  now: [history.Return],
+  season: SeasonId,
+) {
+  require was.is_prefix_of(now) and every item in now[was.size..] { item.season == season }
+  claim every other: SeasonId {
+    other == season
+      or now.filter(item => item.season == other) == was.filter(item => item.season == other)
   }
 }
