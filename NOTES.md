@@ -16,9 +16,21 @@ SPEC.md is silent on these. Each has the answer that the program gives today.
 6. **Is there a deadline for a season's reports or orders?** No. Entries have no dates, and "past"
    means recorded earlier.
 7. **Does returning a new design shrink the order that it came on?** No. Only a revised order does.
+   So a shop can return its replacements as slow sellers, within its allowance, and keep the credit
+   that they released. An order that's never invoiced releases credit too.
 8. **What if a report names a season from before a design was retired for exchange?** Those copies
    are refused, since that season's orders can't be their replacements, and the shop can report them
    again under a later season. They could instead be taken as slow sellers, or moved to that season.
+9. **Does a withdrawal reopen copies that were refused as over the allowance?** No, even if it's
+   their own design, or the allowance that it gives back would cover them. Its correction still
+   lists them as over the allowance, and they earn nothing until the shop reports them again.
+10. **What if an order's old version arrives again, after it was cut or canceled?** It counts as the
+    latest, and releases the credit again. Orders have no version numbers to tell the two apart.
+11. **Are ids that only look alike the same?** No. An invoice that's sent again in another case, or
+    with an invisible direction mark in its id, counts twice. And a misspelled withdrawal or
+    retirement is accepted, and misses its design.
+12. **Can a design that's already withdrawn be announced as new?** Yes, and its orders release
+    credit. The season could be rejected instead, as it is for a retired design.
 
 ## Rules that always hold
 1. A shop is never credited for more copies than it bought and hasn't already returned.

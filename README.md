@@ -82,7 +82,8 @@ the first withdrawal of each design that was accepted.
 
 The exit code is 1 for a bad entry, 2 for bad arguments or unreadable input, and 3 for lost output.
 A bad entry is named by its line, and then no statements are printed. For that, the output is held
-in memory: ten seasons of 100 designs for 500 shops take about 1.5 seconds and 700 MB.
+in memory: ten seasons of 100 designs for 500 shops take about 1.5 seconds and 700 MB. Each
+statement repeats its season's rows, so one shop's 2,000 reports in a season take about 200 MB.
 
 ## The library
 
@@ -94,6 +95,8 @@ program to start from:
 
     stet build demo/library.stet -o tmp/library
     tmp/library
+
+It isn't a package that `stet add` can install, so its callers have to be in this project.
 
 ## What's proved
 
@@ -141,6 +144,7 @@ over generated journals. It's the widest check of the first three here.
   copies first. That's proved for one design and a given budget, but not for a whole report.
 - Which reason a rejected entry or a refused copy is given.
 - The order of a statement's rows, and of a withdrawal's corrections.
+- Which names and ids are allowed.
 - Reading a journal, printing statements as text or JSON, the exit codes, and that damaged input
   doesn't crash the command.
 
