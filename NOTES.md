@@ -3,32 +3,8 @@
 ## Open questions
 SPEC.md is silent on these. Each has the answer that the program gives today.
 
-1. **Which credit needs a matching order?** The publisher chooses for each design that it retires:
-   `outright` needs none, and `exchange` does. Misprints and slow sellers never need one.
-2. **What does "matching" mean?** Each cent of new designs ordered, at net prices, releases a cent
-   of that season's exchange credit. A small order releases part of it. Copies aren't matched.
-3. **How is the allowance earned?** It's money: each invoice adds the shop's own percentage of its
-   net total. It never expires, and copies that are returned later keep the allowance they earned.
-4. **Which copies come back, if a design was bought at several prices?** The oldest, even if they
-   were free. An envelope doesn't say which invoice it came on.
-5. **Does a withdrawal reach copies that were returned before it?** Yes, since the spec says
-   "never". They become misprints, which gives back their allowance and releases their held credit.
-6. **Is there a deadline for a season's reports or orders?** No. Entries have no dates, and "past"
-   means recorded earlier.
-7. **Does returning a new design shrink the order that it came on?** No. Only a revised order does.
-   So a shop can return its replacements as slow sellers, within its allowance, and keep the credit
-   that they released. An order that's never invoiced releases credit too.
-8. **What if a report names a season from before a design was retired for exchange?** Those copies
-   are refused, since that season's orders can't be their replacements, and the shop can report them
-   again under a later season. They could instead be taken as slow sellers, or moved to that season.
-9. **Does a withdrawal reopen copies that were refused as over the allowance?** No, even if it's
-   their own design, or the allowance that it gives back would cover them. Its correction still
-   lists them as over the allowance, and they earn nothing until the shop reports them again.
-10. **What if an order's old version arrives again, after it was cut or canceled?** It counts as the
-    latest, and releases the credit again. Orders have no version numbers to tell the two apart.
 11. **Are ids that only look alike the same?** No. An invoice that's sent again in another case, or
-    with an invisible direction mark in its id, counts twice. And a misspelled withdrawal or
-    retirement is accepted, and misses its design.
+    with an invisible direction mark in its id, counts twice.
 12. **Can a design that's already withdrawn be announced as new?** Yes, and its orders release
     credit. The season could be rejected instead, as it is for a retired design.
 
@@ -46,6 +22,31 @@ SPEC.md is silent on these. Each has the answer that the program gives today.
    gives rise to is handed back once.
 
 ## Other rules
+- The publisher chooses which credit needs a matching order, for each design that it retires:
+  `outright` needs none, and `exchange` does. Misprints and slow sellers never need one.
+- Each cent of new designs ordered, at net prices, releases a cent of that season's exchange credit.
+  A small order releases part of it. Copies aren't matched.
+- The allowance is money: each invoice adds the shop's own percentage of its net total. It never
+  expires, and copies that are returned later keep the allowance they earned.
+- If a design was bought at several prices, the oldest copies come back first, even if they were
+  free. An envelope doesn't say which invoice it came on.
+- A withdrawal reaches copies that were returned before it. They become misprints, which gives back
+  their allowance and releases their held credit.
+- A season's reports and orders have no deadline. Entries have no dates, and "past" means recorded
+  earlier.
+- Only a revised order shrinks an order, and returning its new designs doesn't. So a shop can return
+  its replacements as slow sellers, within its allowance, and keep the credit that they released. An
+  order that's never invoiced releases credit too.
+- Copies are refused if their report names a season from before their design was retired for
+  exchange, since that season's orders can't be their replacements. The shop can report them again
+  under a later season.
+- A withdrawal doesn't reopen copies that were refused as over the allowance, even if it's their own
+  design, or the allowance that it gives back would cover them. The shop may since have sold them,
+  or reported them again, so only a new report can say what it still has. The correction still lists
+  them as over the allowance.
+- If an order's old version arrives again, after it was cut or canceled, it counts as the latest and
+  releases the credit again. Orders have no version numbers to tell the two apart.
+- A misspelled withdrawal or retirement is accepted, and misses its design.
 - A line's discount is taken off its total, which is rounded to the nearest cent, with halves going
   up. An invoice's allowance is rounded down.
 - Where a line's net total doesn't divide by its copies, the running credit is rounded down. Three
