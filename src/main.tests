@@ -123,3 +123,20 @@ test "an invoice that's pasted again with a no-break space isn't credited twice"
       == CommandResult { exit_code: 1, stderr: "pattern-credits: {message}\n" }
   })
 }
+
+test "a misprint can't be announced as new, to release credit and then come back" with scenarios {
+  lines: List<Text> = [
+    `{"type":"shop","id":"Thimble","allowance_percent":10}`,
+    `{"type":"invoice","id":"I-1","shop":"Thimble","lines":[{"design":"coat","copies":10,"price":6}]}`,
+    `{"type":"withdrawal","design":"apron"}`,
+    `{"type":"season","id":"Fall","new":["dress","apron"],"exchange":["coat"]}`,
+    `{"type":"order","id":"P-1","shop":"Thimble","season":"Fall","lines":[{"design":"apron","copies":10,"price":6}]}`,
+    `{"type":"invoice","id":"I-2","shop":"Thimble","lines":[{"design":"apron","copies":10,"price":6}]}`,
+    `{"type":"report","id":"R-1","shop":"Thimble","season":"Fall","lines":[{"design":"coat","copies":10},{"design":"apron","copies":10}]}`,
+  ]
+
+  stderr = "pattern-credits: line 4: design apron was withdrawn for a printing error\n"
+  with_tool(() => {
+    expect run_command("--json", input: lines.join("\n")) == CommandResult { exit_code: 1, stderr }
+  })
+}
