@@ -25,6 +25,14 @@ pub type Ledger { designs: Catalog, accounts: Map<ShopId, Account> }
       if item.kind == :exchange { not @designs.is_new(item.season, item.design) }
     }
   }
+  // Once a design is withdrawn, no further season has it as new, and none that had it loses it.
+  claim every method {
+    every design in (old @designs).withdrawn {
+      every season: SeasonId {
+        @designs.is_new(season, design) == (old @designs).is_new(season, design)
+      }
+    }
+  }
 
 // A shop's allowance is used only by designs that haven't been withdrawn.
 pub proof fn misprints_use_no_allowance(ledger: Ledger, shop: ShopId) {

@@ -280,6 +280,10 @@ fn Model.faults(self, step: Step, number: Int) -> List<Rejection> {
           faults.push(:conflicting_terms(pattern.id))
         }
       }
+
+      // This is only the reason if there's no other, and it names the first one in the list.
+      misprint = notice.first_where(item => item.1 == :new and @withdrawn.has(item.0))
+      if faults.is_empty() and misprint is some(item) { faults.push(:already_withdrawn(item.0.id)) }
     }
     :buy(_, _) => if is_repeat { faults.push(:repeated_invoice(invoice_id(number))) }
     :report(_, _, _) => if is_repeat { faults.push(:repeated_report(report_id(number))) }

@@ -10,6 +10,7 @@ pub type Rejection =
   | order_in_other_season(OrderId)
   | already_retired(Design)
   | conflicting_terms(Design)
+  | already_withdrawn(Design)
   | too_large
 
 pub Rejection is Shown {
@@ -23,6 +24,7 @@ pub Rejection is Shown {
       :order_in_other_season(order) => "order {order} belongs to another season"
       :already_retired(design) => "design {design} was retired in an earlier season"
       :conflicting_terms(design) => "design {design} is in more than one of the season's lists"
+      :already_withdrawn(design) => "design {design} was withdrawn for a printing error"
       :too_large => "the amounts or the numbers of copies are too large to add up"
     }
   }
