@@ -5,8 +5,6 @@ SPEC.md is silent on these. Each has the answer that the program gives today.
 
 11. **Are ids that only look alike the same?** No. An invoice that's sent again in another case, or
     with an invisible direction mark in its id, counts twice.
-12. **Can a design that's already withdrawn be announced as new?** Yes, and its orders release
-    credit. The season could be rejected instead, as it is for a retired design.
 
 ## Rules that always hold
 1. A shop is never credited for more copies than it bought and hasn't already returned.
@@ -20,6 +18,7 @@ SPEC.md is silent on these. Each has the answer that the program gives today.
    statement takes back exactly the credit that's no longer matched.
 7. An entry that's rejected changes nothing. Any other is recorded once, and each statement that it
    gives rise to is handed back once.
+8. A season never announces a design as new after that design was withdrawn.
 
 ## Other rules
 - The publisher chooses which credit needs a matching order, for each design that it retires:
@@ -62,6 +61,8 @@ SPEC.md is silent on these. Each has the answer that the program gives today.
 - A copy that was accepted as a slow seller stays one if its design is retired later.
 - A withdrawal is permanent, covers every copy and overrides a retirement. So a corrected reprint
   needs a new design name.
+- A season that lists a withdrawn design as new is rejected for the first one in that list, unless
+  it has another fault, which is then the reason.
 - A withdrawal corrects shops in the order that they opened, and each shop's seasons in the order of
   their first reports. Withdrawing a design again does nothing.
 - A statement shows the allowance that was left when it was issued. A change in the allowance alone

@@ -65,7 +65,7 @@ Allowance left             3.50
 | `type` | Fields | What it does |
 |-|-|-|
 | `shop` | `id`, `allowance_percent` | Opens an account, or changes the percentage for later invoices. |
-| `season` | `id`, and any of the lists `new`, `outright` and `exchange` | Names new designs and retires old ones. A design can be in only one list, and in none once it's retired. |
+| `season` | `id`, and any of the lists `new`, `outright` and `exchange` | Names new designs and retires old ones. A design can be in only one list, and in none once it's retired. A withdrawn one can be retired, and stays a misprint, but can't be `new`. |
 | `invoice` | `id`, `shop`, `lines` | Adds copies, and earns allowance. |
 | `report` | `id`, `shop`, `season`, `lines` | Returns leftovers, and issues a statement. |
 | `order` | `id`, `shop`, `season`, `lines` | Places an order, or replaces the one with that id in the same season. Empty `lines` cancel it. |
@@ -104,8 +104,9 @@ These hold for any entries given to `Ledger.record`, in any order. The claims st
 [src/ledger.stet](src/ledger.stet).
 
 - An entry is rejected just when it names an unknown shop or season, repeats the id of a season, an
-  invoice or a report, moves an order to another season, lists a retired design or gives a design
-  conflicting terms, or is too large. A rejected entry changes nothing.
+  invoice or a report, moves an order to another season, lists a retired design, lists a withdrawn
+  design as new, gives a design conflicting terms, or is too large. A rejected entry changes nothing.
+- Once a design is withdrawn, no further season has it as new.
 - Any other invoice, report or order is recorded once, for the shop that it names and no other. Each
   invoice line keeps its own net price, and the invoice earns the shop's percentage at that time.
 - Over all seasons, a shop is never credited for more copies of a design than its invoices list, or

@@ -87,6 +87,10 @@ pub fn Catalog.announce(edit self, season: Season) {
     if new.has(design) or outright.has(design) { fail Rejection.conflicting_terms(design) }
   }
 
+  for design in season.new {
+    if @withdrawn.has(design) { fail Rejection.already_withdrawn(design) }
+  }
+
   number = @seasons.size
   @seasons[season.id] = Announced { number, new }
   @outright.extend(season.outright)
@@ -105,6 +109,7 @@ pub spec fn Catalog.rejects(self, season: Season) -> Bool {
     or (season.new + season.outright + season.exchange).any(design => @is_retired(design))
     or season.outright.any(design => season.new.has(design))
     or season.exchange.any(design => season.new.has(design) or season.outright.has(design))
+    or season.new.any(design => @withdrawn.has(design))
 }
 
 pub spec fn Catalog.has_announced(self, was: Catalog, season: Season) -> Bool {

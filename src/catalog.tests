@@ -33,3 +33,25 @@ test "a season that contradicts itself or an earlier one is rejected" {
   expect catalog.announce(conflicting) fails :conflicting_terms(_)
   expect not catalog.has_season("Fall")
 }
+
+test "a season is rejected for the first of its new designs that's been withdrawn" {
+  var catalog = spring()
+  catalog.withdraw("A")
+  catalog.withdraw("B")
+  fall = Season { id: "Fall", new: ["F", "B", "A"], exchange: ["N"] }
+  expect catalog.announce(fall) fails :already_withdrawn("B")
+  expect not catalog.has_season("Fall") and catalog.kind("N") == :slow_seller
+
+  catalog.announce(Season { ..fall, new: ["F"], outright: ["A", "B"] })
+  expect catalog.is_new("Fall", "F") and catalog.kind(each("A", "B")) == :misprint
+}
+
+test "a season's other faults are named before a withdrawn design" {
+  var catalog = spring()
+  catalog.withdraw("A")
+  fall = Season { id: "Fall", new: ["A"] }
+  expect catalog.announce(Season { ..fall, id: "Spring" }) fails :repeated_season(_)
+  expect catalog.announce(Season { ..fall, new: ["A", "O"] }) fails :already_retired("O")
+  expect catalog.announce(Season { ..fall, outright: ["A"] }) fails :conflicting_terms("A")
+  expect catalog.announce(Season { ..fall, exchange: ["A"] }) fails :conflicting_terms("A")
+}

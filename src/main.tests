@@ -49,9 +49,11 @@ test "a bad entry is reported with its line" with scenarios {
 }
 
 // Each of these is added to the end of the demo, after a second season.
-table Addition | entry: Str                                  | message: Str {
-  season       | `{"type":"season","id":"Fall"}`             | "season Fall has already been announced"
-  retired      | `{"type":"season","id":"W","new":["coat"]}` | "design coat was retired in an earlier season"
+table Addition | entry: Str                                   | message: Str {
+  season       | `{"type":"season","id":"Fall"}`              | "season Fall has already been announced"
+  retired      | `{"type":"season","id":"W","new":["coat"]}`  | "design coat was retired in an earlier season"
+  misprint     | `{"type":"season","id":"W","new":["apron"]}` | "design apron was withdrawn for a printing error"
+  both         | `{"type":"season","id":"W","new":["apron","coat"]}` | "design coat was retired in an earlier season"
   two_lists    | `{"type":"season","id":"W","new":["A"],"outright":["A"]}` | "design A is in more than one of the season's lists"
   no_season    | `{"type":"report","id":"R-2","shop":"Thimble","season":"W","lines":[]}` | "season W hasn't been announced"
   report       | `{"type":"report","id":"R-1","shop":"Thimble","season":"Fall","lines":[]}` | "the shop has already sent report R-1"
@@ -138,5 +140,28 @@ test "a misprint can't be announced as new, to release credit and then come back
   stderr = "pattern-credits: line 4: design apron was withdrawn for a printing error\n"
   with_tool(() => {
     expect run_command("--json", input: lines.join("\n")) == CommandResult { exit_code: 1, stderr }
+  })
+}
+
+test "a misprint can be retired, and one that was already new still counts" with scenarios {
+  lines: List<Text> = [
+    `{"type":"shop","id":"Thimble","allowance_percent":10}`,
+    `{"type":"invoice","id":"I-1","shop":"Thimble","lines":[{"design":"coat","copies":10,"price":6},{"design":"apron","copies":5,"price":3}]}`,
+    `{"type":"withdrawal","design":"apron"}`,
+    `{"type":"season","id":"Fall","new":["apron 2"],"exchange":["coat","apron"]}`,
+    `{"type":"order","id":"P-1","shop":"Thimble","season":"Fall","lines":[{"design":"apron 2","copies":10,"price":4}]}`,
+    `{"type":"withdrawal","design":"apron 2"}`,
+    `{"type":"order","id":"P-2","shop":"Thimble","season":"Fall","lines":[{"design":"apron 2","copies":1,"price":4}]}`,
+    `{"type":"report","id":"R-1","shop":"Thimble","season":"Fall","lines":[{"design":"coat","copies":10},{"design":"apron","copies":5}]}`,
+  ]
+
+  stdout = `{"shop":"Thimble","season":"Fall","number":1,"cause":{"report":"R-1"},"accepted":[`
+    + `{"season":"Fall","report":"R-1","design":"coat","kind":"exchange","invoice":"I-1","copies":10,"value":60.00},`
+    + `{"season":"Fall","report":"R-1","design":"apron","kind":"misprint","invoice":"I-1","copies":5,"value":15.00}],`
+    + `"refused":[],"totals":{"accepted":75.00,"needs_order":60.00,"ordered":44.00,"held":16.00,"credit":59.00},`
+    + `"previous_credit":0.00,"change":59.00,"allowance_left":7.50}`
+    + "\n"
+  with_tool(() => {
+    expect run_command("--json", input: lines.join("\n")) == CommandResult { stdout }
   })
 }
