@@ -94,7 +94,9 @@ pub fn Ledger.record(edit self, entry: Entry) -> List<Statement> fails Rejection
     :report(report) => {
       if not @designs.has_season(report.season) { fail :unknown_season(report.season) }
       edit books = @accounts.get(report.shop) else fail :unknown_shop(report.shop)
-      return [books.settle(report, @designs)]
+      issued = books.settle(report, @designs)
+      proof one_statement_is_sent(old self, self, issued)
+      return [issued]
     }
     :order(order) => {
       if not @designs.has_season(order.season) { fail :unknown_season(order.season) }
@@ -239,6 +241,19 @@ proof fn postings_follow_the_credit(was: Ledger, entry: Entry, now: Ledger, sent
     prove now.latest(shop, season) == was.latest(shop, season)
       or (now.latest(shop, season) is some(issued) and issued.follows(was.latest(shop, season)))
   }
+}
+
+proof fn one_statement_is_sent(was: Ledger, now: Ledger, issued: Statement) {
+  require now.latest(issued.shop, issued.season) == issued
+  require issued.follows(was.latest(issued.shop, issued.season))
+  require every shop: ShopId {
+    every season: SeasonId {
+      (shop == issued.shop and season == issued.season)
+        or now.latest(shop, season) == was.latest(shop, season)
+    }
+  }
+
+  claim now.has_sent(was, [issued])
 }
 
 proof fn sent_to_one_shop(earlier: [Statement], added: [Statement], receiver: ShopId) {
