@@ -165,3 +165,27 @@ test "a misprint can be retired, and one that was already new still counts" with
     expect run_command("--json", input: lines.join("\n")) == CommandResult { stdout }
   })
 }
+
+test "an invoice that's pasted again with a direction mark isn't credited twice" with scenarios {
+  invoice = `{"type":"invoice","id":"I-1","shop":"Thimble","lines":[{"design":"coat","copies":10,"price":7}]}`
+  lines: List<Text> = [
+    `{"type":"shop","id":"Thimble","allowance_percent":10}`,
+    invoice,
+    invoice.replace("I-1", each(`\u200eI-1`, "\u{200e}I-1")),
+    `{"type":"season","id":"Fall","outright":["coat"]}`,
+    `{"type":"report","id":"R-1","shop":"Thimble","season":"Fall","lines":[{"design":"coat","copies":20}]}`,
+  ]
+
+  stderr = "pattern-credits: line 3: \"id\": can't hold an invisible formatting character\n"
+  with_tool(() => {
+    expect run_command("", input: lines.join("\n")) == CommandResult { exit_code: 1, stderr }
+  })
+}
+
+test "a withdrawal with a soft hyphen doesn't miss its design" with scenarios {
+  input = journal.replace(`"withdrawal","design":"apron"`, `"withdrawal","design":"ap\u00adron"`)
+  stderr = "pattern-credits: line 5: \"design\": can't hold an invisible formatting character\n"
+  with_tool(() => {
+    expect run_command("", input: input) == CommandResult { exit_code: 1, stderr }
+  })
+}
