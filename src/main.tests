@@ -189,3 +189,20 @@ test "a withdrawal with a soft hyphen doesn't miss its design" with scenarios {
     expect run_command("", input: input) == CommandResult { exit_code: 1, stderr }
   })
 }
+
+// The last mark also puts a space at one end of the name, and the message still says "invisible".
+test "a formatting character is named as invisible, in every field that's text" with scenarios {
+  mark = each("\u{200e}", "\u{200b}", "\u{e0041}", " \u{ad}")
+  input = journal + `{"type":"season","id":"Fall","outright":["skirt"]}`
+  parts = input.split('"').map(part => Text(part))
+  with_tool(() => {
+    for at in 3..parts.size by 2 {
+      if parts[at + 1].starts_with(":") or parts[at - 2] == "type" { continue }
+      var marked = copy parts
+      marked[at].insert(0, mark)
+      outcome = run_command("", input: marked.join("\""))
+      expect outcome.exit_code == 1 and outcome.stdout == ""
+      expect outcome.stderr.ends_with(": can't hold an invisible formatting character\n")
+    }
+  })
+}
