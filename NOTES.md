@@ -1,11 +1,5 @@
 # Notes
 
-## Open questions
-SPEC.md is silent on these. Each has the answer that the program gives today.
-
-11. **Are ids that only look alike the same?** No. An invoice that's sent again in another case, or
-    with an invisible direction mark in its id, counts twice.
-
 ## Rules that always hold
 1. A shop is never credited for more copies than it bought and hasn't already returned.
 2. Copies are valued at their net invoiced price, so free ones earn nothing, and a shop never gets
@@ -19,6 +13,7 @@ SPEC.md is silent on these. Each has the answer that the program gives today.
 7. An entry that's rejected changes nothing. Any other is recorded once, and each statement that it
    gives rise to is handed back once.
 8. A season never announces a design as new after that design was withdrawn.
+9. No recorded name or id holds a formatting character (Unicode's category Cf).
 
 ## Other rules
 - The publisher chooses which credit needs a matching order, for each design that it retires:
@@ -70,8 +65,8 @@ SPEC.md is silent on these. Each has the answer that the program gives today.
 - A design that's new in a season counts toward that season's orders even if it's later retired or
   withdrawn. An order's other lines count for nothing.
 - An order adds no copies and no allowance until it's invoiced.
-- Names and ids are compared exactly, and can't be empty or begin or end with a space of any kind,
-  such as a no-break or a zero-width one. The ids of invoices, reports and orders belong to each
-  shop. A design needn't be announced before it's used.
+- A name that has both a formatting character and a space at one end is refused as invisible.
+- The ids of invoices, reports and orders belong to each shop. A design needn't be announced before
+  it's used.
 - An invoice or an order is rejected if a line's cents, a shop's total cents or copies, or its
   orders for one season wouldn't fit in a signed 64-bit number.

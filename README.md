@@ -75,6 +75,11 @@ Each line has a `design` and `copies`. On an invoice or an order it also has the
 copy, and may have a `discount_percent`. Prices have up to two decimal places, and percentages four.
 A season, an invoice or a report whose id has been used is rejected.
 
+A name or an id can't be empty, or begin or end with a space of any kind. Nor can it hold an
+invisible formatting character (Unicode's category Cf) anywhere, such as a direction mark, a soft
+hyphen or a zero-width space or joiner. All else is compared exactly. So `i-1` and `I-1` are two
+ids, as are any others that only look alike, and an invoice that's entered under both counts twice.
+
 A statement covers all of one shop's returns in one season, and replaces the one before it. So post
 only its `change`, and only once for each shop, season and `number`. After a season's first report,
 there's a new one for each further report, each change in the value of new designs on order, and

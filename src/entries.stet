@@ -3,20 +3,34 @@ import json { Json }
 import unicode
 import ./money { Amount, Money, Percent }
 
-pub type Design = distinct Text where is_name(it), "can't be empty, or begin or end with a space"
-pub type ShopId = distinct Text where is_name(it), "can't be empty, or begin or end with a space"
-pub type SeasonId = distinct Text where is_name(it), "can't be empty, or begin or end with a space"
-pub type InvoiceId = distinct Text where is_name(it), "can't be empty, or begin or end with a space"
-pub type ReportId = distinct Text where is_name(it), "can't be empty, or begin or end with a space"
-pub type OrderId = distinct Text where is_name(it), "can't be empty, or begin or end with a space"
+pub type Design = distinct Text
+  where has_no_formatting(it), "can't hold an invisible formatting character",
+    has_bare_ends(it), "can't be empty, or begin or end with a space"
 
-// A stray space would let a repeated document pass as a new one.
-fn is_name(text: Str) -> Bool {
-  not text.is_empty() and unicode.trim_where(text, c => is_any_space(c)).size == text.size
-}
+pub type ShopId = distinct Text
+  where has_no_formatting(it), "can't hold an invisible formatting character",
+    has_bare_ends(it), "can't be empty, or begin or end with a space"
 
-// Unicode doesn't count the three spaces that have no width as whitespace.
-fn is_any_space(c: Char) -> Bool { c.is_space() or c is '\u{200b}' | '\u{2060}' | '\u{feff}' }
+pub type SeasonId = distinct Text
+  where has_no_formatting(it), "can't hold an invisible formatting character",
+    has_bare_ends(it), "can't be empty, or begin or end with a space"
+
+pub type InvoiceId = distinct Text
+  where has_no_formatting(it), "can't hold an invisible formatting character",
+    has_bare_ends(it), "can't be empty, or begin or end with a space"
+
+pub type ReportId = distinct Text
+  where has_no_formatting(it), "can't hold an invisible formatting character",
+    has_bare_ends(it), "can't be empty, or begin or end with a space"
+
+pub type OrderId = distinct Text
+  where has_no_formatting(it), "can't hold an invisible formatting character",
+    has_bare_ends(it), "can't be empty, or begin or end with a space"
+
+// A formatting character or a stray space would let a repeated document pass as a new one.
+fn has_no_formatting(text: Str) -> Bool { not text.chars.any(c => unicode.category(c) == :format) }
+
+fn has_bare_ends(text: Str) -> Bool { not text.is_empty() and unicode.trim(text).size == text.size }
 
 pub type Copies = Int where it >= 1
 

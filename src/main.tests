@@ -206,3 +206,24 @@ test "a formatting character is named as invisible, in every field that's text" 
     }
   })
 }
+
+test "ids that differ in case are two ids, and a name can have accents" with scenarios {
+  lines: List<Text> = [
+    `{"type":"shop","id":"Thimble","allowance_percent":10}`,
+    `{"type":"invoice","id":"I-1","shop":"Thimble","lines":[{"design":"robe d'\u00e9t\u00e9","copies":2,"price":7}]}`,
+    `{"type":"invoice","id":"i-1","shop":"Thimble","lines":[{"design":"robe d'\u00e9t\u00e9","copies":2,"price":5}]}`,
+    `{"type":"season","id":"Fall","outright":["robe d'été"]}`,
+    `{"type":"report","id":"R-1","shop":"Thimble","season":"Fall","lines":[{"design":"robe d'été","copies":5}]}`,
+  ]
+
+  stdout = `{"shop":"Thimble","season":"Fall","number":1,"cause":{"report":"R-1"},"accepted":[`
+    + `{"season":"Fall","report":"R-1","design":"robe d'été","kind":"outright","invoice":"I-1","copies":2,"value":14.00},`
+    + `{"season":"Fall","report":"R-1","design":"robe d'été","kind":"outright","invoice":"i-1","copies":2,"value":10.00}],`
+    + `"refused":[{"report":"R-1","design":"robe d'été","copies":1,"reason":"none_left"}],`
+    + `"totals":{"accepted":24.00,"needs_order":0.00,"ordered":0.00,"held":0.00,"credit":24.00},`
+    + `"previous_credit":0.00,"change":24.00,"allowance_left":2.40}`
+    + "\n"
+  with_tool(() => {
+    expect run_command("--json", input: lines.join("\n")) == CommandResult { stdout }
+  })
+}
