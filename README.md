@@ -92,16 +92,71 @@ statement repeats its season's rows, so one shop's 2,000 reports in a season tak
 
 ## The library
 
-Import `src/ledger` and `src/entries`, and make a `Ledger()`. Its `record(entry)` returns the
-statements that the entry gives rise to, or fails with a `Rejection`. It also has
-`latest_statement(shop, season)`, `allowance_left(shop)` and `copies_left(shop, design)`.
-`printout.text(statement)` lays a statement out. [demo/library.stet](demo/library.stet) is a whole
-program to start from:
+Add it to a project of your own, where `DIR` is this folder. It needs no grants.
 
-    stet build demo/library.stet -o tmp/library
-    tmp/library
+    stet new billing tool empty
+    cd billing
+    stet add DIR acme/credits
 
-It isn't a package that `stet add` can install, so its callers have to be in this project.
+Put this in src/main.stet:
+
+```stet
+import acme/credits { Entry, Invoice, Ledger, Leftover, Line, Report, Season, Shop }
+
+fn main() {
+  coats = Line { design: "coat", copies: 10, price: 12.00, discount_percent: 50 }
+  unsold = Leftover { design: "coat", copies: 4 }
+  journal: List<Entry> = [
+    :shop(Shop { id: "Thimble", allowance_percent: 10 }),
+    :invoice(Invoice { id: "I-1", shop: "Thimble", lines: [coats] }),
+    :season(Season { id: "Fall", outright: ["coat"] }),
+    :report(Report { id: "R-1", shop: "Thimble", season: "Fall", lines: [unsold] }),
+  ]
+
+  var books = Ledger()
+  for entry in journal {
+    for issued in books.record(entry) {
+      Console.print(credits.text(issued))
+      Console.print("Post {issued.change} to {issued.shop}.")
+    }
+  }
+
+  _ = books.record(journal[1]) catch :repeated_invoice(id) {
+    Console.print("Invoice {id} is already in the books.")
+  }
+}
+```
+
+Then `stet run` prints:
+
+```text
+Thimble, Fall: statement 1
+Issued for report R-1
+
+Accepted  Copies  Report  Invoice  Terms     Value
+coat           4  R-1     I-1      outright  24.00
+
+Value of accepted copies  24.00
+Credit for the season     24.00
+Allowance left             6.00
+
+Post 24.00 to Thimble.
+Invoice I-1 is already in the books.
+```
+
+[credits.stet](credits.stet) lists all that you can import.
+
+- `Ledger()` makes empty books, and only `record(entry)` can change them. It returns the statements
+  that the entry gives rise to, or fails with a `Rejection`, which has
+  [a case for each reason](src/rejection.stet).
+- An `Entry` has a case for each `type` in the table above, with the same fields.
+- A `Statement` has [the fields](src/statement.stet) that `--json` prints, and
+  `credits.text(statement)` lays it out.
+- The books answer `latest_statement(shop, season)`, `allowance_left(shop)` and
+  `copies_left(shop, design)`. Each is none if there's no such shop or statement.
+
+Inside this project, write `import credits`. `stet run demo/library.stet` runs a program that does,
+and follows a shop's credit as its order shrinks.
 
 ## What's proved
 
@@ -153,6 +208,8 @@ over generated journals. It's the widest check of the first three here.
 - Which names and ids are allowed.
 - Reading a journal, printing statements as text or JSON, the exit codes, and that damaged input
   doesn't crash the command.
+- That another project can add the library, do all that "The library" describes, and change the
+  books in no other way.
 
 ## What's checked at run time
 

@@ -1,6 +1,5 @@
 // Calls the library directly, and follows a shop's credit as its order shrinks.
-import /src/entries { Invoice, Leftover, Line, Order, Report, Season, Shop, ShopId }
-import /src/ledger { Ledger }
+import credits { Invoice, Ledger, Leftover, Line, Order, Report, Season, Shop, ShopId }
 
 const shop: ShopId = "Thimble"
 

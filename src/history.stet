@@ -265,7 +265,7 @@ pub fn History.accept(edit self, request: Request) -> Count {
   accepted
 }
 
-pub spec fn Return.answers(self, request: Request) -> Bool {
+spec fn Return.answers(self, request: Request) -> Bool {
   @season == request.season
     and @report == request.report
     and @design == request.design

@@ -1,5 +1,4 @@
-// The library's front door. Make a Ledger, record entries in the order that they happened, and send
-// out the statements that come back. It uses no files, clock or network.
+// Keeps the books: the publisher's catalog, and an account for each shop.
 import ./account { Account }
 import ./catalog { Catalog }
 import ./entries { Design, Entry, SeasonId, ShopId }

@@ -81,7 +81,7 @@ fn Totals.new(items: [Return], ordered: Amount) -> Totals {
 }
 
 // Issues a season's first statement, or the one that follows `previous`.
-pub fn Statement.issue(
+internal fn Statement.issue(
   shop: ShopId,
   season: SeasonId,
   cause: Cause,

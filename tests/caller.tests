@@ -1,0 +1,134 @@
+// All that README.md promises a caller. test/add.sh also runs these tests in another project.
+import credits { Entry, Ledger, Line, Rejection, Statement }
+
+const shop: credits.ShopId = "Thimble"
+const season: credits.SeasonId = "Spring"
+
+fn line(design: credits.Design, copies: credits.Copies, price: credits.Amount) -> Line {
+  Line { design, copies, price }
+}
+
+fn invoice(id: credits.InvoiceId, lines: List<Line>) -> Entry {
+  :invoice(credits.Invoice { id, shop, lines })
+}
+
+fn order(id: credits.OrderId, dresses: credits.Copies) -> credits.Order {
+  credits.Order { id, shop, season, lines: [line("dress", dresses, 7.00)] }
+}
+
+fn report(id: credits.ReportId) -> credits.Report {
+  credits.Report { id, shop, season, lines: [credits.Leftover { design: "coat", copies: 12 }] }
+}
+
+// The shop has returned its ten coats, and has an order that covers their credit.
+fn settled() -> Ledger {
+  var books = Ledger()
+  half: credits.Percent = 50
+  coats = Line { ..line("coat", 10, 12.00), discount_percent: half }
+  entries: List<Entry> = [
+    :shop(credits.Shop { id: shop, allowance_percent: credits.Rate.units(100_000) }),
+    invoice("I-1", [coats, line("vest", 5, credits.Money.units(400))]),
+    :season(credits.Season { id: season, new: ["dress"], outright: ["vest"], exchange: ["coat"] }),
+    :withdrawal(credits.Withdrawal { design: "apron" }),
+    :order(order("P-1", 10)),
+    :report(report("R-1")),
+  ]
+
+  for entry in entries { _ = books.record(entry) }
+  books
+}
+
+fn correction() -> Statement {
+  var books = settled()
+  books.record(:order(order("P-1", 5)))[0]
+}
+
+test "a caller can read each field of a statement" {
+  issued = correction()
+  expect issued.shop == shop and issued.season == season and issued.number == 2
+  expect issued.cause == credits.Cause.order("P-1")
+  expect issued.accepted == [
+    credits.Return {
+      season,
+      report: "R-1",
+      design: "coat",
+      kind: credits.Kind.exchange,
+      invoice: "I-1",
+      copies: 10,
+      value: 60.00,
+    },
+  ]
+
+  reason = credits.Reason.none_left
+  expect issued.refused == [credits.Refusal { report: "R-1", design: "coat", copies: 2, reason }]
+  expect issued.totals == credits.Totals {
+    accepted: 60.00,
+    needs_order: 60.00,
+    ordered: 35.00,
+    held: 25.00,
+    credit: 35.00,
+  }
+
+  expect issued.previous_credit == 60.00 and issued.change == -25.00
+  expect issued.allowance_left == 8.00
+}
+
+test "a caller can lay a statement out" {
+  printed = credits.text(correction())
+  expect printed.starts_with("Thimble, Spring: statement 2, which corrects statement 1\n")
+  expect printed.ends_with("Charged back now          25.00\nAllowance left             8.00\n")
+}
+
+test "a caller can ask the three questions" {
+  books = settled()
+  vests: credits.Count? = books.copies_left(shop, "vest")
+  expect vests == 5 and books.allowance_left(shop) == 8.00
+  expect books.latest_statement(shop, season)?.totals.credit == 60.00
+}
+
+// This has no `else`, so a new kind of rejection has to be added here.
+fn culprit(rejection: Rejection) -> Text {
+  match rejection {
+    :unknown_shop(id) => "unknown shop {id}"
+    :unknown_season(id) => "unknown season {id}"
+    :repeated_season(id) => "repeated season {id}"
+    :repeated_invoice(id) => "repeated invoice {id}"
+    :repeated_report(id) => "repeated report {id}"
+    :order_in_other_season(id) => "moved order {id}"
+    :already_retired(design) => "retired {design}"
+    :conflicting_terms(design) => "conflicting {design}"
+    :already_withdrawn(design) => "withdrawn {design}"
+    :too_large => "too large"
+  }
+}
+
+test "a caller can tell rejections apart" {
+  var books = settled()
+  _ = books.record(:season(credits.Season { id: "Fall" }))
+  cases: List<(Entry, Text)> = [
+    (:report(credits.Report { ..report("R-2"), shop: "Bobbin" }), "unknown shop Bobbin"),
+    (:report(credits.Report { ..report("R-2"), season: "W" }), "unknown season W"),
+    (:season(credits.Season { id: "Fall" }), "repeated season Fall"),
+    (invoice("I-1", []), "repeated invoice I-1"),
+    (:report(report("R-1")), "repeated report R-1"),
+    (:order(credits.Order { ..order("P-1", 1), season: "Fall" }), "moved order P-1"),
+    (:season(credits.Season { id: "W", new: ["coat"] }), "retired coat"),
+    (:season(credits.Season { id: "W", new: ["cape"], outright: ["cape"] }), "conflicting cape"),
+    (:season(credits.Season { id: "W", new: ["apron"] }), "withdrawn apron"),
+    (invoice("I-2", [line("cape", Int.max_value(), 1.00)]), "too large"),
+  ]
+
+  for (entry, expected) in cases {
+    var found = "nothing"
+    _ = books.record(entry) catch e { found = culprit(e) }
+    expect found == expected
+  }
+}
+
+test "a caller can't make a name with a formatting character" {
+  name = each("\u{200e}I-1", "ap\u{ad}ron")
+  expect credits.Design.of(name) is none and credits.ShopId.of(name) is none
+  expect credits.SeasonId.of(name) is none and credits.InvoiceId.of(name) is none
+  expect credits.ReportId.of(name) is none and credits.OrderId.of(name) is none
+  expect credits.InvoiceId.of("I-1") is not none
+}
