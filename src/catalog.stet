@@ -72,6 +72,23 @@ pub fn Catalog.announce(edit self, season: Season) {
   claim fails == (old self).rejects(season)
   claim if fails { identical(self, old self) } else { @has_announced(old self, season) }
 
+  @check(season)
+  number = @seasons.size
+  @seasons[season.id] = Announced { number, new: Set.of(season.new) }
+  @outright.extend(season.outright)
+  for at, design in season.exchange {
+    invariant every other: Design {
+      @exchange.get(other)
+        == if season.exchange[..at].has(other) { number } else { (old @exchange).get(other) }
+    }
+
+    @exchange[design] = number
+  }
+}
+
+fn Catalog.check(self, season: Season) {
+  claim fails == @rejects(season)
+
   if @has_season(season.id) { fail Rejection.repeated_season(season.id) }
   new = Set.of(season.new)
   outright = Set.of(season.outright)
@@ -89,18 +106,6 @@ pub fn Catalog.announce(edit self, season: Season) {
 
   for design in season.new {
     if @withdrawn.has(design) { fail Rejection.already_withdrawn(design) }
-  }
-
-  number = @seasons.size
-  @seasons[season.id] = Announced { number, new }
-  @outright.extend(season.outright)
-  for at, design in season.exchange {
-    invariant every other: Design {
-      @exchange.get(other)
-        == if season.exchange[..at].has(other) { number } else { (old @exchange).get(other) }
-    }
-
-    @exchange[design] = number
   }
 }
 
