@@ -19,3 +19,32 @@ shown text | diff - printed
 
 sed 's|^import credits|import acme/credits|' "$project/tests/caller.tests" > src/caller.tests
 stet test src/caller.tests
+
+# Recording is the only thing that's offered which edits anything.
+stet doc acme/credits --quiet | grep -o 'fn [^(]*(.*\bedit ' > edits
+echo 'fn Ledger.record(edit ' | diff - edits
+
+# Expects the error $1 from a program that has $2 among its imports and $3 in its main.
+refused() {
+  cat > src/main.stet <<END
+import acme/credits
+$2
+
+fn main() {
+  var books = credits.Ledger()
+  $3
+}
+END
+  if stet check > said 2>&1 || ! grep -q "error: $1:" said; then
+    echo "expected $1 for: $2$3"
+    cat said
+    exit 1
+  fi
+}
+
+refused private-field '' 'books.accounts.clear()'
+refused private-field '' 'books.designs.withdraw("coat")'
+refused not-public '' '_ = books.withdraw("coat")'
+refused not-public '' '_ = credits.Statement.issue()'
+refused unmet-trait 'import json' 'books = json.decode<credits.Ledger>("")'
+refused unknown-module 'import acme/credits/src/ledger' ''
