@@ -187,3 +187,34 @@ test "a misprint is accepted in any season, even if it was retired for exchange"
   _ = ledger.record(:withdrawal(Withdrawal { design: "N" }))
   expect ledger.record(report_of_n("R-1", each("Spring", "Summer", "Fall")))[0].change == 40.00
 }
+
+test "a withdrawal doesn't reopen refused copies, but a new report can" {
+  var ledger = two_shops()
+  _ = ledger.record(:shop(Shop { id: "Reel", allowance_percent: 10 }))
+  lines: List<Line> = [
+    Line { design: "apron", copies: 10, price: 3.00 },
+    Line { design: "skirt", copies: 10, price: 4.00 },
+  ]
+
+  _ = ledger.record(:invoice(Invoice { id: "I-1", shop: "Reel", lines }))
+  var sent = Report {
+    id: "R-1",
+    shop: "Reel",
+    season: "Spring",
+    lines: [Leftover { design: "apron", copies: 10 }, Leftover { design: "skirt", copies: 1 }],
+  }
+
+  first = ledger.record(:report(sent))[0]
+  expect first.change == 6.00 and first.allowance_left == 1.00
+  expect first.refused.map(refusal => (Int(refusal.copies), refusal.reason))
+    == [(8, :over_allowance), (1, :over_allowance)]
+
+  corrected = ledger.record(:withdrawal(Withdrawal { design: "apron" }))[0]
+  expect corrected.change == 0 and corrected.allowance_left == 7.00
+  expect corrected.refused == first.refused
+
+  sent.id = "R-2"
+  sent.lines[0].copies = 8
+  last = ledger.record(:report(sent))[0]
+  expect last.change == 28.00 and last.allowance_left == 3.00 and last.refused == first.refused
+}
