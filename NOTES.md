@@ -1,36 +1,53 @@
 # Notes
 
+## Open questions
+1. Should replacements that come back still count at the close? They do, since the ticket goes by
+   what was invoiced. So a shop keeps the credit that they released even if it returns them, as slow
+   sellers within its allowance, or in full once they're withdrawn or retired outright.
+2. Should there be a way to tie an invoice to its order afterward? There's none, so invoices from
+   before this feature count for nothing, and closing their season lapses the credit. Adding `order`
+   to an old line of the journal works, but can renumber statements that were already posted.
+
 ## Rules that always hold
 1. A shop is never credited for more copies than it bought and hasn't already returned.
 2. Copies are valued at their net invoiced price, so free ones earn nothing, and a shop never gets
    back more than it paid.
 3. Designs withdrawn for printing errors never use up a shop's allowance.
 4. A shop's slow sellers never earn more than the allowance from its past invoices.
-5. Credit that needs a matching order is held until new designs of that value are on order, in the
-   season that retired the design or a later one.
-6. The credit on a shop's latest statement is never out of date: when an order shrinks, a corrected
-   statement takes back exactly the credit that's no longer matched.
+5. Credit that needs a matching order is held until new designs of that value are on order, or
+   invoiced against an order, in the season that retired the design or a later one.
+6. The credit on a shop's latest statement is never out of date: when an order shrinks or a season
+   closes, a corrected statement takes back exactly the credit that's no longer matched.
 7. An entry that's rejected changes nothing. Any other is recorded once, and each statement that it
    gives rise to is handed back once.
 8. A season never announces a design as new after that design was withdrawn.
 9. No recorded name or id holds a formatting character (Unicode's category Cf).
+10. In a closed season, a shop's exchange credit is exactly the lesser of its exchange returns' value
+    and what was invoiced against that season's orders before the close.
+11. No invoice line counts in two seasons.
+12. Once a season is closed, only a withdrawal changes its statements, and nothing lowers a shop's
+    credit in it.
 
 ## Other rules
 - The publisher chooses which credit needs a matching order, for each design that it retires:
   `outright` needs none, and `exchange` does. Misprints and slow sellers never need one.
-- Each cent of new designs ordered, at net prices, releases a cent of that season's exchange credit.
-  A small order releases part of it. Copies aren't matched.
+- Each cent that an order counts for, at net prices, releases a cent of that season's exchange
+  credit. A small order releases part of it. Copies aren't matched.
+- While its season is open, an order counts for the greater of its latest version and what's
+  invoiced against it. That's decided order by order, and then summed. After the close it counts
+  only for what was invoiced, even if that's more than was ordered.
+- An invoice can only name an order that was recorded before it. `"order":null` names none.
 - The allowance is money: each invoice adds the shop's own percentage of its net total. It never
   expires, and copies that are returned later keep the allowance they earned.
 - If a design was bought at several prices, the oldest copies come back first, even if they were
   free. An envelope doesn't say which invoice it came on.
 - A withdrawal reaches copies that were returned before it. They become misprints, which gives back
   their allowance and releases their held credit.
-- A season's reports and orders have no deadline. Entries have no dates, and "past" means recorded
-  earlier.
-- Only a revised order shrinks an order, and returning its new designs doesn't. So a shop can return
-  its replacements as slow sellers, within its allowance, and keep the credit that they released. An
-  order that's never invoiced releases credit too.
+- A season takes reports and orders until it's closed. Entries have no dates, and "past" means
+  recorded earlier.
+- Only a revised order or the close shrinks an order, and returning its new designs doesn't. An
+  order that isn't invoiced releases credit until the close.
+- Lapsed copies stay returned, so they can't be reported again under a later season.
 - Copies are refused if their report names a season from before their design was retired for
   exchange, since that season's orders can't be their replacements. The shop can report them again
   under a later season.
@@ -39,7 +56,8 @@
   or reported them again, so only a new report can say what it still has. The correction still lists
   them as over the allowance.
 - If an order's old version arrives again, after it was cut or canceled, it counts as the latest and
-  releases the credit again. Orders have no version numbers to tell the two apart.
+  releases the credit again, unless its season is closed. Orders have no version numbers to tell
+  the two apart.
 - A misspelled withdrawal or retirement is accepted, and misses its design.
 - A line's discount is taken off its total, which is rounded to the nearest cent, with halves going
   up. An invoice's allowance is rounded down.
@@ -52,7 +70,7 @@
   again.
 - A retired design keeps its terms in later seasons. Its credit is matched against the orders of the
   season that the report names. Seasons are in the order that they were announced.
-- A design that's retired outright, or withdrawn, can be reported under any season.
+- A design that's retired outright, or withdrawn, can be reported under any open season.
 - A copy that was accepted as a slow seller stays one if its design is retired later.
 - A withdrawal is permanent, covers every copy and overrides a retirement. So a corrected reprint
   needs a new design name.
@@ -63,10 +81,11 @@
 - A statement shows the allowance that was left when it was issued. A change in the allowance alone
   doesn't lead to a new one.
 - A design that's new in a season counts toward that season's orders even if it's later retired or
-  withdrawn. An order's other lines count for nothing.
+  withdrawn. The other lines of an order, or of an invoice against it, count for nothing.
 - An order adds no copies and no allowance until it's invoiced.
 - A name that has both a formatting character and a space at one end is refused as invisible.
 - The ids of invoices, reports and orders belong to each shop. A design needn't be announced before
   it's used.
 - An invoice or an order is rejected if a line's cents, a shop's total cents or copies, or its
-  orders for one season wouldn't fit in a signed 64-bit number.
+  orders for one season wouldn't fit in a signed 64-bit number. An invoice after the close adds
+  nothing to those orders, so it can't pass that last limit.
