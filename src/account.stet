@@ -59,26 +59,75 @@ pub spec fn Account.has_set_allowance(self, was: Account, allowance: Percent) ->
   identical(self, Account { ..was, allowance })
 }
 
-pub fn Account.add_invoice(edit self, invoice: Invoice) {
-  claim fails == (old self).rejects_invoice(invoice)
-  claim if fails { identical(self, old self) } else { @has_added(old self, invoice) }
+// Returns a corrected statement, if the invoice changes what its order's season counts for.
+pub fn Account.add_invoice(edit self, invoice: Invoice, designs: Catalog) -> Statement? {
+  claim fails == (old self).rejects_invoice(invoice, designs)
+  claim if fails { identical(self, old self) } else { @has_added(old self, invoice, designs) }
+
+  // No statement changes unless the caller is given its correction.
+  claim if succeeds {
+    if result is some(issued) {
+      @statements.get(issued.season) == issued
+        and issued.follows((old @statements).get(issued.season))
+        and @has_kept_other_statements(old self, issued.season)
+    } else {
+      every season: SeasonId { @statements.get(season) == (old @statements).get(season) }
+    }
+  }
 
   if @invoices.has(invoice.id) { fail Rejection.repeated_invoice(invoice.id) }
+  added = @on_order.check_invoice(invoice, designs)
   @past.add_invoice(invoice.id, invoice.lines, @allowance)
   _ = @invoices.add(invoice.id)
+  season = @on_order.fill(try invoice.order, added)
+  previous = try @statements.get(season)
+  ordered = @on_order.total_for(season)
+  if ordered == previous.totals.ordered { return none }
+  issued = Statement.issue(@shop, season, :invoice(invoice.id), previous, @past, ordered, [])
+  @statements[season] = issued
+  issued
 }
 
-pub spec fn Account.rejects_invoice(self, invoice: Invoice) -> Bool {
-  @invoices.has(invoice.id) or @past.has_no_room_for(invoice.lines)
+pub spec fn Account.rejects_invoice(self, invoice: Invoice, designs: Catalog) -> Bool {
+  @invoices.has(invoice.id)
+    or @past.has_no_room_for(invoice.lines)
+    or @on_order.rejects_invoice(invoice, designs)
 }
 
 // The invoice's lines have been added once, at the shop's percentage, and its id is used up.
-pub spec fn Account.has_added(self, was: Account, invoice: Invoice) -> Bool {
+pub spec fn Account.has_added(self, was: Account, invoice: Invoice, designs: Catalog) -> Bool {
   @past.has_added(was.past, invoice.id, invoice.lines, was.allowance)
     and every id: InvoiceId {
       @invoices.has(id) == (id == invoice.id or was.invoices.has(id))
     }
-    and identical(self, Account { ..was, past: @past, invoices: @invoices })
+    and if invoice.order is none {
+      identical(self, Account { ..was, past: @past, invoices: @invoices })
+    } else {
+      @has_filled(was, invoice, designs)
+    }
+}
+
+// The invoice counts once against its order, and that season's statement has been corrected if the
+// total changed.
+spec fn Account.has_filled(self, was: Account, invoice: Invoice, designs: Catalog) -> Bool {
+  id = invoice.order else return false
+  season = was.on_order.placed.get(id)?.season else return false
+  is_outdated =
+    was.statements.has(season) and @on_order.cents_for(season) != was.on_order.cents_for(season)
+  @on_order.has_filled(was.on_order, id, was.on_order.cents_added_by(invoice, designs))
+    and (if is_outdated {
+      @has_corrected(was, season, :invoice(invoice.id))
+    } else {
+      @statements.get(season) == was.statements.get(season)
+    })
+    and @has_kept_other_statements(was, season)
+    and identical(self, Account {
+      ..was,
+      past: @past,
+      on_order: @on_order,
+      invoices: @invoices,
+      statements: @statements,
+    })
 }
 
 pub fn Account.settle(edit self, report: Report, designs: Catalog) -> Statement {

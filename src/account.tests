@@ -12,7 +12,7 @@ fn stocked() -> Account {
   var account = Account("Thimble", 10)
   bought: List<Design> = ["O", "X", "S"]
   lines = bought.map(design => Line { design, copies: 10, price: 4.00 })
-  account.add_invoice(Invoice { id: "I-1", shop: "Thimble", lines })
+  _ = account.add_invoice(Invoice { id: "I-1", shop: "Thimble", lines }, designs())
   account
 }
 
@@ -58,12 +58,8 @@ test "a document that's sent twice counts once" {
   var account = stocked()
   _ = account.report("R-1", "O", 1)
   expect account.report("R-1", "O", 1, each("Spring", "Fall")) fails :repeated_report(_)
-  expect account.add_invoice(Invoice {
-    id: "I-1",
-    shop: "Thimble",
-    lines: [],
-  }) fails :repeated_invoice(_)
-
+  again = Invoice { id: "I-1", shop: "Thimble", lines: [] }
+  expect account.add_invoice(again, designs()) fails :repeated_invoice(_)
   expect account.past.left("O") == 9
 }
 
@@ -144,4 +140,77 @@ test "a withdrawn slow seller keeps its credit, and frees its allowance" {
   var account = stocked()
   expect account.report("R-1", "S", 3).allowance_left == 0
   expect account.withdraw("S") is [issued] and issued.change == 0 and issued.allowance_left == 12.00
+}
+
+// Invoices copies at 5.00 each, after the discount.
+fn Account.deliver(
+  edit self,
+  id: InvoiceId,
+  order: entries.OrderId?,
+  design: Design,
+  copies: Int,
+) -> Statement? {
+  lines: List<Line> = [Line { design, copies, price: 10.00, discount_percent: 50 }]
+  @add_invoice(Invoice { id, shop: "Thimble", order, lines }, designs())
+}
+
+test "canceling the rest of an order keeps the credit for what was delivered" {
+  var account = stocked()
+  _ = account.order("P-1", "N", 8)
+  _ = account.report("R-1", "X", 10)
+  expect account.deliver("I-2", "P-1", "N", 2) is none
+  expect account.deliver("I-3", "P-1", "N", 1) is none
+  expect account.order("P-1", "N", 0)?.change == -25.00
+  expect account.order("P-1", "N", 3) is none
+}
+
+test "an invoice beyond its own order releases credit, even if another order is unfilled" {
+  var account = stocked()
+  _ = account.order("P-1", "N", 0)
+  _ = account.order("P-2", "N", 4)
+  _ = account.report("R-1", "X", 10)
+  expect account.deliver("I-2", "P-1", "N", 2) is some(issued)
+    and issued.cause == :invoice("I-2")
+    and issued.totals.ordered == 30.00
+    and issued.change == 10.00
+    and issued.allowance_left == 13.00
+}
+
+test "an invoice only counts if it names an order, and for that season's new designs" {
+  var account = stocked()
+  _ = account.order("P-1", "N", 0)
+  _ = account.order("P-2", "F", 0, "Fall")
+  _ = account.report("R-1", "X", 10)
+  expect account.deliver("I-2", none, "N", 8) is none
+  expect account.deliver("I-3", "P-1", each("S", "X", "F"), 8) is none
+  expect account.deliver("I-4", "P-2", "N", 8) is none
+  expect account.report("R-2", "X", 1, each("Spring", "Fall")).totals.ordered == 0
+  expect account.past.left("N") == 16 and account.past.allowance_left() == 24.00
+}
+
+test "a rejected invoice adds no copies, fills no order and doesn't use up its id" {
+  var account = stocked()
+  most = Int.max_value() / 1000
+  _ = account.order("P-1", "N", 0)
+  expect account.deliver("I-2", "P-9", "N", 1) fails :unknown_order("P-9")
+  expect account.deliver("I-1", "P-1", "N", 1) fails :repeated_invoice(_)
+
+  // This fits the season's orders, but not the shop's total of copies.
+  lines: List<Line> = [
+    Line { design: "N", copies: 1, price: 5.00 },
+    Line { design: "S", copies: Int.max_value(), price: 0 },
+  ]
+
+  huge = Invoice { id: "I-2", shop: "Thimble", order: "P-1", lines }
+  expect account.add_invoice(huge, designs()) fails :too_large
+
+  // This fits the shop's totals, but not the season's orders.
+  _ = account.order("P-2", "N", most)
+  _ = account.order("P-3", "N", most)
+  expect account.deliver("I-2", "P-1", "N", 2) fails :too_large
+  expect account.past.left("N") == 0 and account.past.allowance_left() == 12.00
+
+  expect account.deliver("I-2", "P-1", "N", 1) is none
+  expect account.deliver("I-3", "P-2", "N", 2) is none
+  expect account.report("R-1", "X", 1).totals.ordered.units == (2 * most + 1) * 500
 }

@@ -60,7 +60,12 @@ pub data Season {
 }
 
 // What a shop was billed for. Only invoiced copies can be returned.
-pub data Invoice { id: InvoiceId, shop: ShopId, lines: List<Line> }
+pub data Invoice {
+  id: InvoiceId,
+  shop: ShopId,
+  order: OrderId? = none,  // The order that it fills. With none, it releases no exchange credit.
+  lines: List<Line>,
+}
 
 // A shop's count of the envelopes that it wants to return.
 pub data Report { id: ReportId, shop: ShopId, season: SeasonId, lines: List<Leftover> }

@@ -88,7 +88,7 @@ pub fn Ledger.record(edit self, entry: Entry) -> List<Statement> fails Rejection
     :season(season) => @designs.announce(season)
     :invoice(invoice) => {
       edit books = @accounts.get(invoice.shop) else fail :unknown_shop(invoice.shop)
-      books.add_invoice(invoice)
+      if books.add_invoice(invoice, @designs) is some(corrected) { return [corrected] }
     }
     :report(report) => {
       if not @designs.has_season(report.season) { fail :unknown_season(report.season) }
@@ -112,7 +112,7 @@ spec fn Ledger.rejects(self, entry: Entry) -> Bool {
   match entry {
     :shop(_) | :withdrawal(_) => false
     :season(season) => @designs.rejects(season)
-    :invoice(invoice) => @accounts.get(invoice.shop)?.rejects_invoice(invoice) else true
+    :invoice(invoice) => @accounts.get(invoice.shop)?.rejects_invoice(invoice, @designs) else true
     :report(report) => not @designs.has_season(report.season)
       or (@accounts.get(report.shop)?.rejects_report(report) else true)
     :order(order) => not @designs.has_season(order.season)
@@ -135,7 +135,7 @@ spec fn Ledger.has_recorded(self, was: Ledger, entry: Entry) -> Bool {
     :invoice(invoice) => @has_changed_only(was, invoice.shop)
       and @accounts.get(invoice.shop) is some(books)
       and was.accounts.get(invoice.shop) is some(before)
-      and books.has_added(before, invoice)
+      and books.has_added(before, invoice, @designs)
     :report(report) => @has_changed_only(was, report.shop)
       and @accounts.get(report.shop) is some(books)
       and was.accounts.get(report.shop) is some(before)

@@ -227,3 +227,23 @@ test "ids that differ in case are two ids, and a name can have accents" with sce
     expect run_command("--json", input: lines.join("\n")) == CommandResult { stdout }
   })
 }
+
+// Thimble has bought ten coats, and the fall has retired them for exchange.
+const coats_retired: List<Text> = [
+  `{"type":"shop","id":"Thimble","allowance_percent":10}`,
+  `{"type":"invoice","id":"I-1","shop":"Thimble","lines":[{"design":"coat","copies":10,"price":6}]}`,
+  `{"type":"season","id":"Fall","new":["dress","cape"],"exchange":["coat"]}`,
+]
+
+test "an invoice can't name another shop's order" with scenarios {
+  lines = coats_retired + [
+    `{"type":"shop","id":"Needle","allowance_percent":10}`,
+    `{"type":"order","id":"P-1","shop":"Needle","season":"Fall","lines":[{"design":"dress","copies":10,"price":6}]}`,
+    `{"type":"invoice","id":"I-2","shop":"Thimble","order":"P-1","lines":[{"design":"dress","copies":10,"price":6}]}`,
+  ]
+
+  stderr = "pattern-credits: line 6: the shop has no order P-1\n"
+  with_tool(() => {
+    expect run_command("--json", input: lines.join("\n")) == CommandResult { exit_code: 1, stderr }
+  })
+}

@@ -46,6 +46,7 @@ type Step =
   | buy(Store, Basket)
   | report(Store, Term, Pile)
   | order(Store, Term, Slot, Basket)
+  | fill(Store, Term, Slot, Basket)  // This is an invoice that names an order.
   | set_percent(Store, Share)
   | withdraw(Pattern)
 
@@ -61,6 +62,9 @@ data Envelope { store: Store, pattern: Pattern, cents: Int, bought_on: Place }
 data Accepted { envelope: Envelope, term: Term, reported_on: Place, terms: Kind }
 
 data Refused { store: Store, term: Term, pattern: Pattern, reported_on: Place, reason: Reason }
+
+// A line of an invoice that named an order.
+data Delivered { store: Store, order: OrderId, goods: Goods }
 
 // All that a statement says.
 data Sheet {
@@ -86,6 +90,7 @@ type Model {
   recorded_steps: List<Int> = [],
   earned: [Int; 2] = [0, 0],
   orders: Map<(Store, Term, Slot), Int> = Map(),
+  delivered: List<Delivered> = [],
   sent: List<Sheet> = [],
 }
 
@@ -134,8 +139,27 @@ fn Model.accepted_in(self, store: Store, term: Term) -> List<Accepted> {
   @accepted.filter(back => back.envelope.store == store and back.term == term)
 }
 
+// The season of the shop's order that has this id.
+fn Model.term_of(self, store: Store, id: OrderId) -> Term? {
+  for (owner, term, slot) in @orders.keys() {
+    if owner == store and order_id(term, slot) == id { return term }
+  }
+
+  none
+}
+
+fn Model.invoiced(self, store: Store, term: Term, slot: Slot) -> Int {
+  @delivered
+    .filter(line => line.store == store and line.order == order_id(term, slot))
+    .filter(line => @notices[term].has((line.goods.pattern, :new)))
+    .sum(line => net(line.goods))
+}
+
 fn Model.ordered(self, store: Store, term: Term) -> Int {
-  Slot.all.sum(slot => @orders.get((store, term, slot)) else 0)
+  Slot.all.sum(slot => {
+    latest = @orders.get((store, term, slot)) else return 0
+    max(latest, @invoiced(store, term, slot))
+  })
 }
 
 fn Model.latest(self, store: Store, term: Term) -> Sheet? {
@@ -150,6 +174,16 @@ fn Model.buy(edit self, store: Store, basket: Basket, number: Int) {
       cents = net(goods) * (nth + 1) / goods.copies - net(goods) * nth / goods.copies
       @in_stock.push(Envelope { store, pattern: goods.pattern, cents, bought_on })
     }
+  }
+}
+
+fn Model.fill(edit self, store: Store, order: OrderId, basket: Basket, number: Int) {
+  term = @term_of(store, order) else panic("an invoice with a fault isn't applied")
+  before = @ordered(store, term)
+  @buy(store, basket, number)
+  @delivered.append(basket.map(goods => Delivered { store, order, goods }))
+  if @ordered(store, term) != before and @latest(store, term) is not none {
+    @send_statement(store, term, :invoice(invoice_id(number)))
   }
 }
 
@@ -263,7 +297,10 @@ fn Model.withdraw(edit self, pattern: Pattern) {
 fn Model.faults(self, step: Step, number: Int) -> List<Rejection> {
   var faults = List<Rejection>()
   is_repeat = @recorded_steps.has(number)
-  if step is :buy(store, _) | :report(store, _, _) | :order(store, _, _, _) {
+  if step is :buy(store, _)
+      | :report(store, _, _)
+      | :order(store, _, _, _)
+      | :fill(store, _, _, _) {
     if not @percent.has(store) { faults.push(:unknown_shop(store.id)) }
   }
 
@@ -286,6 +323,11 @@ fn Model.faults(self, step: Step, number: Int) -> List<Rejection> {
       if faults.is_empty() and misprint is some(item) { faults.push(:already_withdrawn(item.0.id)) }
     }
     :buy(_, _) => if is_repeat { faults.push(:repeated_invoice(invoice_id(number))) }
+    :fill(store, term, slot, _) => {
+      id = order_id(term, slot)
+      if is_repeat { faults.push(:repeated_invoice(invoice_id(number))) }
+      if @term_of(store, id) is none { faults.push(:unknown_order(id)) }
+    }
     :report(_, _, _) => if is_repeat { faults.push(:repeated_report(report_id(number))) }
     :order(store, term, slot, _) => {
       is_elsewhere = Term.all.any(other => other != term and @orders.has((store, other, slot)))
@@ -304,6 +346,7 @@ fn Model.apply(edit self, step: Step, number: Int) {
   match step {
     :announce(term, notice) => @notices[term] = notice
     :buy(store, basket) => @buy(store, basket, number)
+    :fill(store, term, slot, basket) => @fill(store, order_id(term, slot), basket, number)
     :report(store, term, pile) => {
       for line, (pattern, copies) in pile {
         @send_back(store, term, pattern, copies, Place { number, line })
@@ -347,6 +390,12 @@ fn entry_of(step: Step, number: Int) -> Entry {
     })
     :buy(store, basket) =>
       :invoice(entries.Invoice { id: invoice_id(number), shop: store.id, lines: lines_of(basket) })
+    :fill(store, term, slot, basket) => :invoice(entries.Invoice {
+      id: invoice_id(number),
+      shop: store.id,
+      order: order_id(term, slot),
+      lines: lines_of(basket),
+    })
     :report(store, term, pile) => {
       lines = pile.map(((pattern, copies)) => entries.Leftover { design: pattern.id, copies })
       :report(entries.Report { id: report_id(number), shop: store.id, season: term.id, lines })
@@ -469,13 +518,14 @@ fn random_move(edit rng: random.Rng) -> Move {
   store = pick(edit rng, Store.all)
   term = pick(edit rng, Term.all)
   basket = random_basket(edit rng)
-  :fresh(match rng.below(40) {
+  :fresh(match rng.below(50) {
     0..=5 => :announce(term, basket.map(goods => (goods.pattern, pick(edit rng, Listing.all))))
     6..=9 => :set_percent(store, pick(edit rng, [0, 5, 15, 40, 100]))
     10..=16 => :buy(store, basket)
     17..=25 => :report(store, term, basket.map(goods => (goods.pattern, goods.copies)))
     26..=35 => :order(store, term, pick(edit rng, Slot.all), basket)
     36 => :withdraw(pick(edit rng, Pattern.all))
+    37..=46 => :fill(store, term, pick(edit rng, Slot.all), basket)
     else => return :resend(u8(rng.below(256)))
   })
 }
@@ -484,5 +534,5 @@ fn random_move(edit rng: random.Rng) -> Move {
 // runs are long, and start with no shops or seasons, so that those can come at any point.
 test "the ledger agrees with the model over a long journal" (seed: u64) {
   var rng = random.new(seed)
-  expect_agreement(List.filled_by(80, _ => random_move(edit rng)))
+  expect_agreement(List.filled_by(100, _ => random_move(edit rng)))
 }

@@ -1,11 +1,22 @@
-// Keeps the value of one shop's orders for new designs.
+// Keeps the value of one shop's orders for new designs, and of what's invoiced against them.
 import ./catalog { Catalog }
-import ./entries { Order, OrderId, SeasonId }
+import ./entries { Invoice, Line, Order, OrderId, SeasonId }
 import ./money { Amount }
 import ./rejection { Rejection }
 
-// The latest version of an order. It belongs to one season, so it can't release credit twice.
-pub data Placed { season: SeasonId, new_designs: Amount }
+// An order belongs to one season, so neither it nor its invoices can release credit twice.
+pub data Placed {
+  season: SeasonId,
+  new_designs: Amount,  // The value of the new designs in its latest version.
+  invoiced: Amount,     // The value of the new designs on the invoices that name it.
+}
+
+// An order counts for the greater of its latest version and what's invoiced against it.
+pub spec fn Placed.cents(self) -> Int { max(@new_designs.units, @invoiced.units) }
+
+fn Placed.value(self) -> Amount {
+  if @invoiced > @new_designs { @invoiced } else { @new_designs }
+}
 
 pub type Orders { pub readonly placed: Map<OrderId, Placed> }
   claim every season: SeasonId { @cents_for(season) <= Int.max_value() }
@@ -13,16 +24,16 @@ pub type Orders { pub readonly placed: Map<OrderId, Placed> }
 pub fn Orders.new() -> Orders { Orders { placed: Map() } }
 
 pub spec fn Orders.cents_for(self, season: SeasonId) -> Int {
-  @placed.values().sum(order => if order.season == season { order.new_designs.units } else { 0 })
+  @placed.values().sum(order => if order.season == season { order.cents() } else { 0 })
 }
 
-// The net value of a season's new designs that are on order.
+// What a season's orders count for together.
 pub fn Orders.total_for(self, season: SeasonId) -> Amount {
   claim result.units == @cents_for(season)
 
   var total: Amount = 0
   for _, order in @placed {
-    if order.season == season { total += order.new_designs }
+    if order.season == season { total += order.value() }
   }
 
   total
@@ -33,31 +44,43 @@ pub fn Orders.put(edit self, order: Order, designs: Catalog) {
   claim fails == (old self).rejects(order, designs)
   claim if fails { identical(self, old self) } else { @has_put(old self, order, designs) }
 
-  var others = @total_for(order.season)
+  var others = @total_for(order.season), invoiced: Amount = 0
   if @placed.get(order.id) is some(earlier) {
     if earlier.season != order.season { fail Rejection.order_in_other_season(order.id) }
-    others -= earlier.new_designs
+    others -= earlier.value()
+    invoiced = earlier.invoiced
   }
 
-  if order.lines.any(line => line.net() is none) { fail Rejection.too_large }
-  lines = order.lines.filter(line => designs.is_new(order.season, line.design))
-  new_designs = entries.net_total(lines) else fail Rejection.too_large
+  new_designs = matching_total(order.lines, order.season, designs)
   if others.checked_add(new_designs) is none { fail Rejection.too_large }
-  @placed[order.id] = Placed { season: order.season, new_designs }
+  @placed[order.id] = Placed { season: order.season, new_designs, invoiced }
+}
+
+fn matching_total(lines: [Line], season: SeasonId, designs: Catalog) -> Amount {
+  claim fails
+    == (lines.any(line => line.is_too_large())
+      or matching_cents(lines, season, designs) > Int.max_value())
+  claim if succeeds { result.units == matching_cents(lines, season, designs) }
+
+  if lines.any(line => line.net() is none) { fail Rejection.too_large }
+  matching = lines.filter(line => designs.is_new(season, line.design))
+  entries.net_total(matching) else fail Rejection.too_large
 }
 
 // Only the season's new designs count, at their net prices.
-pub spec fn matching_cents(order: Order, designs: Catalog) -> Int {
-  order.lines
-    .filter(line => designs.is_new(order.season, line.design))
-    .sum(line => line.net_cents())
+pub spec fn matching_cents(lines: [Line], season: SeasonId, designs: Catalog) -> Int {
+  lines.filter(line => designs.is_new(season, line.design)).sum(line => line.net_cents())
+}
+
+pub spec fn Orders.invoiced_against(self, id: OrderId) -> Int {
+  @placed.get(id)?.invoiced.units else 0
 }
 
 // The season's total once this order has taken the place of its earlier version, if there is one.
 pub spec fn Orders.cents_with(self, order: Order, designs: Catalog) -> Int {
   @cents_for(order.season)
-    - (@placed.get(order.id)?.new_designs.units else 0)
-    + matching_cents(order, designs)
+    - (@placed.get(order.id)?.cents() else 0)
+    + max(matching_cents(order.lines, order.season, designs), @invoiced_against(order.id))
 }
 
 pub spec fn Orders.rejects(self, order: Order, designs: Catalog) -> Bool {
@@ -66,16 +89,81 @@ pub spec fn Orders.rejects(self, order: Order, designs: Catalog) -> Bool {
     or @cents_with(order, designs) > Int.max_value()
 }
 
-// The order counts once, as it now stands, and no other order has changed.
+// The order counts once, as it now stands, and keeps its invoices. No other order has changed.
 pub spec fn Orders.has_put(self, was: Orders, order: Order, designs: Catalog) -> Bool {
   @placed.get(order.id) is some(kept)
     and kept.season == order.season
-    and kept.new_designs.units == matching_cents(order, designs)
+    and kept.new_designs.units == matching_cents(order.lines, order.season, designs)
+    and kept.invoiced.units == was.invoiced_against(order.id)
     and every other: OrderId {
       other == order.id or @placed.get(other) == was.placed.get(other)
     }
     and @cents_for(order.season) == was.cents_with(order, designs)
     and every other: SeasonId {
       other == order.season or @cents_for(other) == was.cents_for(other)
+    }
+}
+
+// Works out what an invoice adds to the order that it names. This is apart from `fill`, since the
+// invoice may yet be rejected for something else.
+pub fn Orders.check_invoice(self, invoice: Invoice, designs: Catalog) -> Amount {
+  claim fails == @rejects_invoice(invoice, designs)
+  claim if succeeds { result.units == @cents_added_by(invoice, designs) }
+
+  id = invoice.order else return 0
+  order = @placed.get(id) else fail Rejection.unknown_order(id)
+  added = matching_total(invoice.lines, order.season, designs)
+  invoiced = order.invoiced.checked_add(added) else fail Rejection.too_large
+  others = @total_for(order.season) - order.value()
+  if others.checked_add(invoiced) is none { fail Rejection.too_large }
+  added
+}
+
+// Only an invoice that names an order counts, and then by the new designs of that order's season.
+pub spec fn Orders.cents_added_by(self, invoice: Invoice, designs: Catalog) -> Int {
+  id = invoice.order else return 0
+  order = @placed.get(id) else return 0
+  matching_cents(invoice.lines, order.season, designs)
+}
+
+pub spec fn Orders.rejects_invoice(self, invoice: Invoice, designs: Catalog) -> Bool {
+  id = invoice.order else return false
+  invoice.lines.any(line => line.is_too_large())
+    or not @can_fill(id, @cents_added_by(invoice, designs))
+}
+
+pub spec fn Orders.can_fill(self, id: OrderId, cents: Int) -> Bool {
+  @placed.get(id) is some(order) and @cents_once_filled(order, cents) <= Int.max_value()
+}
+
+// The total of an order's season, once that much more has been invoiced against the order.
+spec fn Orders.cents_once_filled(self, order: Placed, cents: Int) -> Int {
+  @cents_for(order.season)
+    - order.cents()
+    + max(order.new_designs.units, order.invoiced.units + cents)
+}
+
+// Adds to what's invoiced against an order, and returns its season.
+pub fn Orders.fill(edit self, id: OrderId, added: Amount) -> SeasonId {
+  proved require @can_fill(id, added.units)
+  claim @has_filled(old self, id, added.units)
+  claim @placed.get(id)?.season == result
+
+  edit order = @placed.get(id) else never
+  order.invoiced += added
+  order.season
+}
+
+// The order has that much more invoiced against it, and no other order or season has changed.
+pub spec fn Orders.has_filled(self, was: Orders, id: OrderId, cents: Int) -> Bool {
+  @placed.get(id) is some(kept)
+    and was.placed.get(id) is some(before)
+    and kept.season == before.season
+    and kept.new_designs == before.new_designs
+    and kept.invoiced.units == before.invoiced.units + cents
+    and every other: OrderId { other == id or @placed.get(other) == was.placed.get(other) }
+    and @cents_for(kept.season) == was.cents_once_filled(before, cents)
+    and every other: SeasonId {
+      other == kept.season or @cents_for(other) == was.cents_for(other)
     }
 }

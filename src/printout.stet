@@ -25,6 +25,7 @@ fn cause_text(cause: Cause) -> Text {
   match cause {
     :report(report) => "report {report}"
     :order(order) => "order {order}"
+    :invoice(invoice) => "invoice {invoice}"
     :withdrawal(design) => "the withdrawal of design {design}"
   }
 }

@@ -4,6 +4,7 @@ import ./entries { Design, InvoiceId, OrderId, ReportId, SeasonId, ShopId }
 pub type Rejection =
   | unknown_shop(ShopId)
   | unknown_season(SeasonId)
+  | unknown_order(OrderId)
   | repeated_season(SeasonId)
   | repeated_invoice(InvoiceId)
   | repeated_report(ReportId)
@@ -18,6 +19,7 @@ pub Rejection is Shown {
     match self {
       :unknown_shop(shop) => "shop {shop} has no account"
       :unknown_season(season) => "season {season} hasn't been announced"
+      :unknown_order(order) => "the shop has no order {order}"
       :repeated_season(season) => "season {season} has already been announced"
       :repeated_invoice(invoice) => "the shop already has an invoice {invoice}"
       :repeated_report(report) => "the shop has already sent report {report}"

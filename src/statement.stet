@@ -1,11 +1,11 @@
 // Works out a shop's credit for a season.
 import json { Json }
-import ./entries { Copies, Design, OrderId, ReportId, SeasonId, ShopId }
+import ./entries { Copies, Design, InvoiceId, OrderId, ReportId, SeasonId, ShopId }
 import ./history { History, Return }
 import ./money { Amount, Money }
 
 // The entry that led to a statement.
-pub type Cause = report(ReportId) | order(OrderId) | withdrawal(Design)
+pub type Cause = report(ReportId) | order(OrderId) | invoice(InvoiceId) | withdrawal(Design)
 
 pub table Reason | label: Str {
   never_bought   | "never bought"
@@ -20,7 +20,7 @@ pub data Refusal { report: ReportId, design: Design, copies: Copies, reason: Rea
 pub data Totals {
   accepted: Amount,     // The value of all the accepted copies.
   needs_order: Amount,  // The part of that which needs a matching order.
-  ordered: Amount,      // The net value of the season's new designs that are on order.
+  ordered: Amount,      // What the season's orders count for, in new designs at their net prices.
   held: Amount,
   credit: Amount,
 }

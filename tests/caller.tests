@@ -79,6 +79,15 @@ test "a caller can lay a statement out" {
   expect printed.ends_with("Charged back now          25.00\nAllowance left             8.00\n")
 }
 
+test "a caller can tie an invoice to its order" {
+  var books = settled()
+  filled = credits.Invoice { id: "I-2", shop, order: "P-1", lines: [line("dress", 11, 7.00)] }
+  expect books.record(:invoice(filled)) is [issued]
+    and issued.cause == credits.Cause.invoice("I-2")
+    and issued.totals.ordered == 77.00
+    and credits.text(issued).lines()[1] == "Issued for invoice I-2"
+}
+
 test "a caller can ask the three questions" {
   books = settled()
   vests: credits.Count? = books.copies_left(shop, "vest")
@@ -91,6 +100,7 @@ fn culprit(rejection: Rejection) -> Text {
   match rejection {
     :unknown_shop(id) => "unknown shop {id}"
     :unknown_season(id) => "unknown season {id}"
+    :unknown_order(id) => "unknown order {id}"
     :repeated_season(id) => "repeated season {id}"
     :repeated_invoice(id) => "repeated invoice {id}"
     :repeated_report(id) => "repeated report {id}"
@@ -108,6 +118,7 @@ test "a caller can tell rejections apart" {
   cases: List<(Entry, Text)> = [
     (:report(credits.Report { ..report("R-2"), shop: "Bobbin" }), "unknown shop Bobbin"),
     (:report(credits.Report { ..report("R-2"), season: "W" }), "unknown season W"),
+    (:invoice(credits.Invoice { id: "I-2", shop, order: "P-2", lines: [] }), "unknown order P-2"),
     (:season(credits.Season { id: "Fall" }), "repeated season Fall"),
     (invoice("I-1", []), "repeated invoice I-1"),
     (:report(report("R-1")), "repeated report R-1"),
