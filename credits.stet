@@ -26,6 +26,7 @@ pub type Line = entries.Line
 pub type Report = entries.Report
 pub type Leftover = entries.Leftover
 pub type Withdrawal = entries.Withdrawal
+pub type Close = entries.Close
 
 // What comes out.
 pub type Statement = statement.Statement

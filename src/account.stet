@@ -169,6 +169,7 @@ pub spec fn Account.has_reissued(self, was: Account, season: SeasonId, cause: Ca
   @statements.get(season) is some(issued)
     and issued.follows(was.statements.get(season))
     and issued.cause == cause
+    and issued.closed == (cause is :close(_) or (was.statements.get(season)?.closed else false))
     and issued.allowance_left.units == @past.allowance_earned.units - @past.allowance_used.units
 }
 
@@ -225,6 +226,32 @@ pub spec fn Account.has_put(self, was: Account, order: Order, designs: Catalog) 
     and identical(self, Account { ..was, on_order: @on_order, statements: @statements })
 }
 
+// Settles a season on what was invoiced. Returns its next statement, if the shop has had one.
+pub fn Account.close(edit self, season: SeasonId) -> Statement? {
+  claim @has_closed(old self, season)
+  claim result == @statements.get(season)
+
+  @on_order.close(season)
+  previous = try @statements.get(season)
+  ordered = @on_order.total_for(season)
+  issued = Statement.issue(@shop, season, :close(season), previous, @past, ordered, [])
+  @statements[season] = issued
+  issued
+}
+
+// The season's statement has been reissued even if its credit is the same, and its copies stay
+// returned.
+pub spec fn Account.has_closed(self, was: Account, season: SeasonId) -> Bool {
+  @on_order.has_closed(was.on_order, season)
+    and (if was.statements.has(season) {
+      @has_corrected(was, season, :close(season))
+    } else {
+      not @statements.has(season)
+    })
+    and @has_kept_other_statements(was, season)
+    and identical(self, Account { ..was, on_order: @on_order, statements: @statements })
+}
+
 // Treats earlier returns of a design as misprints, and corrects the statements that they're on.
 pub fn Account.withdraw(edit self, design: Design) -> List<Statement> {
   claim @has_withdrawn(old self, design)
@@ -252,6 +279,7 @@ pub fn Account.withdraw(edit self, design: Design) -> List<Statement> {
       if not _rest.has(other) and (old self).has_sound_copies(other, design) {
         kept.follows((old @statements).get(other))
           and kept.cause == :withdrawal(design)
+          and kept.closed == ((old @statements).get(other)?.closed else false)
           and kept.allowance_left.units == @past.allowance_earned.units - @past.allowance_used.units
           and kept.refused == refusals_on((old @statements).get(other))
       } else {

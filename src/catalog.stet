@@ -18,7 +18,9 @@ pub type Catalog {
   outright: Set<Design> = Set(),
   exchange: Map<Design, Int> = Map(),  // The number of the season that retired each design.
   pub readonly withdrawn: Set<Design> = Set(),
+  pub readonly closed: Set<SeasonId> = Set(),
 }
+  claim every season in @closed { @has_season(season) }
   claim every _, season in @seasons { season.number < @seasons.size }
   claim every _, number in @exchange { number < @seasons.size }
   claim every season: SeasonId {
@@ -37,6 +39,17 @@ pub fn Catalog.new() -> Catalog {
 }
 
 pub fn Catalog.has_season(self, season: SeasonId) -> Bool { @seasons.has(season) }
+
+pub fn Catalog.check_open(self, season: SeasonId) {
+  claim fails == not @is_open(season)
+
+  if not @has_season(season) { fail Rejection.unknown_season(season) }
+  if @closed.has(season) { fail Rejection.closed_season(season) }
+}
+
+pub spec fn Catalog.is_open(self, season: SeasonId) -> Bool {
+  @has_season(season) and not @closed.has(season)
+}
 
 pub fn Catalog.is_new(self, season: SeasonId, design: Design) -> Bool {
   claim if result { @has_season(season) }
@@ -119,6 +132,7 @@ pub spec fn Catalog.rejects(self, season: Season) -> Bool {
 
 pub spec fn Catalog.has_announced(self, was: Catalog, season: Season) -> Bool {
   identical(@withdrawn, was.withdrawn)
+    and identical(@closed, was.closed)
     and every id: SeasonId { @has_season(id) == (id == season.id or was.has_season(id)) }
     // Its new designs are the ones that it lists. An earlier season keeps its own, even those that
     // are being retired.
@@ -169,6 +183,7 @@ pub spec fn Catalog.has_withdrawn(self, was: Catalog, design: Design) -> Bool {
       and @withdrawn.has(other) == (other == design or was.withdrawn.has(other))
       and @is_retired(other) == was.is_retired(other)
   }
+    and identical(@closed, was.closed)
     and every id: SeasonId { @has_season(id) == was.has_season(id) }
     and every id: SeasonId {
       every other: Design {
@@ -176,4 +191,18 @@ pub spec fn Catalog.has_withdrawn(self, was: Catalog, design: Design) -> Bool {
           and @can_exchange(id, other) == was.can_exchange(id, other)
       }
     }
+}
+
+pub fn Catalog.close(edit self, season: SeasonId) {
+  claim fails == not (old self).is_open(season)
+  claim if fails { identical(self, old self) } else { @has_closed(old self, season) }
+
+  @check_open(season)
+  _ = @closed.add(season)
+}
+
+// The season is closed, and nothing else has changed. So its retired designs keep their terms.
+pub spec fn Catalog.has_closed(self, was: Catalog, season: SeasonId) -> Bool {
+  identical(self, Catalog { ..was, closed: @closed })
+    and every id: SeasonId { @closed.has(id) == (id == season or was.closed.has(id)) }
 }

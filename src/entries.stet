@@ -41,6 +41,7 @@ pub type Entry =
   | report(Report)
   | order(Order)
   | withdrawal(Withdrawal)
+  | close(Close)
 
 pub Entry is Json { tag = :member("type") }
 
@@ -50,6 +51,9 @@ pub data Shop { id: ShopId, allowance_percent: Percent }
 
 // The publisher's notice that a design has a printing error.
 pub data Withdrawal { design: Design }
+
+// The publisher's notice that a season is over, for all shops and for good.
+pub data Close { season: SeasonId }
 
 // The publisher's announcement of a season.
 pub data Season {

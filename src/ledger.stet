@@ -91,18 +91,19 @@ pub fn Ledger.record(edit self, entry: Entry) -> List<Statement> fails Rejection
       if books.add_invoice(invoice, @designs) is some(corrected) { return [corrected] }
     }
     :report(report) => {
-      if not @designs.has_season(report.season) { fail :unknown_season(report.season) }
+      @designs.check_open(report.season)
       edit books = @accounts.get(report.shop) else fail :unknown_shop(report.shop)
       issued = books.settle(report, @designs)
       proof one_statement_is_sent(old self, self, issued)
       return [issued]
     }
     :order(order) => {
-      if not @designs.has_season(order.season) { fail :unknown_season(order.season) }
+      @designs.check_open(order.season)
       edit books = @accounts.get(order.shop) else fail :unknown_shop(order.shop)
       if books.put_order(order, @designs) is some(corrected) { return [corrected] }
     }
     :withdrawal(withdrawal) => return @withdraw(withdrawal.design)
+    :close(notice) => return @close(notice.season)
   }
 
   []
@@ -113,10 +114,11 @@ spec fn Ledger.rejects(self, entry: Entry) -> Bool {
     :shop(_) | :withdrawal(_) => false
     :season(season) => @designs.rejects(season)
     :invoice(invoice) => @accounts.get(invoice.shop)?.rejects_invoice(invoice, @designs) else true
-    :report(report) => not @designs.has_season(report.season)
+    :report(report) => not @designs.is_open(report.season)
       or (@accounts.get(report.shop)?.rejects_report(report) else true)
-    :order(order) => not @designs.has_season(order.season)
+    :order(order) => not @designs.is_open(order.season)
       or (@accounts.get(order.shop)?.on_order.rejects(order, @designs) else true)
+    :close(notice) => not @designs.is_open(notice.season)
   }
 }
 
@@ -145,6 +147,7 @@ spec fn Ledger.has_recorded(self, was: Ledger, entry: Entry) -> Bool {
       and was.accounts.get(order.shop) is some(before)
       and books.has_put(before, order, @designs)
     :withdrawal(notice) => @has_withdrawn(was, notice.design)
+    :close(notice) => @has_closed(was, notice.season)
   }
 }
 
@@ -159,6 +162,14 @@ spec fn Ledger.has_withdrawn(self, was: Ledger, design: Design) -> Bool {
     and every shop: ShopId { @accounts.has(shop) == was.accounts.has(shop) }
     and every shop, books in @accounts {
       was.accounts.get(shop) is some(before) and books.has_withdrawn(before, design)
+    }
+}
+
+spec fn Ledger.has_closed(self, was: Ledger, season: SeasonId) -> Bool {
+  @designs.has_closed(was.designs, season)
+    and every shop: ShopId { @accounts.has(shop) == was.accounts.has(shop) }
+    and every shop, books in @accounts {
+      was.accounts.get(shop) is some(before) and books.has_closed(before, season)
     }
 }
 
@@ -227,6 +238,20 @@ fn Ledger.withdraw(edit self, design: Design) -> List<Statement> {
   }
 
   corrected
+}
+
+fn Ledger.close(edit self, season: SeasonId) -> List<Statement> {
+  claim fails == not (old @designs).is_open(season)
+  claim if fails { identical(self, old self) } else { @has_closed(old self, season) }
+  claim if succeeds { @has_sent(old self, result) }
+
+  @designs.close(season)
+  var closing = List<Statement>()
+  for _, edit books in @accounts {
+    if books.close(season) is some(issued) { closing.push(issued) }
+  }
+
+  closing
 }
 
 proof fn postings_follow_the_credit(was: Ledger, entry: Entry, now: Ledger, sent: [Statement]) {

@@ -1,4 +1,4 @@
-import ./entries { Invoice, Leftover, Line, Order, Report, Season, Shop, Withdrawal }
+import ./entries { Close, Invoice, Leftover, Line, Order, Report, Season, Shop, Withdrawal }
 
 const ten_copies = Line { design: "A", copies: 10, price: 4.00 }
 
@@ -217,4 +217,42 @@ test "a withdrawal doesn't reopen refused copies, but a new report can" {
   sent.lines[0].copies = 8
   last = ledger.record(:report(sent))[0]
   expect last.change == 28.00 and last.allowance_left == 3.00 and last.refused == first.refused
+}
+
+fn summer_delivery(id: entries.InvoiceId, copies: Int) -> Entry {
+  lines: List<Line> = [Line { design: "N", copies, price: 4.00 }]
+  :invoice(Invoice { id, shop: "Thimble", order: "P-1", lines })
+}
+
+test "the close pays for what was invoiced, up to the exchanges' value" {
+  var ledger = matched_exchange()
+  copies = each(1, 10, 11)
+  _ = ledger.record(summer_delivery("I-3", copies))
+  expect ledger.record(:close(Close { season: "Summer" })) is [issued]
+    and issued.totals.ordered.units == 400 * copies
+    and issued.totals.credit.units == 400 * min(copies, 10)
+  expect ledger.copies_left("Thimble", "X") == 0
+}
+
+test "a late invoice adds copies, but no credit, even if the season had no room for it" {
+  var ledger = matched_exchange()
+  most = Int.max_value() / 400
+  lines: List<Line> = [Line { design: "N", copies: most - 10, price: 4.00 }]
+  _ = ledger.record(:order(Order { id: "P-2", shop: "Thimble", season: "Summer", lines }))
+  expect ledger.record(summer_delivery("I-3", 11)) fails :too_large
+  last = ledger.record(:close(Close { season: "Summer" }))[0]
+  expect ledger.record(summer_delivery("I-3", 11)).is_empty()
+  expect ledger.copies_left("Thimble", "N") == 11 and ledger.allowance_left("Thimble") == 24.80
+  expect ledger.latest_statement("Thimble", "Summer") == last
+
+  corrected = ledger.record(:withdrawal(Withdrawal { design: "X" }))[0]
+  expect corrected.closed and corrected.totals.ordered == 0 and corrected.change == 40.00
+}
+
+test "a season is closed to a shop that opens later, and an earlier season stays open" {
+  var ledger = matched_exchange()
+  _ = ledger.record(:close(Close { season: "Summer" }))
+  _ = ledger.record(:shop(Shop { id: "Reel", allowance_percent: 10 }))
+  expect ledger.record(report("R-1", "Reel", 1, "Summer")) fails :closed_season("Summer")
+  expect ledger.record(report("R-1", "Reel", 1, "Spring")) is [issued] and not issued.closed
 }

@@ -49,6 +49,7 @@ type Step =
   | fill(Store, Term, Slot, Basket)  // This is an invoice that names an order.
   | set_percent(Store, Share)
   | withdraw(Pattern)
+  | close(Term)
 
 // Something is either done for the first time, or an earlier entry is sent again.
 type Move = fresh(Step) | resend(u8)
@@ -63,7 +64,7 @@ data Accepted { envelope: Envelope, term: Term, reported_on: Place, terms: Kind 
 
 data Refused { store: Store, term: Term, pattern: Pattern, reported_on: Place, reason: Reason }
 
-// A line of an invoice that named an order.
+// A line of an invoice that named an order while its season was open.
 data Delivered { store: Store, order: OrderId, goods: Goods }
 
 // All that a statement says.
@@ -78,6 +79,7 @@ data Sheet {
   previous_credit: Money,
   change: Money,
   allowance_left: Money,
+  closed: Bool,
 }
 
 type Model {
@@ -85,6 +87,7 @@ type Model {
   accepted: List<Accepted> = [],
   refused: List<Refused> = [],
   withdrawn: List<Pattern> = [],
+  closed: List<Term> = [],
   notices: Map<Term, Notice> = Map(),
   percent: Map<Store, Int> = Map(),
   recorded_steps: List<Int> = [],
@@ -158,7 +161,8 @@ fn Model.invoiced(self, store: Store, term: Term, slot: Slot) -> Int {
 fn Model.ordered(self, store: Store, term: Term) -> Int {
   Slot.all.sum(slot => {
     latest = @orders.get((store, term, slot)) else return 0
-    max(latest, @invoiced(store, term, slot))
+    invoiced = @invoiced(store, term, slot)
+    if @closed.has(term) { invoiced } else { max(latest, invoiced) }
   })
 }
 
@@ -181,6 +185,7 @@ fn Model.fill(edit self, store: Store, order: OrderId, basket: Basket, number: I
   term = @term_of(store, order) else panic("an invoice with a fault isn't applied")
   before = @ordered(store, term)
   @buy(store, basket, number)
+  if @closed.has(term) { return }
   @delivered.append(basket.map(goods => Delivered { store, order, goods }))
   if @ordered(store, term) != before and @latest(store, term) is not none {
     @send_statement(store, term, :invoice(invoice_id(number)))
@@ -272,6 +277,7 @@ fn Model.send_statement(edit self, store: Store, term: Term, cause: Cause) {
     previous_credit: Money.units(posted),
     change: Money.units(value - held - posted),
     allowance_left: Money.units(@allowance_left(store)),
+    closed: @closed.has(term),
   })
 }
 
@@ -293,6 +299,13 @@ fn Model.withdraw(edit self, pattern: Pattern) {
   }
 }
 
+fn Model.close(edit self, term: Term) {
+  @closed.push(term)
+  for store in @percent.keys() {
+    if @latest(store, term) is not none { @send_statement(store, term, :close(term.id)) }
+  }
+}
+
 // Everything that's wrong with a step. The ledger may give any one of these as its reason.
 fn Model.faults(self, step: Step, number: Int) -> List<Rejection> {
   var faults = List<Rejection>()
@@ -304,7 +317,8 @@ fn Model.faults(self, step: Step, number: Int) -> List<Rejection> {
     if not @percent.has(store) { faults.push(:unknown_shop(store.id)) }
   }
 
-  if step is :report(_, term, _) | :order(_, term, _, _) {
+  if step is :report(_, term, _) | :order(_, term, _, _) | :close(term) {
+    if @closed.has(term) { faults.push(:closed_season(term.id)) }
     if not @notices.has(term) { faults.push(:unknown_season(term.id)) }
   }
 
@@ -335,7 +349,7 @@ fn Model.faults(self, step: Step, number: Int) -> List<Rejection> {
         faults.push(:order_in_other_season(order_id(term, slot)))
       }
     }
-    :set_percent(_, _) | :withdraw(_) => {}
+    :set_percent(_, _) | :withdraw(_) | :close(_) => {}
   }
 
   faults
@@ -364,6 +378,7 @@ fn Model.apply(edit self, step: Step, number: Int) {
     }
     :set_percent(store, percent) => @percent[store] = percent
     :withdraw(pattern) => @withdraw(pattern)
+    :close(term) => @close(term)
   }
 }
 
@@ -407,6 +422,7 @@ fn entry_of(step: Step, number: Int) -> Entry {
     :set_percent(store, percent) =>
       :shop(entries.Shop { id: store.id, allowance_percent: Rate.units(percent * 10_000) })
     :withdraw(pattern) => :withdrawal(entries.Withdrawal { design: pattern.id })
+    :close(term) => :close(entries.Close { season: term.id })
   }
 }
 
@@ -422,6 +438,7 @@ fn sheet_of(issued: Statement) -> Sheet {
     previous_credit: issued.previous_credit,
     change: issued.change,
     allowance_left: issued.allowance_left,
+    closed: issued.closed,
   }
 }
 
@@ -535,4 +552,12 @@ fn random_move(edit rng: random.Rng) -> Move {
 test "the ledger agrees with the model over a long journal" (seed: u64) {
   var rng = random.new(seed)
   expect_agreement(List.filled_by(100, _ => random_move(edit rng)))
+}
+
+// The closes come in any order, and late enough for most seasons to have something to settle.
+test "the ledger agrees with the model over a long journal with closes" (seed: u64) {
+  var rng = random.new(seed)
+  var moves = List.filled_by(120, _ => random_move(edit rng))
+  for term in Term.all { moves.insert(rng.between(50, 110), :fresh(:close(term))) }
+  expect_agreement(moves)
 }

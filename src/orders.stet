@@ -7,8 +7,9 @@ import ./rejection { Rejection }
 // An order belongs to one season, so neither it nor its invoices can release credit twice.
 pub data Placed {
   season: SeasonId,
-  new_designs: Amount,  // The value of the new designs in its latest version.
-  invoiced: Amount,     // The value of the new designs on the invoices that name it.
+  // The value of the new designs in its latest version, or 0 once it's closed.
+  new_designs: Amount,
+  invoiced: Amount,  // The value of the new designs on the invoices that name it.
 }
 
 // An order counts for the greater of its latest version and what's invoiced against it.
@@ -25,6 +26,10 @@ pub fn Orders.new() -> Orders { Orders { placed: Map() } }
 
 pub spec fn Orders.cents_for(self, season: SeasonId) -> Int {
   @placed.values().sum(order => if order.season == season { order.cents() } else { 0 })
+}
+
+pub spec fn Orders.invoiced_for(self, season: SeasonId) -> Int {
+  @placed.values().sum(order => if order.season == season { order.invoiced.units } else { 0 })
 }
 
 // What a season's orders count for together.
@@ -112,6 +117,7 @@ pub fn Orders.check_invoice(self, invoice: Invoice, designs: Catalog) -> Amount 
 
   id = invoice.order else return 0
   order = @placed.get(id) else fail Rejection.unknown_order(id)
+  if designs.closed.has(order.season) { return 0 }
   added = matching_total(invoice.lines, order.season, designs)
   invoiced = order.invoiced.checked_add(added) else fail Rejection.too_large
   others = @total_for(order.season) - order.value()
@@ -119,16 +125,19 @@ pub fn Orders.check_invoice(self, invoice: Invoice, designs: Catalog) -> Amount 
   added
 }
 
-// Only an invoice that names an order counts, and then by the new designs of that order's season.
+// An invoice only counts if it names an order of an open season, and then by that season's new
+// designs.
 pub spec fn Orders.cents_added_by(self, invoice: Invoice, designs: Catalog) -> Int {
   id = invoice.order else return 0
   order = @placed.get(id) else return 0
+  if designs.closed.has(order.season) { return 0 }
   matching_cents(invoice.lines, order.season, designs)
 }
 
 pub spec fn Orders.rejects_invoice(self, invoice: Invoice, designs: Catalog) -> Bool {
   id = invoice.order else return false
-  invoice.lines.any(line => line.is_too_large())
+  order = @placed.get(id) else return true
+  (not designs.closed.has(order.season) and invoice.lines.any(line => line.is_too_large()))
     or not @can_fill(id, @cents_added_by(invoice, designs))
 }
 
@@ -165,5 +174,29 @@ pub spec fn Orders.has_filled(self, was: Orders, id: OrderId, cents: Int) -> Boo
     and @cents_for(kept.season) == was.cents_once_filled(before, cents)
     and every other: SeasonId {
       other == kept.season or @cents_for(other) == was.cents_for(other)
+    }
+}
+
+// Cancels what's left of a season's orders, so that each counts only for what was invoiced.
+pub fn Orders.close(edit self, season: SeasonId) {
+  claim @has_closed(old self, season)
+
+  for _, edit order in @placed {
+    if order.season == season { order.new_designs = 0 }
+  }
+}
+
+// The season's orders count for what was invoiced. They're still there for a late invoice to name,
+// and no other season's have changed.
+pub spec fn Orders.has_closed(self, was: Orders, season: SeasonId) -> Bool {
+  every id: OrderId { @placed.has(id) == was.placed.has(id) }
+    and every id, kept in @placed {
+      was.placed.get(id) is some(before)
+        and kept
+          == if before.season == season { Placed { ..before, new_designs: 0 } } else { before }
+    }
+    and every other: SeasonId {
+      @cents_for(other)
+        == if other == season { was.invoiced_for(season) } else { was.cents_for(other) }
     }
 }

@@ -17,7 +17,8 @@ fn heading(issued: Statement) -> Text {
   if issued.number > 1 { title.add(", which corrects statement {issued.number - 1}") }
 
   // A name mustn't be able to forge a line of the statement. The tables escape their own cells.
-  lines: List<Text> = [title, "Issued for {cause_text(issued.cause)}"]
+  var lines: List<Text> = [title, "Issued for {cause_text(issued.cause)}"]
+  if issued.closed { lines.push("This season is closed.") }
   lines.map(line => printf.replace_control_chars(line) + "\n").join("")
 }
 
@@ -27,6 +28,7 @@ fn cause_text(cause: Cause) -> Text {
     :order(order) => "order {order}"
     :invoice(invoice) => "invoice {invoice}"
     :withdrawal(design) => "the withdrawal of design {design}"
+    :close(_) => "the close of the season"
   }
 }
 
@@ -60,8 +62,9 @@ fn totals_table(issued: Statement) -> Text {
   var rows: List<List<Text>> = [["Value of accepted copies", amount(totals.accepted)]]
   if totals.needs_order > 0 {
     rows.push(["  Needs a matching order", amount(totals.needs_order)])
-    rows.push(["  New designs on order", amount(totals.ordered)])
-    rows.push(["Held back", amount(totals.held)])
+    matched = if issued.closed { "  New designs invoiced" } else { "  New designs on order" }
+    rows.push([matched, amount(totals.ordered)])
+    rows.push([if issued.closed { "Lapsed" } else { "Held back" }, amount(totals.held)])
   }
 
   rows.push(["Credit for the season", amount(totals.credit)])

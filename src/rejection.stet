@@ -8,6 +8,7 @@ pub type Rejection =
   | repeated_season(SeasonId)
   | repeated_invoice(InvoiceId)
   | repeated_report(ReportId)
+  | closed_season(SeasonId)
   | order_in_other_season(OrderId)
   | already_retired(Design)
   | conflicting_terms(Design)
@@ -23,6 +24,7 @@ pub Rejection is Shown {
       :repeated_season(season) => "season {season} has already been announced"
       :repeated_invoice(invoice) => "the shop already has an invoice {invoice}"
       :repeated_report(report) => "the shop has already sent report {report}"
+      :closed_season(season) => "season {season} is closed"
       :order_in_other_season(order) => "order {order} belongs to another season"
       :already_retired(design) => "design {design} was retired in an earlier season"
       :conflicting_terms(design) => "design {design} is in more than one of the season's lists"

@@ -5,7 +5,12 @@ import ./history { History, Return }
 import ./money { Amount, Money }
 
 // The entry that led to a statement.
-pub type Cause = report(ReportId) | order(OrderId) | invoice(InvoiceId) | withdrawal(Design)
+pub type Cause =
+  | report(ReportId)
+  | order(OrderId)
+  | invoice(InvoiceId)
+  | withdrawal(Design)
+  | close(SeasonId)
 
 pub table Reason | label: Str {
   never_bought   | "never bought"
@@ -21,7 +26,7 @@ pub data Totals {
   accepted: Amount,     // The value of all the accepted copies.
   needs_order: Amount,  // The part of that which needs a matching order.
   ordered: Amount,      // What the season's orders count for, in new designs at their net prices.
-  held: Amount,
+  held: Amount,         // In a closed season, this is what lapsed.
   credit: Amount,
 }
 
@@ -39,11 +44,12 @@ pub type Statement {
   pub readonly change: Money,
   // This is as it stood when the statement was issued. All seasons share the allowance.
   pub readonly allowance_left: Amount,
+  pub readonly closed: Bool = false,
 }
   claim @totals.are_right_for(@accepted)
   claim @change == @totals.credit - @previous_credit
 
-pub Statement is Json
+pub Statement is Json { omits_defaults = true }
 
 pub spec fn Totals.are_right_for(self, items: [Return]) -> Bool {
   @accepted.units == items.sum(item => item.value.units)
@@ -94,6 +100,7 @@ internal fn Statement.issue(
   claim result.accepted == past.returns.filter(item => item.season == season)
   claim result.follows(previous) and result.cause == cause
   claim result.allowance_left.units == past.allowance_earned.units - past.allowance_used.units
+  claim result.closed == (cause is :close(_) or (previous?.closed else false))
   claim result.refused == refusals_on(previous) + newly_refused
 
   accepted = past.returns.filter(item => item.season == season)
@@ -115,6 +122,7 @@ internal fn Statement.issue(
     previous_credit,
     change: totals.credit - previous_credit,
     allowance_left: past.allowance_left(),
+    closed: cause is :close(_) or (previous?.closed else false),
   }
 }
 

@@ -70,7 +70,7 @@ test "a caller can read each field of a statement" {
   }
 
   expect issued.previous_credit == 60.00 and issued.change == -25.00
-  expect issued.allowance_left == 8.00
+  expect issued.allowance_left == 8.00 and not issued.closed
 }
 
 test "a caller can lay a statement out" {
@@ -86,6 +86,15 @@ test "a caller can tie an invoice to its order" {
     and issued.cause == credits.Cause.invoice("I-2")
     and issued.totals.ordered == 77.00
     and credits.text(issued).lines()[1] == "Issued for invoice I-2"
+}
+
+test "a caller can close a season, and see that its statement is closed" {
+  var books = settled()
+  expect books.record(:close(credits.Close { season })) is [issued]
+    and issued.closed
+    and issued.cause == credits.Cause.close(season)
+    and issued.change == -60.00
+  expect books.latest_statement(shop, season)?.closed == true
 }
 
 test "a caller can ask the three questions" {
@@ -104,6 +113,7 @@ fn culprit(rejection: Rejection) -> Text {
     :repeated_season(id) => "repeated season {id}"
     :repeated_invoice(id) => "repeated invoice {id}"
     :repeated_report(id) => "repeated report {id}"
+    :closed_season(id) => "closed season {id}"
     :order_in_other_season(id) => "moved order {id}"
     :already_retired(design) => "retired {design}"
     :conflicting_terms(design) => "conflicting {design}"
@@ -115,6 +125,8 @@ fn culprit(rejection: Rejection) -> Text {
 test "a caller can tell rejections apart" {
   var books = settled()
   _ = books.record(:season(credits.Season { id: "Fall" }))
+  _ = books.record(:season(credits.Season { id: "Summer" }))
+  _ = books.record(:close(credits.Close { season: "Summer" }))
   cases: List<(Entry, Text)> = [
     (:report(credits.Report { ..report("R-2"), shop: "Bobbin" }), "unknown shop Bobbin"),
     (:report(credits.Report { ..report("R-2"), season: "W" }), "unknown season W"),
@@ -122,6 +134,10 @@ test "a caller can tell rejections apart" {
     (:season(credits.Season { id: "Fall" }), "repeated season Fall"),
     (invoice("I-1", []), "repeated invoice I-1"),
     (:report(report("R-1")), "repeated report R-1"),
+    (:report(credits.Report { ..report("R-2"), season: "Summer" }), "closed season Summer"),
+    (:order(credits.Order { ..order("P-2", 1), season: "Summer" }), "closed season Summer"),
+    (:close(credits.Close { season: "Summer" }), "closed season Summer"),
+    (:close(credits.Close { season: "W" }), "unknown season W"),
     (:order(credits.Order { ..order("P-1", 1), season: "Fall" }), "moved order P-1"),
     (:season(credits.Season { id: "W", new: ["coat"] }), "retired coat"),
     (:season(credits.Season { id: "W", new: ["cape"], outright: ["cape"] }), "conflicting cape"),
