@@ -193,7 +193,13 @@ test "a withdrawal with a soft hyphen doesn't miss its design" with scenarios {
 // The last mark also puts a space at one end of the name, and the message still says "invisible".
 test "a formatting character is named as invisible, in every field that's text" with scenarios {
   mark = each("\u{200e}", "\u{200b}", "\u{e0041}", " \u{ad}")
-  input = journal + `{"type":"season","id":"Fall","outright":["skirt"]}`
+  added: List<Text> = [
+    `{"type":"season","id":"Fall","outright":["skirt"]}`,
+    `{"type":"invoice","id":"I-3","shop":"Thimble","order":"P-1","lines":[]}`,
+    `{"type":"close","season":"Fall"}`,
+  ]
+
+  input = journal + added.join("\n")
   parts = input.split('"').map(part => Text(part))
   with_tool(() => {
     for at in 3..parts.size by 2 {
@@ -243,6 +249,215 @@ test "an invoice can't name another shop's order" with scenarios {
   ]
 
   stderr = "pattern-credits: line 6: the shop has no order P-1\n"
+  with_tool(() => {
+    expect run_command("--json", input: lines.join("\n")) == CommandResult { exit_code: 1, stderr }
+  })
+}
+
+test "a close takes back the credit for what was ordered and never invoiced" with scenarios {
+  lines: List<Text> = [
+    `{"type":"shop","id":"Thimble","allowance_percent":10}`,
+    `{"type":"invoice","id":"I-1","shop":"Thimble","lines":[{"design":"coat","copies":100,"price":6}]}`,
+    `{"type":"season","id":"Fall","new":["dress"],"exchange":["coat"]}`,
+    `{"type":"order","id":"P-1","shop":"Thimble","season":"Fall","lines":[{"design":"dress","copies":100,"price":6}]}`,
+    `{"type":"report","id":"R-1","shop":"Thimble","season":"Fall","lines":[{"design":"coat","copies":100}]}`,
+    `{"type":"invoice","id":"I-2","shop":"Thimble","order":"P-1","lines":[{"design":"dress","copies":20,"price":6}]}`,
+    `{"type":"close","season":"Fall"}`,
+  ]
+
+  stdout = """
+    Thimble, Fall: statement 1
+    Issued for report R-1
+
+    Accepted  Copies  Report  Invoice  Terms      Value
+    coat         100  R-1     I-1      exchange  600.00
+
+    Value of accepted copies  600.00
+      Needs a matching order  600.00
+      New designs on order    600.00
+    Held back                   0.00
+    Credit for the season     600.00
+    Allowance left             60.00
+
+
+    Thimble, Fall: statement 2, which corrects statement 1
+    Issued for the close of the season
+    This season is closed.
+
+    Accepted  Copies  Report  Invoice  Terms      Value
+    coat         100  R-1     I-1      exchange  600.00
+
+    Value of accepted copies  600.00
+      Needs a matching order  600.00
+      New designs invoiced    120.00
+    Lapsed                    480.00
+    Credit for the season     120.00
+    Credited before           600.00
+    Charged back now          480.00
+    Allowance left             72.00
+
+    """
+  with_tool(() => {
+    expect run_command("", input: lines.join("\n")) == CommandResult { stdout }
+  })
+}
+
+fn expect_json(lines: [Text], issued: [Text]) {
+  stdout = issued.join("\n") + "\n"
+  with_tool(() => {
+    expect run_command("--json", input: lines.join("\n")) == CommandResult { stdout }
+  })
+}
+
+test "an order counts for the greater of itself and its invoices, until the close" with scenarios {
+  lines = coats_retired + [
+    `{"type":"order","id":"P-1","shop":"Thimble","season":"Fall","lines":[{"design":"dress","copies":5,"price":6}]}`,
+    `{"type":"order","id":"P-2","shop":"Thimble","season":"Fall","lines":[{"design":"cape","copies":2,"price":5}]}`,
+    `{"type":"report","id":"R-1","shop":"Thimble","season":"Fall","lines":[{"design":"coat","copies":10}]}`,
+    `{"type":"invoice","id":"I-2","shop":"Thimble","order":"P-1","lines":[{"design":"dress","copies":3,"price":6}]}`,
+    `{"type":"order","id":"P-1","shop":"Thimble","season":"Fall","lines":[]}`,
+    `{"type":"order","id":"P-1","shop":"Thimble","season":"Fall","lines":[{"design":"dress","copies":1,"price":6}]}`,
+    `{"type":"invoice","id":"I-3","shop":"Thimble","order":"P-1","lines":[{"design":"dress","copies":1,"price":6}]}`,
+    `{"type":"close","season":"Fall"}`,
+  ]
+
+  expect_json(lines, [
+    `{"shop":"Thimble","season":"Fall","number":1,"cause":{"report":"R-1"},"accepted":[`
+      + `{"season":"Fall","report":"R-1","design":"coat","kind":"exchange","invoice":"I-1","copies":10,"value":60.00}],`
+      + `"refused":[],"totals":{"accepted":60.00,"needs_order":60.00,"ordered":40.00,"held":20.00,"credit":40.00},`
+      + `"previous_credit":0.00,"change":40.00,"allowance_left":6.00}`,
+    `{"shop":"Thimble","season":"Fall","number":2,"cause":{"order":"P-1"},"accepted":[`
+      + `{"season":"Fall","report":"R-1","design":"coat","kind":"exchange","invoice":"I-1","copies":10,"value":60.00}],`
+      + `"refused":[],"totals":{"accepted":60.00,"needs_order":60.00,"ordered":28.00,"held":32.00,"credit":28.00},`
+      + `"previous_credit":40.00,"change":-12.00,"allowance_left":7.80}`,
+    `{"shop":"Thimble","season":"Fall","number":3,"cause":{"invoice":"I-3"},"accepted":[`
+      + `{"season":"Fall","report":"R-1","design":"coat","kind":"exchange","invoice":"I-1","copies":10,"value":60.00}],`
+      + `"refused":[],"totals":{"accepted":60.00,"needs_order":60.00,"ordered":34.00,"held":26.00,"credit":34.00},`
+      + `"previous_credit":28.00,"change":6.00,"allowance_left":8.40}`,
+    `{"shop":"Thimble","season":"Fall","number":4,"cause":{"close":"Fall"},"accepted":[`
+      + `{"season":"Fall","report":"R-1","design":"coat","kind":"exchange","invoice":"I-1","copies":10,"value":60.00}],`
+      + `"refused":[],"totals":{"accepted":60.00,"needs_order":60.00,"ordered":24.00,"held":36.00,"credit":24.00},`
+      + `"previous_credit":34.00,"change":-10.00,"allowance_left":8.40,"closed":true}`,
+  ])
+}
+
+test "only new designs count, on invoices that name an order before the close" with scenarios {
+  lines = coats_retired + [
+    `{"type":"order","id":"P-1","shop":"Thimble","season":"Fall","lines":[{"design":"dress","copies":10,"price":6}]}`,
+    `{"type":"report","id":"R-1","shop":"Thimble","season":"Fall","lines":[{"design":"coat","copies":10}]}`,
+    `{"type":"invoice","id":"I-2","shop":"Thimble","order":"P-1","lines":[{"design":"cape","copies":3,"price":9.95,"discount_percent":45},{"design":"dress","copies":2,"price":0},{"design":"skirt","copies":5,"price":4}]}`,
+    `{"type":"invoice","id":"I-3","shop":"Thimble","lines":[{"design":"dress","copies":5,"price":6}]}`,
+    `{"type":"close","season":"Fall"}`,
+    `{"type":"invoice","id":"I-4","shop":"Thimble","order":"P-1","lines":[{"design":"dress","copies":5,"price":6}]}`,
+    `{"type":"season","id":"Spring","outright":["dress"]}`,
+    `{"type":"report","id":"R-2","shop":"Thimble","season":"Spring","lines":[{"design":"dress","copies":12},{"design":"coat","copies":1}]}`,
+  ]
+
+  expect_json(lines, [
+    `{"shop":"Thimble","season":"Fall","number":1,"cause":{"report":"R-1"},"accepted":[`
+      + `{"season":"Fall","report":"R-1","design":"coat","kind":"exchange","invoice":"I-1","copies":10,"value":60.00}],`
+      + `"refused":[],"totals":{"accepted":60.00,"needs_order":60.00,"ordered":60.00,"held":0.00,"credit":60.00},`
+      + `"previous_credit":0.00,"change":60.00,"allowance_left":6.00}`,
+    `{"shop":"Thimble","season":"Fall","number":2,"cause":{"close":"Fall"},"accepted":[`
+      + `{"season":"Fall","report":"R-1","design":"coat","kind":"exchange","invoice":"I-1","copies":10,"value":60.00}],`
+      + `"refused":[],"totals":{"accepted":60.00,"needs_order":60.00,"ordered":16.42,"held":43.58,"credit":16.42},`
+      + `"previous_credit":60.00,"change":-43.58,"allowance_left":12.64,"closed":true}`,
+    `{"shop":"Thimble","season":"Spring","number":1,"cause":{"report":"R-2"},"accepted":[`
+      + `{"season":"Spring","report":"R-2","design":"dress","kind":"outright","invoice":"I-2","copies":2,"value":0.00},`
+      + `{"season":"Spring","report":"R-2","design":"dress","kind":"outright","invoice":"I-3","copies":5,"value":30.00},`
+      + `{"season":"Spring","report":"R-2","design":"dress","kind":"outright","invoice":"I-4","copies":5,"value":30.00}],`
+      + `"refused":[{"report":"R-2","design":"coat","copies":1,"reason":"none_left"}],`
+      + `"totals":{"accepted":60.00,"needs_order":0.00,"ordered":0.00,"held":0.00,"credit":60.00},`
+      + `"previous_credit":0.00,"change":60.00,"allowance_left":15.64}`,
+  ])
+}
+
+test "a close reaches each shop with a statement, and a withdrawal still follows it"
+    with scenarios {
+  lines: List<Text> = [
+    `{"type":"shop","id":"Thimble","allowance_percent":10}`,
+    `{"type":"shop","id":"Needle","allowance_percent":10}`,
+    `{"type":"shop","id":"Bobbin","allowance_percent":10}`,
+    `{"type":"invoice","id":"I-1","shop":"Thimble","lines":[{"design":"coat","copies":10,"price":6},{"design":"vest","copies":5,"price":4}]}`,
+    `{"type":"invoice","id":"I-1","shop":"Needle","lines":[{"design":"hat","copies":4,"price":2.5}]}`,
+    `{"type":"season","id":"Fall","new":["dress"],"outright":["hat"],"exchange":["coat","vest"]}`,
+    `{"type":"order","id":"P-1","shop":"Bobbin","season":"Fall","lines":[{"design":"dress","copies":1,"price":6}]}`,
+    `{"type":"report","id":"R-1","shop":"Needle","season":"Fall","lines":[{"design":"hat","copies":4}]}`,
+    `{"type":"order","id":"P-1","shop":"Thimble","season":"Fall","lines":[{"design":"dress","copies":2,"price":6}]}`,
+    `{"type":"invoice","id":"I-2","shop":"Thimble","order":"P-1","lines":[{"design":"dress","copies":2,"price":6}]}`,
+    `{"type":"report","id":"R-1","shop":"Thimble","season":"Fall","lines":[{"design":"coat","copies":10},{"design":"vest","copies":5}]}`,
+    `{"type":"close","season":"Fall"}`,
+    `{"type":"withdrawal","design":"coat"}`,
+  ]
+
+  expect_json(lines, [
+    `{"shop":"Needle","season":"Fall","number":1,"cause":{"report":"R-1"},"accepted":[`
+      + `{"season":"Fall","report":"R-1","design":"hat","kind":"outright","invoice":"I-1","copies":4,"value":10.00}],`
+      + `"refused":[],"totals":{"accepted":10.00,"needs_order":0.00,"ordered":0.00,"held":0.00,"credit":10.00},`
+      + `"previous_credit":0.00,"change":10.00,"allowance_left":1.00}`,
+    `{"shop":"Thimble","season":"Fall","number":1,"cause":{"report":"R-1"},"accepted":[`
+      + `{"season":"Fall","report":"R-1","design":"coat","kind":"exchange","invoice":"I-1","copies":10,"value":60.00},`
+      + `{"season":"Fall","report":"R-1","design":"vest","kind":"exchange","invoice":"I-1","copies":5,"value":20.00}],`
+      + `"refused":[],"totals":{"accepted":80.00,"needs_order":80.00,"ordered":12.00,"held":68.00,"credit":12.00},`
+      + `"previous_credit":0.00,"change":12.00,"allowance_left":9.20}`,
+    `{"shop":"Thimble","season":"Fall","number":2,"cause":{"close":"Fall"},"accepted":[`
+      + `{"season":"Fall","report":"R-1","design":"coat","kind":"exchange","invoice":"I-1","copies":10,"value":60.00},`
+      + `{"season":"Fall","report":"R-1","design":"vest","kind":"exchange","invoice":"I-1","copies":5,"value":20.00}],`
+      + `"refused":[],"totals":{"accepted":80.00,"needs_order":80.00,"ordered":12.00,"held":68.00,"credit":12.00},`
+      + `"previous_credit":12.00,"change":0.00,"allowance_left":9.20,"closed":true}`,
+    `{"shop":"Needle","season":"Fall","number":2,"cause":{"close":"Fall"},"accepted":[`
+      + `{"season":"Fall","report":"R-1","design":"hat","kind":"outright","invoice":"I-1","copies":4,"value":10.00}],`
+      + `"refused":[],"totals":{"accepted":10.00,"needs_order":0.00,"ordered":0.00,"held":0.00,"credit":10.00},`
+      + `"previous_credit":10.00,"change":0.00,"allowance_left":1.00,"closed":true}`,
+    `{"shop":"Thimble","season":"Fall","number":3,"cause":{"withdrawal":"coat"},"accepted":[`
+      + `{"season":"Fall","report":"R-1","design":"coat","kind":"misprint","invoice":"I-1","copies":10,"value":60.00},`
+      + `{"season":"Fall","report":"R-1","design":"vest","kind":"exchange","invoice":"I-1","copies":5,"value":20.00}],`
+      + `"refused":[],"totals":{"accepted":80.00,"needs_order":20.00,"ordered":12.00,"held":8.00,"credit":72.00},`
+      + `"previous_credit":12.00,"change":60.00,"allowance_left":9.20,"closed":true}`,
+  ])
+}
+
+test "an invoice counts in its order's season alone, though its design is new in two"
+    with scenarios {
+  lines = coats_retired + [
+    `{"type":"season","id":"Spring","new":["dress"]}`,
+    `{"type":"order","id":"P-1","shop":"Thimble","season":"Fall","lines":[{"design":"dress","copies":5,"price":6}]}`,
+    `{"type":"order","id":"P-2","shop":"Thimble","season":"Spring","lines":[{"design":"dress","copies":5,"price":6}]}`,
+    `{"type":"report","id":"R-1","shop":"Thimble","season":"Fall","lines":[{"design":"coat","copies":5}]}`,
+    `{"type":"invoice","id":"I-2","shop":"Thimble","order":"P-2","lines":[{"design":"dress","copies":5,"price":6}]}`,
+    `{"type":"close","season":"Fall"}`,
+    `{"type":"report","id":"R-2","shop":"Thimble","season":"Spring","lines":[{"design":"coat","copies":5}]}`,
+    `{"type":"close","season":"Spring"}`,
+  ]
+
+  expect_json(lines, [
+    `{"shop":"Thimble","season":"Fall","number":1,"cause":{"report":"R-1"},"accepted":[`
+      + `{"season":"Fall","report":"R-1","design":"coat","kind":"exchange","invoice":"I-1","copies":5,"value":30.00}],`
+      + `"refused":[],"totals":{"accepted":30.00,"needs_order":30.00,"ordered":30.00,"held":0.00,"credit":30.00},`
+      + `"previous_credit":0.00,"change":30.00,"allowance_left":6.00}`,
+    `{"shop":"Thimble","season":"Fall","number":2,"cause":{"close":"Fall"},"accepted":[`
+      + `{"season":"Fall","report":"R-1","design":"coat","kind":"exchange","invoice":"I-1","copies":5,"value":30.00}],`
+      + `"refused":[],"totals":{"accepted":30.00,"needs_order":30.00,"ordered":0.00,"held":30.00,"credit":0.00},`
+      + `"previous_credit":30.00,"change":-30.00,"allowance_left":9.00,"closed":true}`,
+    `{"shop":"Thimble","season":"Spring","number":1,"cause":{"report":"R-2"},"accepted":[`
+      + `{"season":"Spring","report":"R-2","design":"coat","kind":"exchange","invoice":"I-1","copies":5,"value":30.00}],`
+      + `"refused":[],"totals":{"accepted":30.00,"needs_order":30.00,"ordered":30.00,"held":0.00,"credit":30.00},`
+      + `"previous_credit":0.00,"change":30.00,"allowance_left":9.00}`,
+    `{"shop":"Thimble","season":"Spring","number":2,"cause":{"close":"Spring"},"accepted":[`
+      + `{"season":"Spring","report":"R-2","design":"coat","kind":"exchange","invoice":"I-1","copies":5,"value":30.00}],`
+      + `"refused":[],"totals":{"accepted":30.00,"needs_order":30.00,"ordered":30.00,"held":0.00,"credit":30.00},`
+      + `"previous_credit":30.00,"change":0.00,"allowance_left":9.00,"closed":true}`,
+  ])
+}
+
+test "a closed season takes no report, order or second close" with scenarios {
+  close = `{"type":"close","season":"Fall"}`
+  order = `{"type":"order","id":"P-1","shop":"Thimble","season":"Fall","lines":[{"design":"dress","copies":10,"price":6}]}`
+  report = `{"type":"report","id":"R-1","shop":"Thimble","season":"Fall","lines":[{"design":"coat","copies":10}]}`
+  canceled = `{"type":"order","id":"P-1","shop":"Thimble","season":"Fall","lines":[]}`
+  endings: List<List<Text>> = [[close, report], [order, close, canceled], [close, close]]
+  lines = coats_retired + each(endings)
+  stderr = "pattern-credits: line {lines.size}: season Fall is closed\n"
   with_tool(() => {
     expect run_command("--json", input: lines.join("\n")) == CommandResult { exit_code: 1, stderr }
   })
