@@ -79,10 +79,9 @@ pub fn Account.add_invoice(edit self, invoice: Invoice, designs: Catalog) -> Sta
   added = @on_order.check_invoice(invoice, designs)
   @past.add_invoice(invoice.id, invoice.lines, @allowance)
   _ = @invoices.add(invoice.id)
-  season = @on_order.fill(try invoice.order, added)
+  season = try @on_order.fill(try invoice.order, added)
   previous = try @statements.get(season)
   ordered = @on_order.total_for(season)
-  if ordered == previous.totals.ordered { return none }
   issued = Statement.issue(@shop, season, :invoice(invoice.id), previous, @past, ordered, [])
   @statements[season] = issued
   issued

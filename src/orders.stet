@@ -120,6 +120,7 @@ pub fn Orders.check_invoice(self, invoice: Invoice, designs: Catalog) -> Amount 
   if designs.closed.has(order.season) { return 0 }
   added = matching_total(invoice.lines, order.season, designs)
   invoiced = order.invoiced.checked_add(added) else fail Rejection.too_large
+  if invoiced <= order.new_designs { return added }
   others = @total_for(order.season) - order.value()
   if others.checked_add(invoiced) is none { fail Rejection.too_large }
   added
@@ -152,15 +153,21 @@ spec fn Orders.cents_once_filled(self, order: Placed, cents: Int) -> Int {
     + max(order.new_designs.units, order.invoiced.units + cents)
 }
 
-// Adds to what's invoiced against an order, and returns its season.
-pub fn Orders.fill(edit self, id: OrderId, added: Amount) -> SeasonId {
+// Adds to what's invoiced against an order, and returns its season if that season's total changed.
+pub fn Orders.fill(edit self, id: OrderId, added: Amount) -> SeasonId? {
   proved require @can_fill(id, added.units)
   claim @has_filled(old self, id, added.units)
-  claim @placed.get(id)?.season == result
+  claim @placed.get(id) is some(order)
+    and if @cents_for(order.season) == (old self).cents_for(order.season) {
+      result is none
+    } else {
+      result == order.season
+    }
 
   edit order = @placed.get(id) else never
+  before = order.value()
   order.invoiced += added
-  order.season
+  if order.value() == before { none } else { order.season }
 }
 
 // The order has that much more invoiced against it, and no other order or season has changed.
