@@ -325,6 +325,19 @@ pub spec fn Account.has_withdrawn(self, was: Account, design: Design) -> Bool {
     and identical(self, Account { ..was, past: @past, statements: @statements })
 }
 
+pub proof fn a_withdrawal_lowers_no_credit(
+  was: Account,
+  design: Design,
+  now: Account,
+  season: SeasonId,
+) {
+  require now.has_withdrawn(was, design)
+  claim (now.statements.get(season)?.totals.credit.units else 0)
+    >= (was.statements.get(season)?.totals.credit.units else 0)
+
+  misprints_keep_their_value(was.past.returns, season, design)
+}
+
 // Accepts what it can of each line, in the shop's own order, and returns the rest.
 fn accept_report(edit past: History, report: Report, designs: Catalog) -> List<Refusal> {
   claim is_answered(report, designs, old past, past, result)
@@ -432,6 +445,16 @@ proof fn untouched_season_is_the_same(items: [history.Return], season: SeasonId,
   claim if not listed.any(item => item.design == design and item.kind != :misprint) {
     items.map(item => item.after_withdrawal(design)).filter(item => item.season == season) == listed
   }
+}
+
+proof fn misprints_keep_their_value(items: [history.Return], season: SeasonId, design: Design) {
+  spec listed = items.filter(item => item.season == season)
+  spec corrected =
+    items.map(item => item.after_withdrawal(design)).filter(item => item.season == season)
+
+  claim corrected.sum(item => item.value.units) == listed.sum(item => item.value.units)
+  claim corrected.sum(item => if item.kind == :exchange { item.value.units } else { 0 })
+    <= listed.sum(item => if item.kind == :exchange { item.value.units } else { 0 })
 }
 
 proof fn other_seasons_are_the_same(

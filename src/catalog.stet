@@ -31,6 +31,7 @@ pub type Catalog {
 
 pub fn Catalog.new() -> Catalog {
   claim every season: SeasonId { not result.has_season(season) }
+  claim result.closed.is_empty()
   claim every design: Design {
     result.kind(design) == :slow_seller and not result.is_retired(design)
   }

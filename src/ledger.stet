@@ -5,6 +5,7 @@ import ./entries { Design, Entry, SeasonId, ShopId }
 import ./history
 import ./lot { Count }
 import ./money { Amount }
+import ./orders
 import ./rejection { Rejection }
 import ./statement { Statement, if_changed }
 
@@ -24,6 +25,16 @@ pub type Ledger { designs: Catalog, accounts: Map<ShopId, Account> }
       if item.kind == :exchange { not @designs.is_new(item.season, item.design) }
     }
   }
+  // A latest statement says that it's closed just when its season is.
+  claim every _, books in @accounts {
+    every season, latest in books.statements { latest.closed == @designs.closed.has(season) }
+  }
+  // A closed season's orders count only for what was invoiced against them.
+  claim every _, books in @accounts {
+    every season in @designs.closed {
+      books.on_order.cents_for(season) == books.on_order.invoiced_for(season)
+    }
+  }
   // Once a design is withdrawn, no further season has it as new, and none that had it loses it.
   claim every method {
     every design in (old @designs).withdrawn {
@@ -40,6 +51,19 @@ pub proof fn misprints_use_no_allowance(ledger: Ledger, shop: ShopId) {
       is_ordinary = item.kind == :slow_seller and not ledger.designs.withdrawn.has(item.design)
       if is_ordinary { item.value.units } else { 0 }
     })
+  }
+}
+
+// In a closed season, a shop's exchange credit is the lesser of its exchanges' value and what was
+// invoiced against the season's orders.
+pub proof fn a_close_pays_for_what_was_invoiced(ledger: Ledger, shop: ShopId, season: SeasonId) {
+  claim if ledger.designs.closed.has(season) and ledger.latest(shop, season) is some(issued) {
+    issued.totals.credit.units
+      == issued.accepted.sum(item => if item.kind == :exchange { 0 } else { item.value.units })
+        + min(
+          issued.accepted.sum(item => if item.kind == :exchange { item.value.units } else { 0 }),
+          ledger.invoiced_cents(shop, season),
+        )
   }
 }
 
@@ -73,6 +97,39 @@ pub fn Ledger.record(edit self, entry: Entry) -> List<Statement> fails Rejection
     postings_follow_the_credit(old self, entry, self, result)
   }
 
+  // A season is closed from the moment that its close is recorded, and for good.
+  claim every season: SeasonId {
+    @designs.closed.has(season)
+      == ((old @designs).closed.has(season)
+        or (succeeds and entry is :close(notice) and notice.season == season))
+  }
+
+  // What's invoiced in a season only grows by an invoice that names one of its orders, before the
+  // close. An invoice names one order at most, so none of its lines counts in two seasons.
+  claim if succeeds {
+    every shop: ShopId {
+      every season: SeasonId {
+        @invoiced_cents(shop, season)
+          == (old self).invoiced_cents(shop, season)
+            + (old self).delivered_cents(entry, shop, season)
+      }
+    }
+  } by {
+    only_deliveries_are_invoiced(old self, entry, self)
+  }
+
+  // Once a season is closed, only a withdrawal changes its statements, and no credit in it falls.
+  claim if succeeds {
+    every season in (old @designs).closed {
+      every shop: ShopId {
+        (entry is :withdrawal(_) or @latest(shop, season) == (old self).latest(shop, season))
+          and @credit_cents(shop, season) >= (old self).credit_cents(shop, season)
+      }
+    }
+  } by {
+    closed_seasons_are_settled(old self, entry, self)
+  }
+
   // A design is withdrawn from the moment that its notice is recorded, and for good.
   claim every design: Design {
     @designs.withdrawn.has(design)
@@ -88,7 +145,12 @@ pub fn Ledger.record(edit self, entry: Entry) -> List<Statement> fails Rejection
     :season(season) => @designs.announce(season)
     :invoice(invoice) => {
       edit books = @accounts.get(invoice.shop) else fail :unknown_shop(invoice.shop)
-      if books.add_invoice(invoice, @designs) is some(corrected) { return [corrected] }
+      if books.add_invoice(invoice, @designs) is some(corrected) {
+        proof one_statement_is_sent(old self, self, corrected)
+        return [corrected]
+      }
+
+      proof no_statement_is_sent(old self, self)
     }
     :report(report) => {
       @designs.check_open(report.season)
@@ -100,7 +162,12 @@ pub fn Ledger.record(edit self, entry: Entry) -> List<Statement> fails Rejection
     :order(order) => {
       @designs.check_open(order.season)
       edit books = @accounts.get(order.shop) else fail :unknown_shop(order.shop)
-      if books.put_order(order, @designs) is some(corrected) { return [corrected] }
+      if books.put_order(order, @designs) is some(corrected) {
+        proof one_statement_is_sent(old self, self, corrected)
+        return [corrected]
+      }
+
+      proof no_statement_is_sent(old self, self)
     }
     :withdrawal(withdrawal) => return @withdraw(withdrawal.design)
     :close(notice) => return @close(notice.season)
@@ -197,6 +264,20 @@ spec fn Ledger.credit_cents(self, shop: ShopId, season: SeasonId) -> Int {
   @latest(shop, season)?.totals.credit.units else 0
 }
 
+spec fn Ledger.invoiced_cents(self, shop: ShopId, season: SeasonId) -> Int {
+  @accounts.get(shop)?.on_order.invoiced_for(season) else 0
+}
+
+spec fn Ledger.delivered_cents(self, entry: Entry, shop: ShopId, season: SeasonId) -> Int {
+  :invoice(invoice) = entry else return 0
+  id = invoice.order else return 0
+  books = @accounts.get(shop) else return 0
+  is_counted = invoice.shop == shop
+    and books.on_order.placed.get(id)?.season == season
+    and not @designs.closed.has(season)
+  if is_counted { orders.matching_cents(invoice.lines, season, @designs) } else { 0 }
+}
+
 fn Ledger.withdraw(edit self, design: Design) -> List<Statement> {
   claim @has_withdrawn(old self, design)
   claim @has_sent(old self, result)
@@ -248,7 +329,24 @@ fn Ledger.close(edit self, season: SeasonId) -> List<Statement> {
   @designs.close(season)
   var closing = List<Statement>()
   for _, edit books in @accounts {
-    if books.close(season) is some(issued) { closing.push(issued) }
+    invariant every shop: ShopId { @accounts.has(shop) == (old @accounts).has(shop) }
+    invariant every shop, kept in @accounts {
+      (old @accounts).get(shop) is some(before)
+        and if _rest.has(shop) { identical(kept, before) } else { kept.has_closed(before, season) }
+    }
+
+    invariant every shop: ShopId {
+      every other: SeasonId {
+        sent_to(closing, shop, other) == if_changed(
+          (old self).latest(shop, other),
+          if @accounts.get(shop) is some(kept) { kept.statements.get(other) } else { none },
+        )
+      }
+    }
+
+    issued = books.close(season) else continue
+    proof sent_to_one_shop(closing, [issued], books.shop)
+    closing.push(issued)
   }
 
   closing
@@ -267,6 +365,32 @@ proof fn postings_follow_the_credit(was: Ledger, entry: Entry, now: Ledger, sent
   }
 }
 
+proof fn only_deliveries_are_invoiced(was: Ledger, entry: Entry, now: Ledger) {
+  require now.has_recorded(was, entry)
+  claim every shop: ShopId {
+    every season: SeasonId {
+      now.invoiced_cents(shop, season)
+        == was.invoiced_cents(shop, season) + was.delivered_cents(entry, shop, season)
+    }
+  }
+}
+
+proof fn closed_seasons_are_settled(was: Ledger, entry: Entry, now: Ledger) {
+  require now.has_recorded(was, entry) and not was.rejects(entry)
+  claim every season in was.designs.closed {
+    every shop: ShopId {
+      (entry is :withdrawal(_) or now.latest(shop, season) == was.latest(shop, season))
+        and now.credit_cents(shop, season) >= was.credit_cents(shop, season)
+    }
+  } by {
+    if entry is :withdrawal(notice)
+        and was.accounts.get(shop) is some(before)
+        and now.accounts.get(shop) is some(books) {
+      account.a_withdrawal_lowers_no_credit(before, notice.design, books, season)
+    }
+  }
+}
+
 proof fn one_statement_is_sent(was: Ledger, now: Ledger, issued: Statement) {
   require now.latest(issued.shop, issued.season) == issued
   require issued.follows(was.latest(issued.shop, issued.season))
@@ -278,6 +402,14 @@ proof fn one_statement_is_sent(was: Ledger, now: Ledger, issued: Statement) {
   }
 
   claim now.has_sent(was, [issued])
+}
+
+proof fn no_statement_is_sent(was: Ledger, now: Ledger) {
+  require every shop: ShopId {
+    every season: SeasonId { now.latest(shop, season) == was.latest(shop, season) }
+  }
+
+  claim now.has_sent(was, [])
 }
 
 proof fn sent_to_one_shop(earlier: [Statement], added: [Statement], receiver: ShopId) {

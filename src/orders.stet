@@ -107,6 +107,11 @@ pub spec fn Orders.has_put(self, was: Orders, order: Order, designs: Catalog) ->
     and every other: SeasonId {
       other == order.season or @cents_for(other) == was.cents_for(other)
     }
+    and @has_same_invoices(was)
+}
+
+spec fn Orders.has_same_invoices(self, was: Orders) -> Bool {
+  every season: SeasonId { @invoiced_for(season) == was.invoiced_for(season) }
 }
 
 // Works out what an invoice adds to the order that it names. This is apart from `fill`, since the
@@ -182,6 +187,10 @@ pub spec fn Orders.has_filled(self, was: Orders, id: OrderId, cents: Int) -> Boo
     and every other: SeasonId {
       other == kept.season or @cents_for(other) == was.cents_for(other)
     }
+    and every season: SeasonId {
+      @invoiced_for(season)
+        == was.invoiced_for(season) + if season == kept.season { cents } else { 0 }
+    }
 }
 
 // Cancels what's left of a season's orders, so that each counts only for what was invoiced.
@@ -196,7 +205,8 @@ pub fn Orders.close(edit self, season: SeasonId) {
 // The season's orders count for what was invoiced. They're still there for a late invoice to name,
 // and no other season's have changed.
 pub spec fn Orders.has_closed(self, was: Orders, season: SeasonId) -> Bool {
-  every id: OrderId { @placed.has(id) == was.placed.has(id) }
+  @has_same_invoices(was)
+    and every id: OrderId { @placed.has(id) == was.placed.has(id) }
     and every id, kept in @placed {
       was.placed.get(id) is some(before)
         and kept
