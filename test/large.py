@@ -1,5 +1,5 @@
 #!/usr/bin/env python3
-"""Settles ten seasons for 500 shops with the built program, and checks what each shop is paid."""
+"""Settles and closes ten seasons for 500 shops with the built program, and checks what each shop is paid."""
 import collections
 import decimal
 import json
@@ -25,19 +25,31 @@ def entries():
                 line = dict(design=f"new-{season}", copies=copies, price=5)
                 yield dict(type="order", **common, season=season, lines=[line])
         yield dict(type="withdrawal", design=designs[0])
+    for season in map(str, reversed(range(SEASONS))):
+        for shop in range(SHOPS):
+            line = dict(design=f"new-{season}", copies=shop // 2 + 1, price=5)
+            yield dict(type="invoice", id=f"new-{season}", shop=str(shop), order=season, lines=[line])
+        yield dict(type="close", season=season)
 
 
 with open("journal", "w") as journal:
     journal.writelines(json.dumps(entry) + "\n" for entry in entries())
 
-posted = collections.Counter()
+posted, at_close = collections.Counter(), collections.Counter()
 with subprocess.Popen([os.environ["PROGRAM"], "--json", "journal"], stdout=subprocess.PIPE) as run:
     for line in run.stdout:
         statement = json.loads(line, parse_float=decimal.Decimal)
-        posted[int(statement["shop"])] += statement["change"]
+        sums = at_close if "closed" in statement else posted
+        sums[int(statement["shop"])] += statement["change"]
 assert run.returncode == 0
 
 # Each design is worth three copies at 6.00. One is a misprint, and the rest need the order.
 for shop in range(SHOPS):
     expected = SEASONS * (18 + min(18 * (DESIGNS - 1), 5 * (shop + 1)))
     assert posted[shop] == expected, f"shop {shop} got {posted[shop]}, and not {expected}"
+
+# About half of each order was invoiced, and the rest of the credit lapses.
+for shop in range(SHOPS):
+    kept = posted[shop] + at_close[shop]
+    expected = SEASONS * (18 + min(18 * (DESIGNS - 1), 5 * (shop // 2 + 1)))
+    assert kept == expected, f"shop {shop} kept {kept}, and not {expected}"
