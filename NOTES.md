@@ -1,7 +1,7 @@
 # Notes
 
 ## Open questions
-1. Should replacements that come back still count at the close? They do, since the ticket goes by
+1. Should replacements that come back still count at the close? They do, since it goes by
    what was invoiced. So a shop keeps the credit that they released even if it returns them, as slow
    sellers within its allowance, or in full once they're withdrawn or retired outright.
 2. Should there be a way to tie an invoice to its order afterward? There's none, so invoices from

@@ -3,7 +3,8 @@
 A library, with a small command, that settles a publisher's buyback of sewing patterns. It checks a
 shop's leftover envelopes against its invoices, earlier returns and allowance, values the accepted
 copies, and holds back credit that needs a matching order. If that order shrinks, it issues a
-corrected statement. [NOTES.md](NOTES.md) has the choices that were made where the spec is silent.
+corrected statement, and closing the season settles it on what was really invoiced.
+[NOTES.md](NOTES.md) has the choices that were made where the spec is silent.
 
 | A returned design is | Its terms | Uses the allowance | Needs a matching order |
 |-|-|-|-|
@@ -66,10 +67,11 @@ Allowance left             3.50
 |-|-|-|
 | `shop` | `id`, `allowance_percent` | Opens an account, or changes the percentage for later invoices. |
 | `season` | `id`, and any of the lists `new`, `outright` and `exchange` | Names new designs and retires old ones. A design can be in only one list, and in none once it's retired. A withdrawn one can be retired, and stays a misprint, but can't be `new`. |
-| `invoice` | `id`, `shop`, `lines` | Adds copies, and earns allowance. |
+| `invoice` | `id`, `shop`, `lines`, and perhaps `order` | Adds copies, and earns allowance. It can name one of the shop's orders, even a canceled one. |
 | `report` | `id`, `shop`, `season`, `lines` | Returns leftovers, and issues a statement. |
 | `order` | `id`, `shop`, `season`, `lines` | Places an order, or replaces the one with that id in the same season. Empty `lines` cancel it. |
 | `withdrawal` | `design` | Declares a printing error. |
+| `close` | `season` | Closes an announced season for all shops, for good. |
 
 Each line has a `design` and `copies`. On an invoice or an order it also has the `price` of one
 copy, and may have a `discount_percent`. Prices have up to two decimal places, and percentages four.
@@ -82,13 +84,42 @@ ids, as are any others that only look alike, and an invoice that's entered under
 
 A statement covers all of one shop's returns in one season, and replaces the one before it. So post
 only its `change`, and only once for each shop, season and `number`. After a season's first report,
-there's a new one for each further report, each change in the value of new designs on order, and
-the first withdrawal of each design that was accepted.
+there's a new one for each further report, each order or invoice that changes `ordered`, the
+close, and the first withdrawal of each design that was accepted.
 
 The exit code is 1 for a bad entry, 2 for bad arguments or unreadable input, and 3 for lost output.
 A bad entry is named by its line, and then no statements are printed. For that, the output is held
 in memory: ten seasons of 100 designs for 500 shops take about 1.5 seconds and 700 MB. Each
 statement repeats its season's rows, so one shop's 2,000 reports in a season take about 200 MB.
+
+## Invoices against orders, and the close
+
+```json
+{"type":"invoice","id":"I-3","shop":"Thimble","order":"P-1","lines":[{"design":"dress","copies":2,"price":7.00}]}
+{"type":"close","season":"Spring 2027"}
+```
+
+What's *invoiced against* an order is the net value of the lines for its season's new designs, on all
+the invoices that name it, whether or not the order listed them. While the season is open, each order
+counts for the greater of that and its latest version. `ordered` is the sum over the season's orders.
+
+**An invoice that names no order never counts,** even if it's for the very designs that were ordered.
+Nor does one that's recorded after the close. So before you close a season, check that each of its
+replacement invoices is in the journal and has its `order`. A close can't be undone.
+
+At the close, each order counts only for what was invoiced against it. Exchange credit beyond that
+lapses, and its copies stay returned. Added to the demo, the two entries above leave 14.00 of the
+coats' 60.00, and 46.00 lapses. Seasons can be closed in any order.
+
+Each shop that has a statement in the season gets another, even if its credit is the same, in the
+order that the shops opened. From then on the season's statements say "This season is closed.", and
+show "New designs invoiced" and "Lapsed". In JSON they end with `"closed":true`, and `held` is what
+lapsed. After the close:
+
+- A report, an order or another close for the season is rejected.
+- A late invoice that names one of its orders adds copies and allowance, and issues no statement.
+- A withdrawal still reaches its returns, and credits even the lapsed ones as misprints.
+- The designs that it retired can be reported under a later season that's open.
 
 ## The library
 
@@ -151,7 +182,7 @@ Invoice I-1 is already in the books.
   [a case for each reason](src/rejection.stet).
 - An `Entry` has a case for each `type` in the table above, with the same fields.
 - A `Statement` has [the fields](src/statement.stet) that `--json` prints, and
-  `credits.text(statement)` lays it out.
+  `credits.text(statement)` lays it out. Its `closed` is false while the season is open.
 - The books answer `latest_statement(shop, season)`, `allowance_left(shop)` and
   `copies_left(shop, design)`. Each is none if there's no such shop or statement.
 
@@ -163,9 +194,10 @@ and follows a shop's credit as its order shrinks.
 These hold for any entries given to `Ledger.record`, in any order. The claims start there, in
 [src/ledger.stet](src/ledger.stet).
 
-- An entry is rejected just when it names an unknown shop or season, repeats the id of a season, an
-  invoice or a report, moves an order to another season, lists a retired design, lists a withdrawn
-  design as new, gives a design conflicting terms, or is too large. A rejected entry changes nothing.
+- An entry is rejected just when it names an unknown shop, season or order, is a report, an order or
+  a close for a closed season, repeats the id of a season, an invoice or a report, moves an order to
+  another season, lists a retired design, lists a withdrawn design as new, gives a design conflicting
+  terms, or is too large. A rejected entry changes nothing.
 - Once a design is withdrawn, no further season has it as new.
 - Any other invoice, report or order is recorded once, for the shop that it names and no other. Each
   invoice line keeps its own net price, and the invoice earns the shop's percentage at that time.
@@ -181,8 +213,15 @@ These hold for any entries given to `Ledger.record`, in any order. The claims st
 - Every return of a withdrawn design counts as a misprint and uses no allowance, even if it came
   before the withdrawal. Nothing else changes an earlier return.
 - Slow sellers never earn more than the allowance that the shop's invoices have earned.
-- Only an order's latest version counts, and only its lines for the designs that its season
-  announced as new. Those still count once they're retired or withdrawn.
+- Until the close, an order counts for the greater of its latest version and what's invoiced against
+  it. Only lines for the designs that its season announced as new count, and those still do once
+  they're retired or withdrawn.
+- An invoice only counts in the season of the order that it names, and only before that season's
+  close. So no line counts in two seasons.
+- In a closed season, a shop's exchange credit is exactly the lesser of its exchange returns' value
+  and what was invoiced against the season's orders before the close.
+- A season is closed from its close onward, and its latest statements say so just then. After that,
+  only a withdrawal changes them, and nothing lowers a shop's credit in it.
 - A shop's latest statement for a season lists exactly that season's returns and refused copies. Its
   credit is the returns' value, less the exchange credit that the shop's current orders don't cover.
 - A statement is issued just when "The command" above says. It has the next number, and names its
@@ -204,7 +243,7 @@ over generated journals. It's the widest check of the first three here.
 - That slow sellers can use all of the allowance, line by line, and that a report takes the oldest
   copies first. That's proved for one design and a given budget, but not for a whole report.
 - Which reason a rejected entry or a refused copy is given.
-- The order of a statement's rows, and of a withdrawal's corrections.
+- The order of a statement's rows, and of the statements from a withdrawal or a close.
 - Which names and ids are allowed.
 - Reading a journal, printing statements as text or JSON, the exit codes, and that damaged input
   doesn't crash the command.
