@@ -1,12 +1,11 @@
 # Notes
 
 ## Open questions
-1. Should replacements that come back still count at the close? They do, since it goes by
-   what was invoiced. So a shop keeps the credit that they released even if it returns them, as slow
-   sellers within its allowance, or in full once they're withdrawn or retired outright.
-2. Should there be a way to tie an invoice to its order afterward? There's none, so invoices from
-   before this feature count for nothing, and closing their season lapses the credit. Adding `order`
-   to an old line of the journal works, but can renumber statements that were already posted.
+1. Should a link be able to correct a closed season? The ticket for links doesn't mention the close,
+   and rules 10 to 12 make it final. So a link is rejected, with "season Fall is closed", just when it
+   would change `ordered` on the shop's statement for a closed season, whether the invoice is joining
+   that season or leaving it. A shop whose invoice is only found after the close still gets nothing
+   for it in that season, so link invoices before you close.
 
 ## Rules that always hold
 1. A shop is never credited for more copies than it bought and hasn't already returned.
@@ -27,6 +26,7 @@
 11. No invoice line counts in two seasons.
 12. Once a season is closed, only a withdrawal changes its statements, and nothing lowers a shop's
     credit in it.
+13. A link never changes a shop's copies, their prices or its allowance.
 
 ## Other rules
 - The publisher chooses which credit needs a matching order, for each design that it retires:
@@ -37,6 +37,15 @@
   invoiced against it. That's decided order by order, and then summed. After the close it counts
   only for what was invoiced, even if that's more than was ordered.
 - An invoice can only name an order that was recorded before it. `"order":null` names none.
+- A link puts an invoice against any order that the shop has by then, in place of the one that it
+  had. It counts by that order's season's new designs, at its own net prices. A link to the order
+  that it already has does nothing, even after the close. No entry leaves it with no order again.
+- A link issues a statement for each reported season whose `ordered` it changes, first for the one
+  that the invoice leaves. A move within a season goes by its net effect.
+- A link can involve a closed season if it leaves the shop's statement there as it is. So an invoice
+  can move between that season's orders if it counted at the close, and can leave if it counted for
+  nothing, as a late one does. It can come or go freely if the shop never reported in that season.
+- Replacements that are later returned still count as invoiced.
 - The allowance is money: each invoice adds the shop's own percentage of its net total. It never
   expires, and copies that are returned later keep the allowance they earned.
 - If a design was bought at several prices, the oldest copies come back first, even if they were
@@ -45,8 +54,8 @@
   their allowance and releases their held credit.
 - A season takes reports and orders until it's closed. Entries have no dates, and "past" means
   recorded earlier.
-- Only a revised order or the close shrinks an order, and returning its new designs doesn't. An
-  order that isn't invoiced releases credit until the close.
+- Only a revised order, a link that takes an invoice from it, or the close shrinks what an order
+  counts for. An order that isn't invoiced releases credit until the close.
 - Lapsed copies stay returned, so they can't be reported again under a later season.
 - Copies are refused if their report names a season from before their design was retired for
   exchange, since that season's orders can't be their replacements. The shop can report them again
@@ -88,4 +97,5 @@
   it's used.
 - An invoice or an order is rejected if a line's cents, a shop's total cents or copies, or its
   orders for one season wouldn't fit in a signed 64-bit number. An invoice after the close adds
-  nothing to those orders, so it can't pass that last limit.
+  nothing to those orders, so it can't pass that last limit. A link is rejected if those orders
+  wouldn't fit once the invoice has moved.
