@@ -1,6 +1,8 @@
 // Settles one shop's documents, and keeps its statements up to date.
 import ./catalog { Catalog }
-import ./entries { Design, Invoice, InvoiceId, Leftover, Order, Report, ReportId, SeasonId, ShopId }
+import ./entries {
+  Design, Invoice, InvoiceId, Leftover, Line, Order, Report, ReportId, SeasonId, ShopId,
+}
 import ./history { History, Request }
 import ./lot { Count }
 import ./money { Percent }
@@ -13,12 +15,13 @@ pub type Account {
   pub readonly allowance: Percent,
   pub readonly past: History,
   pub readonly on_order: Orders,
-  invoices: Set<InvoiceId> = Set(),
+  invoices: Map<InvoiceId, List<Line>> = Map(),
   reports: Set<ReportId> = Set(),
   // The latest statement for each season in which the shop has reported.
   pub readonly statements: Map<SeasonId, Statement> = Map(),
 }
   claim every season, latest in @statements { latest.shop == @shop and latest.season == season }
+  claim every id, _ in @on_order.deliveries { @invoices.has(id) }
   // Each return is on its own season's latest statement, and on no other's.
   claim every item in @past.returns { @statements.has(item.season) }
   claim every season, latest in @statements {
@@ -78,8 +81,8 @@ pub fn Account.add_invoice(edit self, invoice: Invoice, designs: Catalog) -> Sta
   if @invoices.has(invoice.id) { fail Rejection.repeated_invoice(invoice.id) }
   added = @on_order.check_invoice(invoice, designs)
   @past.add_invoice(invoice.id, invoice.lines, @allowance)
-  _ = @invoices.add(invoice.id)
-  season = try @on_order.fill(try invoice.order, added)
+  @invoices[invoice.id] = invoice.lines
+  season = try @on_order.fill(invoice.id, try invoice.order, added)
   previous = try @statements.get(season)
   ordered = @on_order.total_for(season)
   issued = Statement.issue(@shop, season, :invoice(invoice.id), previous, @past, ordered, [])
@@ -96,8 +99,9 @@ pub spec fn Account.rejects_invoice(self, invoice: Invoice, designs: Catalog) ->
 // The invoice's lines have been added once, at the shop's percentage, and its id is used up.
 pub spec fn Account.has_added(self, was: Account, invoice: Invoice, designs: Catalog) -> Bool {
   @past.has_added(was.past, invoice.id, invoice.lines, was.allowance)
+    and @invoices.get(invoice.id) == invoice.lines
     and every id: InvoiceId {
-      @invoices.has(id) == (id == invoice.id or was.invoices.has(id))
+      id == invoice.id or @invoices.get(id) == was.invoices.get(id)
     }
     and if invoice.order is none {
       identical(self, Account { ..was, past: @past, invoices: @invoices })
@@ -113,7 +117,7 @@ spec fn Account.has_filled(self, was: Account, invoice: Invoice, designs: Catalo
   season = was.on_order.placed.get(id)?.season else return false
   is_outdated =
     was.statements.has(season) and @on_order.cents_for(season) != was.on_order.cents_for(season)
-  @on_order.has_filled(was.on_order, id, was.on_order.cents_added_by(invoice, designs))
+  @on_order.has_filled(was.on_order, invoice.id, id, was.on_order.cents_added_by(invoice, designs))
     and (if is_outdated {
       @has_corrected(was, season, :invoice(invoice.id))
     } else {

@@ -1,4 +1,4 @@
-import ./entries { Leftover, Line, Season }
+import ./entries { Leftover, Season }
 
 fn designs() -> Catalog {
   var known = Catalog()
@@ -213,4 +213,13 @@ test "a rejected invoice adds no copies, fills no order and doesn't use up its i
   expect account.deliver("I-2", "P-1", "N", 1) is none
   expect account.deliver("I-3", "P-2", "N", 2) is none
   expect account.report("R-1", "X", 1).totals.ordered.units == (2 * most + 1) * 500
+}
+
+test "an invoice's lines are kept, with what it counts for against its order" {
+  var account = stocked()
+  _ = account.order("P-1", "N", 1)
+  _ = account.deliver("I-2", "P-1", "N", 3)
+  expect account.invoices["I-1"].map(line => line.design) == ["O", "X", "S"]
+  expect account.on_order.deliveries.get("I-1") is none
+  expect account.on_order.deliveries["I-2"] == orders.Delivery { order: "P-1", value: 15.00 }
 }

@@ -1,6 +1,6 @@
 // Keeps the value of one shop's orders for new designs, and of what's invoiced against them.
 import ./catalog { Catalog }
-import ./entries { Invoice, Line, Order, OrderId, SeasonId }
+import ./entries { Invoice, InvoiceId, Line, Order, OrderId, SeasonId }
 import ./money { Amount }
 import ./rejection { Rejection }
 
@@ -9,7 +9,7 @@ pub data Placed {
   season: SeasonId,
   // The value of the new designs in its latest version, or 0 once it's closed.
   new_designs: Amount,
-  invoiced: Amount,  // The value of the new designs on the invoices that name it.
+  invoiced: Amount,  // The value of the new designs on the invoices that are against it.
 }
 
 // An order counts for the greater of its latest version and what's invoiced against it.
@@ -19,10 +19,22 @@ fn Placed.value(self) -> Amount {
   if @invoiced > @new_designs { @invoiced } else { @new_designs }
 }
 
-pub type Orders { pub readonly placed: Map<OrderId, Placed> }
-  claim every season: SeasonId { @cents_for(season) <= Int.max_value() }
+// The one order that an invoice is against, and what it counts for there.
+pub data Delivery { order: OrderId, value: Amount }
 
-pub fn Orders.new() -> Orders { Orders { placed: Map() } }
+pub type Orders {
+  pub readonly placed: Map<OrderId, Placed>,
+  pub readonly deliveries: Map<InvoiceId, Delivery>,
+}
+  claim every season: SeasonId { @cents_for(season) <= Int.max_value() }
+  // Each invoice counts once, against one order, and nothing else counts as invoiced.
+  claim every _, delivery in @deliveries { @placed.has(delivery.order) }
+  claim every id: OrderId {
+    @invoiced_against(id) == @deliveries.values()
+      .sum(delivery => if delivery.order == id { delivery.value.units } else { 0 })
+  }
+
+pub fn Orders.new() -> Orders { Orders { placed: Map(), deliveries: Map() } }
 
 pub spec fn Orders.cents_for(self, season: SeasonId) -> Int {
   @placed.values().sum(order => if order.season == season { order.cents() } else { 0 })
@@ -111,7 +123,8 @@ pub spec fn Orders.has_put(self, was: Orders, order: Order, designs: Catalog) ->
 }
 
 spec fn Orders.has_same_invoices(self, was: Orders) -> Bool {
-  every season: SeasonId { @invoiced_for(season) == was.invoiced_for(season) }
+  identical(@deliveries, was.deliveries)
+    and every season: SeasonId { @invoiced_for(season) == was.invoiced_for(season) }
 }
 
 // Works out what an invoice adds to the order that it names. This is apart from `fill`, since the
@@ -159,9 +172,9 @@ spec fn Orders.cents_once_filled(self, order: Placed, cents: Int) -> Int {
 }
 
 // Adds to what's invoiced against an order, and returns its season if that season's total changed.
-pub fn Orders.fill(edit self, id: OrderId, added: Amount) -> SeasonId? {
-  proved require @can_fill(id, added.units)
-  claim @has_filled(old self, id, added.units)
+pub fn Orders.fill(edit self, invoice: InvoiceId, id: OrderId, added: Amount) -> SeasonId? {
+  proved require @can_fill(id, added.units) and not @deliveries.has(invoice)
+  claim @has_filled(old self, invoice, id, added.units)
   claim @placed.get(id) is some(order)
     and if @cents_for(order.season) == (old self).cents_for(order.season) {
       result is none
@@ -169,6 +182,7 @@ pub fn Orders.fill(edit self, id: OrderId, added: Amount) -> SeasonId? {
       result == order.season
     }
 
+  @deliveries[invoice] = Delivery { order: id, value: added }
   edit order = @placed.get(id) else never
   before = order.value()
   order.invoiced += added
@@ -176,8 +190,15 @@ pub fn Orders.fill(edit self, id: OrderId, added: Amount) -> SeasonId? {
 }
 
 // The order has that much more invoiced against it, and no other order or season has changed.
-pub spec fn Orders.has_filled(self, was: Orders, id: OrderId, cents: Int) -> Bool {
-  @placed.get(id) is some(kept)
+pub spec fn Orders.has_filled(
+  self,
+  was: Orders,
+  invoice: InvoiceId,
+  id: OrderId,
+  cents: Int,
+) -> Bool {
+  @has_delivered(was, invoice, id, cents)
+    and @placed.get(id) is some(kept)
     and was.placed.get(id) is some(before)
     and kept.season == before.season
     and kept.new_designs == before.new_designs
@@ -190,6 +211,22 @@ pub spec fn Orders.has_filled(self, was: Orders, id: OrderId, cents: Int) -> Boo
     and every season: SeasonId {
       @invoiced_for(season)
         == was.invoiced_for(season) + if season == kept.season { cents } else { 0 }
+    }
+}
+
+// The invoice counts for that much against the order, and no other invoice has moved.
+spec fn Orders.has_delivered(
+  self,
+  was: Orders,
+  invoice: InvoiceId,
+  id: OrderId,
+  cents: Int,
+) -> Bool {
+  @deliveries.get(invoice) is some(delivery)
+    and delivery.order == id
+    and delivery.value.units == cents
+    and every other: InvoiceId {
+      other == invoice or @deliveries.get(other) == was.deliveries.get(other)
     }
 }
 
