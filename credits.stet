@@ -21,6 +21,7 @@ pub type Entry = entries.Entry
 pub type Shop = entries.Shop
 pub type Season = entries.Season
 pub type Invoice = entries.Invoice
+pub type Link = entries.Link
 pub type Order = entries.Order
 pub type Line = entries.Line
 pub type Report = entries.Report

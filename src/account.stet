@@ -1,11 +1,11 @@
 // Settles one shop's documents, and keeps its statements up to date.
 import ./catalog { Catalog }
 import ./entries {
-  Design, Invoice, InvoiceId, Leftover, Line, Order, Report, ReportId, SeasonId, ShopId,
+  Design, Invoice, InvoiceId, Leftover, Line, Link, Order, Report, ReportId, SeasonId, ShopId,
 }
 import ./history { History, Request }
 import ./lot { Count }
-import ./money { Percent }
+import ./money { Amount, Percent }
 import ./orders { Orders }
 import ./rejection { Rejection }
 import ./statement { Cause, Reason, Refusal, Statement, if_changed, refusals_on }
@@ -131,6 +131,91 @@ spec fn Account.has_filled(self, was: Account, invoice: Invoice, designs: Catalo
       invoices: @invoices,
       statements: @statements,
     })
+}
+
+// Moves an invoice to an order. Returns a correction for each season whose statement that puts out
+// of date, starting with the season that the invoice leaves.
+pub fn Account.link(edit self, link: Link, designs: Catalog) -> List<Statement> {
+  claim fails == (old self).rejects_link(link, designs)
+  claim if fails { identical(self, old self) } else { @has_linked(old self, link, designs) }
+
+  // The caller is given each correction once, and nothing else.
+  claim if succeeds {
+    every issued in result { issued.shop == @shop } and every season: SeasonId {
+      result.filter(issued => issued.season == season)
+        == if_changed((old @statements).get(season), @statements.get(season))
+    }
+  }
+
+  lines = @invoices.get(link.invoice) else fail Rejection.unknown_invoice(link.invoice)
+  joined = @on_order.placed.get(link.order)?.season else fail Rejection.unknown_order(link.order)
+  if @on_order.deliveries.get(link.invoice)?.order == link.order { return [] }
+  value = orders.matching_total(lines, joined, designs)
+  left = @on_order.season_of(link.invoice) else joined
+  for_left = if left == joined { none } else { @correction_for(link, value, left) }
+  for_joined = @correction_for(link, value, joined)
+
+  @on_order.link(link, value)
+  var corrected = List<Statement>()
+  if for_left is some(issued) {
+    @statements[left] = issued
+    corrected.push(issued)
+  }
+
+  if for_joined is some(issued) {
+    @statements[joined] = issued
+    corrected.push(issued)
+  }
+
+  corrected
+}
+
+// The statement that a season will need once a link is made, if any.
+fn Account.correction_for(self, link: Link, value: Amount, season: SeasonId) -> Statement? {
+  proved require @on_order.is_move(link)
+
+  ordered = @on_order.total_once_linked(link, value, season)
+  previous = try @statements.get(season)
+  if ordered == previous.totals.ordered { return none }
+  if previous.closed { fail Rejection.closed_season(season) }
+  Statement.issue(@shop, season, :invoice(link.invoice), previous, @past, ordered, [])
+}
+
+pub spec fn Account.rejects_link(self, link: Link, designs: Catalog) -> Bool {
+  lines = @invoices.get(link.invoice) else return true
+  joined = @on_order.placed.get(link.order)?.season else return true
+  left = @on_order.season_of(link.invoice) else joined
+  cents = orders.matching_cents(lines, joined, designs)
+  @on_order.is_move(link)
+    and (lines.any(line => line.is_too_large())
+      or @on_order.cents_once_linked(link, cents, joined) > Int.max_value()
+      or @would_reopen(link, cents, left)
+      or @would_reopen(link, cents, joined))
+}
+
+// Whether the link would change what's ordered on the statement of a closed season.
+spec fn Account.would_reopen(self, link: Link, cents: Int, season: SeasonId) -> Bool {
+  @statements.get(season) is some(latest)
+    and latest.closed
+    and @on_order.cents_once_linked(link, cents, season) != latest.totals.ordered.units
+}
+
+// The invoice counts by the new designs of its new order's season, and just the statements whose
+// total changed have been corrected. A link to the order that it already had has done nothing.
+pub spec fn Account.has_linked(self, was: Account, link: Link, designs: Catalog) -> Bool {
+  if not was.on_order.is_move(link) { return identical(self, was) }
+  lines = was.invoices.get(link.invoice) else return false
+  joined = was.on_order.placed.get(link.order)?.season else return false
+  @on_order.has_linked(was.on_order, link, orders.matching_cents(lines, joined, designs))
+    and every season: SeasonId {
+      if was.statements.has(season)
+          and @on_order.cents_for(season) != was.on_order.cents_for(season) {
+        @has_corrected(was, season, :invoice(link.invoice))
+      } else {
+        @statements.get(season) == was.statements.get(season)
+      }
+    }
+    and identical(self, Account { ..was, on_order: @on_order, statements: @statements })
 }
 
 pub fn Account.settle(edit self, report: Report, designs: Catalog) -> Statement {

@@ -223,3 +223,27 @@ test "an invoice's lines are kept, with what it counts for against its order" {
   expect account.on_order.deliveries.get("I-1") is none
   expect account.on_order.deliveries["I-2"] == orders.Delivery { order: "P-1", value: 15.00 }
 }
+
+fn Account.move(edit self, invoice: InvoiceId, order: entries.OrderId) -> List<Statement> {
+  @link(Link { shop: "Thimble", invoice, order }, designs())
+}
+
+test "a link is only too large if the season's orders are once the invoice has moved" {
+  var account = stocked()
+  most = Int.max_value() / 1000
+  _ = account.order("P-1", "N", 0)
+  _ = account.order("P-2", "N", 0)
+  _ = account.order("P-3", "N", most)
+  _ = account.order("P-4", "N", most)
+  _ = account.deliver("I-2", "P-1", "N", 1)
+  _ = account.deliver("I-3", "P-3", "N", 1)
+  _ = account.deliver("I-4", none, "N", 1)
+  _ = account.report("R-1", "X", 10)
+
+  // The season has no room for another copy.
+  expect account.move(each("I-3", "I-4"), "P-2") fails :too_large
+  expect account.move("I-2", "P-2").is_empty()
+  expect account.move("I-4", "P-4").is_empty()
+  expect account.move("I-2", "P-3") is [issued] and issued.change == 0
+  expect account.move("I-3", "P-2") is [last] and last.totals.ordered.units == (2 * most + 1) * 500
+}

@@ -42,6 +42,7 @@ pub type Entry =
   | order(Order)
   | withdrawal(Withdrawal)
   | close(Close)
+  | link(Link)
 
 pub Entry is Json { tag = :member("type") }
 
@@ -67,9 +68,12 @@ pub data Season {
 pub data Invoice {
   id: InvoiceId,
   shop: ShopId,
-  order: OrderId? = none,  // The order that it fills. With none, it releases no exchange credit.
+  order: OrderId? = none,  // The order that it fills. A link can set or change it later.
   lines: List<Line>,
 }
+
+// The publisher's notice that an earlier invoice fills this order, and no longer any other.
+pub data Link { shop: ShopId, invoice: InvoiceId, order: OrderId }
 
 // A shop's count of the envelopes that it wants to return.
 pub data Report { id: ReportId, shop: ShopId, season: SeasonId, lines: List<Leftover> }

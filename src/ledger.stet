@@ -171,6 +171,10 @@ pub fn Ledger.record(edit self, entry: Entry) -> List<Statement> fails Rejection
     }
     :withdrawal(withdrawal) => return @withdraw(withdrawal.design)
     :close(notice) => return @close(notice.season)
+    :link(link) => {
+      edit books = @accounts.get(link.shop) else fail :unknown_shop(link.shop)
+      return books.link(link, @designs)
+    }
   }
 
   []
@@ -186,6 +190,7 @@ spec fn Ledger.rejects(self, entry: Entry) -> Bool {
     :order(order) => not @designs.is_open(order.season)
       or (@accounts.get(order.shop)?.on_order.rejects(order, @designs) else true)
     :close(notice) => not @designs.is_open(notice.season)
+    :link(link) => @accounts.get(link.shop)?.rejects_link(link, @designs) else true
   }
 }
 
@@ -215,6 +220,10 @@ spec fn Ledger.has_recorded(self, was: Ledger, entry: Entry) -> Bool {
       and books.has_put(before, order, @designs)
     :withdrawal(notice) => @has_withdrawn(was, notice.design)
     :close(notice) => @has_closed(was, notice.season)
+    :link(link) => @has_changed_only(was, link.shop)
+      and @accounts.get(link.shop) is some(books)
+      and was.accounts.get(link.shop) is some(before)
+      and books.has_linked(before, link, @designs)
   }
 }
 

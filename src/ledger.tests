@@ -256,3 +256,74 @@ test "a season is closed to a shop that opens later, and an earlier season stays
   expect ledger.record(report("R-1", "Reel", 1, "Summer")) fails :closed_season("Summer")
   expect ledger.record(report("R-1", "Reel", 1, "Spring")) is [issued] and not issued.closed
 }
+
+fn link(invoice: entries.InvoiceId, order: entries.OrderId) -> Entry {
+  :link(entries.Link { shop: "Thimble", invoice, order })
+}
+
+// N is new in the fall too. Thimble has reported in both seasons, and has canceled orders in each.
+// I-3 is against the summer's P-1, and I-4 has no order.
+fn summer_and_fall() -> Ledger {
+  var ledger = matched_exchange()
+  _ = ledger.record(:season(Season { id: "Fall", new: ["N", "F"] }))
+  _ = ledger.record(:order(Order { id: "P-2", shop: "Thimble", season: "Summer", lines: [] }))
+  _ = ledger.record(:order(Order { id: "P-3", shop: "Thimble", season: "Fall", lines: [] }))
+  _ = ledger.record(report("R-2", "Thimble", 1, "Fall"))
+  _ = ledger.record(summer_delivery("I-3", 3))
+  lines: List<Line> = [Line { ..ten_copies, design: "N" }]
+  _ = ledger.record(:invoice(Invoice { id: "I-4", shop: "Thimble", lines }))
+  ledger
+}
+
+test "a link can't add to a closed season's statement, or take from it" {
+  var ledger = summer_and_fall()
+  last = ledger.record(:close(Close { season: "Summer" }))[0]
+  expect ledger.record(each(link("I-4", "P-1"), link("I-3", "P-3"))) fails :closed_season("Summer")
+  expect ledger.latest_statement("Thimble", "Summer") == last
+  expect ledger.latest_statement("Thimble", "Fall")?.totals.ordered == 0
+}
+
+test "an invoice stays in its open season if its link to a closed one is rejected" {
+  var ledger = summer_and_fall()
+  fall = ledger.record(link("I-4", "P-3"))[0]
+  _ = ledger.record(:close(Close { season: "Summer" }))
+  expect ledger.record(link("I-4", "P-1")) fails :closed_season("Summer")
+  expect ledger.latest_statement("Thimble", "Fall") == fall
+  expect ledger.record(:close(Close { season: "Fall" }))[0].totals.ordered == 40.00
+}
+
+test "an invoice that counted at the close can move within its season, but still can't leave" {
+  var ledger = summer_and_fall()
+  _ = ledger.record(:close(Close { season: "Summer" }))
+  expect ledger.record(link("I-3", each("P-1", "P-2"))).is_empty()
+  expect ledger.record(link("I-3", "P-3")) fails :closed_season("Summer")
+}
+
+test "a late invoice never counts in its closed season, but can leave for an open one" {
+  var ledger = summer_and_fall()
+  last = ledger.record(:close(Close { season: "Summer" }))[0]
+  _ = ledger.record(summer_delivery("I-5", 2))
+  expect ledger.record(link("I-5", "P-1")).is_empty()
+  expect ledger.record(link("I-5", "P-2")) fails :closed_season("Summer")
+  expect ledger.record(link("I-5", "P-3")) is [issued]
+    and issued.season == "Fall"
+    and issued.totals.ordered == 8.00
+  expect ledger.latest_statement("Thimble", "Summer") == last
+}
+
+test "an invoice with none of a closed season's new designs can leave it" {
+  var ledger = summer_and_fall()
+  lines: List<Line> = [Line { ..ten_copies, design: "F" }]
+  _ = ledger.record(:invoice(Invoice { id: "I-5", shop: "Thimble", order: "P-1", lines }))
+  _ = ledger.record(:close(Close { season: "Summer" }))
+  expect ledger.record(link("I-5", "P-3")) is [issued] and issued.totals.ordered == 40.00
+}
+
+test "an invoice can leave a closed season in which the shop never reported" {
+  var ledger = summer_and_fall()
+  _ = ledger.record(:season(Season { id: "Winter", new: ["N"] }))
+  _ = ledger.record(:order(Order { id: "P-4", shop: "Thimble", season: "Winter", lines: [] }))
+  _ = ledger.record(link("I-4", "P-4"))
+  _ = ledger.record(:close(Close { season: "Winter" }))
+  expect ledger.record(link("I-4", "P-3")) is [issued] and issued.totals.ordered == 40.00
+}

@@ -1,6 +1,6 @@
 // Keeps the value of one shop's orders for new designs, and of what's invoiced against them.
 import ./catalog { Catalog }
-import ./entries { Invoice, InvoiceId, Line, Order, OrderId, SeasonId }
+import ./entries { Invoice, InvoiceId, Line, Link, Order, OrderId, SeasonId }
 import ./money { Amount }
 import ./rejection { Rejection }
 
@@ -73,7 +73,7 @@ pub fn Orders.put(edit self, order: Order, designs: Catalog) {
   @placed[order.id] = Placed { season: order.season, new_designs, invoiced }
 }
 
-fn matching_total(lines: [Line], season: SeasonId, designs: Catalog) -> Amount {
+pub fn matching_total(lines: [Line], season: SeasonId, designs: Catalog) -> Amount {
   claim fails
     == (lines.any(line => line.is_too_large())
       or matching_cents(lines, season, designs) > Int.max_value())
@@ -227,6 +227,99 @@ spec fn Orders.has_delivered(
     and delivery.value.units == cents
     and every other: InvoiceId {
       other == invoice or @deliveries.get(other) == was.deliveries.get(other)
+    }
+}
+
+// The season of the order that an invoice is against, if it has one.
+pub fn Orders.season_of(self, invoice: InvoiceId) -> SeasonId? {
+  @placed.get((try @deliveries.get(invoice)).order)?.season
+}
+
+// What a season's orders would count for once an invoice has left any order that it has, and counts
+// for `value` against another. This is apart from `link`, since the link may yet be rejected.
+pub fn Orders.total_once_linked(self, link: Link, value: Amount, season: SeasonId) -> Amount {
+  proved require @is_move(link)
+  claim fails == (@cents_once_linked(link, value.units, season) > Int.max_value())
+  claim if succeeds {
+    result.units == @cents_once_linked(link, value.units, season)
+  }
+
+  var total = @total_for(season)
+  if @deliveries.get(link.invoice) is some(earlier) {
+    left = @placed.get(earlier.order) else never
+    if left.season == season {
+      total -= left.value()
+      total += Placed { ..left, invoiced: left.invoiced - earlier.value }.value()
+    }
+  }
+
+  joined = @placed.get(link.order) else never
+  if joined.season != season { return total }
+  invoiced = joined.invoiced.checked_add(value) else fail Rejection.too_large
+  others = total - joined.value()
+  others.checked_add(Placed { ..joined, invoiced }.value()) else fail Rejection.too_large
+}
+
+// Whether the link is to one of the shop's orders, and not the one that its invoice already has.
+pub spec fn Orders.is_move(self, link: Link) -> Bool {
+  @placed.has(link.order) and @deliveries.get(link.invoice)?.order != link.order
+}
+
+pub spec fn Orders.cents_once_linked(self, link: Link, cents: Int, season: SeasonId) -> Int {
+  lost = if @deliveries.get(link.invoice) is some(earlier) {
+    @effect_of(earlier.order, -earlier.value.units, season)
+  } else {
+    0
+  }
+
+  @cents_for(season) + lost + @effect_of(link.order, cents, season)
+}
+
+// How a season's total would change if that much more were invoiced against an order.
+spec fn Orders.effect_of(self, id: OrderId, cents: Int, season: SeasonId) -> Int {
+  order = @placed.get(id) else return 0
+  if order.season != season { return 0 }
+  max(order.new_designs.units, order.invoiced.units + cents) - order.cents()
+}
+
+// Takes an invoice from any order that it has, and counts it for `value` against another.
+pub fn Orders.link(edit self, link: Link, value: Amount) {
+  proved require @is_move(link)
+    and @cents_once_linked(link, value.units, @placed[link.order].season) <= Int.max_value()
+  claim @has_linked(old self, link, value.units)
+
+  if @deliveries.get(link.invoice) is some(earlier) {
+    edit left = @placed.get(earlier.order) else never
+    left.invoiced -= earlier.value
+  }
+
+  edit joined = @placed.get(link.order) else never
+  joined.invoiced += value
+  @deliveries[link.invoice] = Delivery { order: link.order, value }
+}
+
+// What the invoice counts for in a season.
+pub spec fn Orders.counted_in(self, invoice: InvoiceId, season: SeasonId) -> Int {
+  delivery = @deliveries.get(invoice) else return 0
+  if @placed.get(delivery.order)?.season == season { delivery.value.units } else { 0 }
+}
+
+// The invoice counts against its new order alone, and each order keeps its season and its latest
+// version.
+pub spec fn Orders.has_linked(self, was: Orders, link: Link, cents: Int) -> Bool {
+  @has_delivered(was, link.invoice, link.order, cents)
+    and every id: OrderId {
+      @placed.get(id)?.season == was.placed.get(id)?.season
+        and @placed.get(id)?.new_designs == was.placed.get(id)?.new_designs
+    }
+    and every season: SeasonId {
+      @cents_for(season) == was.cents_once_linked(link, cents, season)
+    }
+    and every season: SeasonId {
+      @invoiced_for(season)
+        == was.invoiced_for(season)
+          - was.counted_in(link.invoice, season)
+          + @counted_in(link.invoice, season)
     }
 }
 

@@ -5,6 +5,7 @@ pub type Rejection =
   | unknown_shop(ShopId)
   | unknown_season(SeasonId)
   | unknown_order(OrderId)
+  | unknown_invoice(InvoiceId)
   | repeated_season(SeasonId)
   | repeated_invoice(InvoiceId)
   | repeated_report(ReportId)
@@ -21,6 +22,7 @@ pub Rejection is Shown {
       :unknown_shop(shop) => "shop {shop} has no account"
       :unknown_season(season) => "season {season} hasn't been announced"
       :unknown_order(order) => "the shop has no order {order}"
+      :unknown_invoice(invoice) => "the shop has no invoice {invoice}"
       :repeated_season(season) => "season {season} has already been announced"
       :repeated_invoice(invoice) => "the shop already has an invoice {invoice}"
       :repeated_report(report) => "the shop has already sent report {report}"

@@ -88,6 +88,15 @@ test "a caller can tie an invoice to its order" {
     and credits.text(issued).lines()[1] == "Issued for invoice I-2"
 }
 
+test "a caller can link an invoice to its order afterward" {
+  var books = settled()
+  _ = books.record(invoice("I-2", [line("dress", 11, 7.00)]))
+  expect books.record(:link(credits.Link { shop, invoice: "I-2", order: "P-1" })) is [issued]
+    and issued.cause == credits.Cause.invoice("I-2")
+    and issued.totals.ordered == 77.00
+    and credits.text(issued).lines()[1] == "Issued for invoice I-2"
+}
+
 test "a caller can close a season, and see that its statement is closed" {
   var books = settled()
   expect books.record(:close(credits.Close { season })) is [issued]
@@ -110,6 +119,7 @@ fn culprit(rejection: Rejection) -> Text {
     :unknown_shop(id) => "unknown shop {id}"
     :unknown_season(id) => "unknown season {id}"
     :unknown_order(id) => "unknown order {id}"
+    :unknown_invoice(id) => "unknown invoice {id}"
     :repeated_season(id) => "repeated season {id}"
     :repeated_invoice(id) => "repeated invoice {id}"
     :repeated_report(id) => "repeated report {id}"
@@ -131,6 +141,9 @@ test "a caller can tell rejections apart" {
     (:report(credits.Report { ..report("R-2"), shop: "Bobbin" }), "unknown shop Bobbin"),
     (:report(credits.Report { ..report("R-2"), season: "W" }), "unknown season W"),
     (:invoice(credits.Invoice { id: "I-2", shop, order: "P-2", lines: [] }), "unknown order P-2"),
+    (:link(credits.Link { shop: "Bobbin", invoice: "I-1", order: "P-1" }), "unknown shop Bobbin"),
+    (:link(credits.Link { shop, invoice: "I-2", order: "P-1" }), "unknown invoice I-2"),
+    (:link(credits.Link { shop, invoice: "I-1", order: "P-2" }), "unknown order P-2"),
     (:season(credits.Season { id: "Fall" }), "repeated season Fall"),
     (invoice("I-1", []), "repeated invoice I-1"),
     (:report(report("R-1")), "repeated report R-1"),
