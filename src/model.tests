@@ -50,9 +50,11 @@ type Step =
   | set_percent(Store, Share)
   | withdraw(Pattern)
   | close(Term)
+  | link(Store, u8, Term, Slot)  // An invoice goes by the number of its step.
 
-// Something is either done for the first time, or an earlier entry is sent again.
-type Move = fresh(Step) | resend(u8)
+// Something is either done for the first time, or an earlier entry is sent again. A fresh link
+// seldom finds its invoice and its order, so `relink` chooses among those that the shop has.
+type Move = fresh(Step) | resend(u8) | relink(Store, u8, u8)
 
 // A line of an invoice or a report, by the document's number and the line's position in it.
 data Place { number: Int, line: Int }
@@ -64,8 +66,8 @@ data Accepted { envelope: Envelope, term: Term, reported_on: Place, terms: Kind 
 
 data Refused { store: Store, term: Term, pattern: Pattern, reported_on: Place, reason: Reason }
 
-// A line of an invoice that named an order while its season was open.
-data Delivered { store: Store, order: OrderId, goods: Goods }
+// An invoice, and the order that it's against. It's late if it named that order after the close.
+data Billed { store: Store, basket: Basket, order: OrderId? = none, is_late: Bool = false }
 
 // All that a statement says.
 data Sheet {
@@ -93,7 +95,7 @@ type Model {
   recorded_steps: List<Int> = [],
   earned: [Int; 2] = [0, 0],
   orders: Map<(Store, Term, Slot), Int> = Map(),
-  delivered: List<Delivered> = [],
+  invoices: Map<Int, Billed> = Map(),
   sent: List<Sheet> = [],
 }
 
@@ -152,10 +154,14 @@ fn Model.term_of(self, store: Store, id: OrderId) -> Term? {
 }
 
 fn Model.invoiced(self, store: Store, term: Term, slot: Slot) -> Int {
-  @delivered
-    .filter(line => line.store == store and line.order == order_id(term, slot))
-    .filter(line => @notices[term].has((line.goods.pattern, :new)))
-    .sum(line => net(line.goods))
+  id = order_id(term, slot)
+  var cents = 0
+  for _, billed in @invoices {
+    if billed.store != store or billed.order != id or billed.is_late { continue }
+    cents += billed.basket.filter(goods => @notices[term].has((goods.pattern, :new))).sum(net)
+  }
+
+  cents
 }
 
 fn Model.ordered(self, store: Store, term: Term) -> Int {
@@ -171,6 +177,7 @@ fn Model.latest(self, store: Store, term: Term) -> Sheet? {
 }
 
 fn Model.buy(edit self, store: Store, basket: Basket, number: Int) {
+  @invoices[number] = Billed { store, basket }
   @earned[Int(store)] += basket.sum(net) * @percent[store] / 100
   for line, goods in basket {
     bought_on = Place { number, line }
@@ -185,10 +192,23 @@ fn Model.fill(edit self, store: Store, order: OrderId, basket: Basket, number: I
   term = @term_of(store, order) else panic("an invoice with a fault isn't applied")
   before = @ordered(store, term)
   @buy(store, basket, number)
-  if @closed.has(term) { return }
-  @delivered.append(basket.map(goods => Delivered { store, order, goods }))
+  @invoices[number] = Billed { store, basket, order, is_late: @closed.has(term) }
   if @ordered(store, term) != before and @latest(store, term) is not none {
     @send_statement(store, term, :invoice(invoice_id(number)))
+  }
+}
+
+// Does as the ticket says, even in a closed season. `faults` decides whether that's allowed.
+fn Model.link(edit self, store: Store, number: Int, order: OrderId) {
+  billed = @invoices[number]
+  if billed.order == order { return }
+  left = if billed.order is some(earlier) { @term_of(store, earlier) } else { none }
+  before = Term.all.map(term => @ordered(store, term))
+  @invoices[number] = Billed { store, basket: billed.basket, order }
+  for term in Term.all.sorted_by(term => term != left) {
+    if @ordered(store, term) != before[Int(term)] and @latest(store, term) is not none {
+      @send_statement(store, term, :invoice(invoice_id(number)))
+    }
   }
 }
 
@@ -313,7 +333,8 @@ fn Model.faults(self, step: Step, number: Int) -> List<Rejection> {
   if step is :buy(store, _)
       | :report(store, _, _)
       | :order(store, _, _, _)
-      | :fill(store, _, _, _) {
+      | :fill(store, _, _, _)
+      | :link(store, _, _, _) {
     if not @percent.has(store) { faults.push(:unknown_shop(store.id)) }
   }
 
@@ -341,6 +362,22 @@ fn Model.faults(self, step: Step, number: Int) -> List<Rejection> {
       id = order_id(term, slot)
       if is_repeat { faults.push(:repeated_invoice(invoice_id(number))) }
       if @term_of(store, id) is none { faults.push(:unknown_order(id)) }
+    }
+    :link(store, invoice, term, slot) => {
+      id = order_id(term, slot)
+      if @invoices.get(invoice)?.store != store {
+        faults.push(:unknown_invoice(invoice_id(invoice)))
+      }
+
+      if @term_of(store, id) is none { faults.push(:unknown_order(id)) }
+      if not faults.is_empty() { return faults }
+
+      // Only a withdrawal may change a closed season's statement.
+      var trial = copy self
+      trial.link(store, invoice, id)
+      for sheet in trial.sent[@sent.size..] {
+        if sheet.closed { faults.push(:closed_season(sheet.season)) }
+      }
     }
     :report(_, _, _) => if is_repeat { faults.push(:repeated_report(report_id(number))) }
     :order(store, term, slot, _) => {
@@ -379,6 +416,7 @@ fn Model.apply(edit self, step: Step, number: Int) {
     :set_percent(store, percent) => @percent[store] = percent
     :withdraw(pattern) => @withdraw(pattern)
     :close(term) => @close(term)
+    :link(store, invoice, term, slot) => @link(store, invoice, order_id(term, slot))
   }
 }
 
@@ -423,6 +461,11 @@ fn entry_of(step: Step, number: Int) -> Entry {
       :shop(entries.Shop { id: store.id, allowance_percent: Rate.units(percent * 10_000) })
     :withdraw(pattern) => :withdrawal(entries.Withdrawal { design: pattern.id })
     :close(term) => :close(entries.Close { season: term.id })
+    :link(store, invoice, term, slot) => :link(entries.Link {
+      shop: store.id,
+      invoice: invoice_id(invoice),
+      order: order_id(term, slot),
+    })
   }
 }
 
@@ -477,11 +520,23 @@ fn expect_exchanges_follow_retirement(issued: Statement, model: Model) {
   expect issued.accepted.all(item => item.kind != :exchange or retired.has(item.design))
 }
 
+fn Model.choose_link(self, store: Store, which_invoice: Int, which_order: Int) -> Step? {
+  invoices = @invoices.keys().filter(number => @invoices[number].store == store)
+  orders = @orders.keys().filter(key => key.0 == store)
+  if invoices.is_empty() or orders.is_empty() { return none }
+  (_, term, slot) = orders[which_order % orders.size]
+  :link(store, try u8.of(invoices[which_invoice % invoices.size]), term, slot)
+}
+
 // Makes each move in a new ledger and in a new model, and compares the two after every one.
 fn expect_agreement(moves: [Move]) {
   var books = Ledger(), model = Model {}, sent = List<Sheet>(), steps = List<Step>()
   for move in moves {
     if move is :fresh(step) { steps.push(step) }
+    if move is :relink(store, invoice, order) {
+      steps.push(model.choose_link(store, invoice, order) else continue)
+    }
+
     if steps.is_empty() { continue }
     number = if move is :resend(which) { Int(which) % steps.size } else { steps.size - 1 }
     before = sent.size
@@ -559,5 +614,29 @@ test "the ledger agrees with the model over a long journal with closes" (seed: u
   var rng = random.new(seed)
   var moves = List.filled_by(120, _ => random_move(edit rng))
   for term in Term.all { moves.insert(rng.between(50, 110), :fresh(:close(term))) }
+  expect_agreement(moves)
+}
+
+// Two designs are new in more than one season, so that links often move value between seasons.
+test "the ledger agrees with the model over a long journal with links and closes" (seed: u64) {
+  var rng = random.new(seed)
+  var moves: List<Move> = [
+    :fresh(:announce(:spring, [(:dress, :new), (:vest, :new), (:coat, :exchange)])),
+    :fresh(:announce(:fall, [(:dress, :new), (:skirt, :new)])),
+    :fresh(:announce(:winter, [(:skirt, :new)])),
+  ]
+
+  for _ in 0..120 {
+    store = pick(edit rng, Store.all)
+    moves.push(match rng.below(10) {
+      0..=2 => :relink(store, u8(rng.below(256)), u8(rng.below(256)))
+      3 => :fresh(
+        :link(store, u8(rng.below(60)), pick(edit rng, Term.all), pick(edit rng, Slot.all))
+      )
+      else => random_move(edit rng)
+    })
+  }
+
+  for term in Term.all { moves.insert(rng.between(50, 120), :fresh(:close(term))) }
   expect_agreement(moves)
 }
