@@ -196,6 +196,7 @@ test "a formatting character is named as invisible, in every field that's text" 
   added: List<Text> = [
     `{"type":"season","id":"Fall","outright":["skirt"]}`,
     `{"type":"invoice","id":"I-3","shop":"Thimble","order":"P-1","lines":[]}`,
+    `{"type":"link","shop":"Thimble","invoice":"I-2","order":"P-1"}`,
     `{"type":"close","season":"Fall"}`,
   ]
 
@@ -458,6 +459,190 @@ test "a closed season takes no report, order or second close" with scenarios {
   endings: List<List<Text>> = [[close, report], [order, close, canceled], [close, close]]
   lines = coats_retired + each(endings)
   stderr = "pattern-credits: line {lines.size}: season Fall is closed\n"
+  with_tool(() => {
+    expect run_command("--json", input: lines.join("\n")) == CommandResult { exit_code: 1, stderr }
+  })
+}
+
+test "a linked invoice counts at the close" with scenarios {
+  lines: List<Text> = [
+    `{"type":"shop","id":"Thimble","allowance_percent":10}`,
+    `{"type":"invoice","id":"I-1","shop":"Thimble","lines":[{"design":"coat","copies":100,"price":6}]}`,
+    `{"type":"season","id":"Fall","new":["dress"],"exchange":["coat"]}`,
+    `{"type":"order","id":"P-1","shop":"Thimble","season":"Fall","lines":[{"design":"dress","copies":100,"price":6}]}`,
+    `{"type":"report","id":"R-1","shop":"Thimble","season":"Fall","lines":[{"design":"coat","copies":100}]}`,
+    `{"type":"invoice","id":"I-2","shop":"Thimble","lines":[{"design":"dress","copies":80,"price":6}]}`,
+    `{"type":"link","shop":"Thimble","invoice":"I-2","order":"P-1"}`,
+    `{"type":"close","season":"Fall"}`,
+  ]
+
+  stdout = """
+    Thimble, Fall: statement 1
+    Issued for report R-1
+
+    Accepted  Copies  Report  Invoice  Terms      Value
+    coat         100  R-1     I-1      exchange  600.00
+
+    Value of accepted copies  600.00
+      Needs a matching order  600.00
+      New designs on order    600.00
+    Held back                   0.00
+    Credit for the season     600.00
+    Allowance left             60.00
+
+
+    Thimble, Fall: statement 2, which corrects statement 1
+    Issued for the close of the season
+    This season is closed.
+
+    Accepted  Copies  Report  Invoice  Terms      Value
+    coat         100  R-1     I-1      exchange  600.00
+
+    Value of accepted copies  600.00
+      Needs a matching order  600.00
+      New designs invoiced    480.00
+    Lapsed                    120.00
+    Credit for the season     480.00
+    Credited before           600.00
+    Charged back now          120.00
+    Allowance left            108.00
+
+    """
+  with_tool(() => {
+    expect run_command("", input: lines.join("\n")) == CommandResult { stdout }
+  })
+}
+
+test "a link counts new designs at net prices, once, even for a later, canceled order"
+    with scenarios {
+  lines = coats_retired + [
+    `{"type":"invoice","id":"I-2","shop":"Thimble","lines":[{"design":"cape","copies":3,"price":9.95,"discount_percent":45},{"design":"dress","copies":2,"price":0},{"design":"skirt","copies":5,"price":4}]}`,
+    `{"type":"order","id":"P-1","shop":"Thimble","season":"Fall","lines":[]}`,
+    `{"type":"report","id":"R-1","shop":"Thimble","season":"Fall","lines":[{"design":"coat","copies":10}]}`,
+    `{"type":"link","shop":"Thimble","invoice":"I-2","order":"P-1"}`,
+    `{"type":"link","shop":"Thimble","invoice":"I-2","order":"P-1"}`,
+    `{"type":"invoice","id":"I-3","shop":"Thimble","order":"P-1","lines":[{"design":"dress","copies":1,"price":6}]}`,
+  ]
+
+  expect_json(lines, [
+    `{"shop":"Thimble","season":"Fall","number":1,"cause":{"report":"R-1"},"accepted":[`
+      + `{"season":"Fall","report":"R-1","design":"coat","kind":"exchange","invoice":"I-1","copies":10,"value":60.00}],`
+      + `"refused":[],"totals":{"accepted":60.00,"needs_order":60.00,"ordered":0.00,"held":60.00,"credit":0.00},`
+      + `"previous_credit":0.00,"change":0.00,"allowance_left":9.64}`,
+    `{"shop":"Thimble","season":"Fall","number":2,"cause":{"invoice":"I-2"},"accepted":[`
+      + `{"season":"Fall","report":"R-1","design":"coat","kind":"exchange","invoice":"I-1","copies":10,"value":60.00}],`
+      + `"refused":[],"totals":{"accepted":60.00,"needs_order":60.00,"ordered":16.42,"held":43.58,"credit":16.42},`
+      + `"previous_credit":0.00,"change":16.42,"allowance_left":9.64}`,
+    `{"shop":"Thimble","season":"Fall","number":3,"cause":{"invoice":"I-3"},"accepted":[`
+      + `{"season":"Fall","report":"R-1","design":"coat","kind":"exchange","invoice":"I-1","copies":10,"value":60.00}],`
+      + `"refused":[],"totals":{"accepted":60.00,"needs_order":60.00,"ordered":22.42,"held":37.58,"credit":22.42},`
+      + `"previous_credit":16.42,"change":6.00,"allowance_left":10.24}`,
+  ])
+}
+
+test "a move within a season issues one statement at most" with scenarios {
+  lines = coats_retired + [
+    `{"type":"order","id":"P-1","shop":"Thimble","season":"Fall","lines":[{"design":"dress","copies":5,"price":6}]}`,
+    `{"type":"order","id":"P-2","shop":"Thimble","season":"Fall","lines":[{"design":"cape","copies":2,"price":5}]}`,
+    `{"type":"order","id":"P-3","shop":"Thimble","season":"Fall","lines":[{"design":"dress","copies":3,"price":6}]}`,
+    `{"type":"invoice","id":"I-2","shop":"Thimble","order":"P-2","lines":[{"design":"dress","copies":3,"price":6}]}`,
+    `{"type":"report","id":"R-1","shop":"Thimble","season":"Fall","lines":[{"design":"coat","copies":9}]}`,
+    `{"type":"link","shop":"Thimble","invoice":"I-2","order":"P-1"}`,
+    `{"type":"link","shop":"Thimble","invoice":"I-2","order":"P-3"}`,
+  ]
+
+  expect_json(lines, [
+    `{"shop":"Thimble","season":"Fall","number":1,"cause":{"report":"R-1"},"accepted":[`
+      + `{"season":"Fall","report":"R-1","design":"coat","kind":"exchange","invoice":"I-1","copies":9,"value":54.00}],`
+      + `"refused":[],"totals":{"accepted":54.00,"needs_order":54.00,"ordered":66.00,"held":0.00,"credit":54.00},`
+      + `"previous_credit":0.00,"change":54.00,"allowance_left":7.80}`,
+    `{"shop":"Thimble","season":"Fall","number":2,"cause":{"invoice":"I-2"},"accepted":[`
+      + `{"season":"Fall","report":"R-1","design":"coat","kind":"exchange","invoice":"I-1","copies":9,"value":54.00}],`
+      + `"refused":[],"totals":{"accepted":54.00,"needs_order":54.00,"ordered":58.00,"held":0.00,"credit":54.00},`
+      + `"previous_credit":54.00,"change":0.00,"allowance_left":7.80}`,
+  ])
+}
+
+test "a move between seasons corrects the one that it leaves first" with scenarios {
+  lines = coats_retired + [
+    `{"type":"season","id":"Spring","new":["dress","hat"]}`,
+    `{"type":"order","id":"P-1","shop":"Thimble","season":"Fall","lines":[]}`,
+    `{"type":"order","id":"P-2","shop":"Thimble","season":"Spring","lines":[]}`,
+    `{"type":"invoice","id":"I-2","shop":"Thimble","order":"P-2","lines":[{"design":"dress","copies":2,"price":6},{"design":"hat","copies":3,"price":2.5},{"design":"cape","copies":2,"price":5}]}`,
+    `{"type":"report","id":"R-1","shop":"Thimble","season":"Fall","lines":[{"design":"coat","copies":5}]}`,
+    `{"type":"report","id":"R-2","shop":"Thimble","season":"Spring","lines":[{"design":"coat","copies":5}]}`,
+    `{"type":"link","shop":"Thimble","invoice":"I-2","order":"P-1"}`,
+    `{"type":"link","shop":"Thimble","invoice":"I-2","order":"P-2"}`,
+  ]
+
+  expect_json(lines, [
+    `{"shop":"Thimble","season":"Fall","number":1,"cause":{"report":"R-1"},"accepted":[`
+      + `{"season":"Fall","report":"R-1","design":"coat","kind":"exchange","invoice":"I-1","copies":5,"value":30.00}],`
+      + `"refused":[],"totals":{"accepted":30.00,"needs_order":30.00,"ordered":0.00,"held":30.00,"credit":0.00},`
+      + `"previous_credit":0.00,"change":0.00,"allowance_left":8.95}`,
+    `{"shop":"Thimble","season":"Spring","number":1,"cause":{"report":"R-2"},"accepted":[`
+      + `{"season":"Spring","report":"R-2","design":"coat","kind":"exchange","invoice":"I-1","copies":5,"value":30.00}],`
+      + `"refused":[],"totals":{"accepted":30.00,"needs_order":30.00,"ordered":19.50,"held":10.50,"credit":19.50},`
+      + `"previous_credit":0.00,"change":19.50,"allowance_left":8.95}`,
+    `{"shop":"Thimble","season":"Spring","number":2,"cause":{"invoice":"I-2"},"accepted":[`
+      + `{"season":"Spring","report":"R-2","design":"coat","kind":"exchange","invoice":"I-1","copies":5,"value":30.00}],`
+      + `"refused":[],"totals":{"accepted":30.00,"needs_order":30.00,"ordered":0.00,"held":30.00,"credit":0.00},`
+      + `"previous_credit":19.50,"change":-19.50,"allowance_left":8.95}`,
+    `{"shop":"Thimble","season":"Fall","number":2,"cause":{"invoice":"I-2"},"accepted":[`
+      + `{"season":"Fall","report":"R-1","design":"coat","kind":"exchange","invoice":"I-1","copies":5,"value":30.00}],`
+      + `"refused":[],"totals":{"accepted":30.00,"needs_order":30.00,"ordered":22.00,"held":8.00,"credit":22.00},`
+      + `"previous_credit":0.00,"change":22.00,"allowance_left":8.95}`,
+    `{"shop":"Thimble","season":"Fall","number":3,"cause":{"invoice":"I-2"},"accepted":[`
+      + `{"season":"Fall","report":"R-1","design":"coat","kind":"exchange","invoice":"I-1","copies":5,"value":30.00}],`
+      + `"refused":[],"totals":{"accepted":30.00,"needs_order":30.00,"ordered":0.00,"held":30.00,"credit":0.00},`
+      + `"previous_credit":22.00,"change":-22.00,"allowance_left":8.95}`,
+    `{"shop":"Thimble","season":"Spring","number":3,"cause":{"invoice":"I-2"},"accepted":[`
+      + `{"season":"Spring","report":"R-2","design":"coat","kind":"exchange","invoice":"I-1","copies":5,"value":30.00}],`
+      + `"refused":[],"totals":{"accepted":30.00,"needs_order":30.00,"ordered":19.50,"held":10.50,"credit":19.50},`
+      + `"previous_credit":0.00,"change":19.50,"allowance_left":8.95}`,
+  ])
+}
+
+test "a link adds no copies and no allowance" with scenarios {
+  lines = coats_retired + [
+    `{"type":"order","id":"P-1","shop":"Thimble","season":"Fall","lines":[]}`,
+    `{"type":"invoice","id":"I-2","shop":"Thimble","lines":[{"design":"dress","copies":5,"price":6}]}`,
+    `{"type":"shop","id":"Thimble","allowance_percent":50}`,
+    `{"type":"link","shop":"Thimble","invoice":"I-2","order":"P-1"}`,
+    `{"type":"report","id":"R-1","shop":"Thimble","season":"Fall","lines":[{"design":"coat","copies":10},{"design":"dress","copies":6}]}`,
+  ]
+
+  expect_json(lines, [
+    `{"shop":"Thimble","season":"Fall","number":1,"cause":{"report":"R-1"},"accepted":[`
+      + `{"season":"Fall","report":"R-1","design":"coat","kind":"exchange","invoice":"I-1","copies":10,"value":60.00},`
+      + `{"season":"Fall","report":"R-1","design":"dress","kind":"slow_seller","invoice":"I-2","copies":1,"value":6.00}],`
+      + `"refused":[{"report":"R-1","design":"dress","copies":4,"reason":"over_allowance"},{"report":"R-1","design":"dress","copies":1,"reason":"none_left"}],`
+      + `"totals":{"accepted":66.00,"needs_order":60.00,"ordered":30.00,"held":30.00,"credit":36.00},`
+      + `"previous_credit":0.00,"change":36.00,"allowance_left":3.00}`,
+  ])
+}
+
+test "a link can't name another shop's invoice" with scenarios {
+  lines = coats_retired + [
+    `{"type":"shop","id":"Needle","allowance_percent":10}`,
+    `{"type":"invoice","id":"I-2","shop":"Needle","lines":[{"design":"dress","copies":5,"price":6}]}`,
+    `{"type":"order","id":"P-1","shop":"Thimble","season":"Fall","lines":[{"design":"dress","copies":5,"price":6}]}`,
+    `{"type":"link","shop":"Thimble","invoice":"I-2","order":"P-1"}`,
+  ]
+
+  stderr = "pattern-credits: line 7: the shop has no invoice I-2\n"
+  with_tool(() => {
+    expect run_command("--json", input: lines.join("\n")) == CommandResult { exit_code: 1, stderr }
+  })
+}
+
+test "a link can't name an unknown order" with scenarios {
+  lines = coats_retired + [
+    `{"type":"invoice","id":"I-2","shop":"Thimble","lines":[{"design":"dress","copies":5,"price":6}]}`,
+    `{"type":"link","shop":"Thimble","invoice":"I-2","order":"P-1"}`,
+  ]
+
+  stderr = "pattern-credits: line 5: the shop has no order P-1\n"
   with_tool(() => {
     expect run_command("--json", input: lines.join("\n")) == CommandResult { exit_code: 1, stderr }
   })
