@@ -1,5 +1,5 @@
 #!/usr/bin/env python3
-"""Settles and closes ten seasons for 500 shops with the built program, and checks what each shop is paid."""
+"""Settles, links and closes ten seasons for 500 shops with the built program, and checks what each shop is paid."""
 import collections
 import decimal
 import json
@@ -29,6 +29,10 @@ def entries():
         for shop in range(SHOPS):
             line = dict(design=f"new-{season}", copies=shop // 2 + 1, price=5)
             yield dict(type="invoice", id=f"new-{season}", shop=str(shop), order=season, lines=[line])
+            # One more copy comes on an invoice that names the wrong order, or none.
+            stray = dict(id=f"stray-{season}", shop=str(shop), order="0" if shop % 2 else None)
+            yield dict(type="invoice", **stray, lines=[line | dict(copies=1)])
+            yield dict(type="link", shop=str(shop), invoice=stray["id"], order=season)
         yield dict(type="close", season=season)
 
 
@@ -45,11 +49,11 @@ assert run.returncode == 0
 
 # Each design is worth three copies at 6.00. One is a misprint, and the rest need the order.
 for shop in range(SHOPS):
-    expected = SEASONS * (18 + min(18 * (DESIGNS - 1), 5 * (shop + 1)))
+    expected = SEASONS * (18 + min(18 * (DESIGNS - 1), 5 * max(shop + 1, shop // 2 + 2)))
     assert posted[shop] == expected, f"shop {shop} got {posted[shop]}, and not {expected}"
 
 # About half of each order was invoiced, and the rest of the credit lapses.
 for shop in range(SHOPS):
     kept = posted[shop] + at_close[shop]
-    expected = SEASONS * (18 + min(18 * (DESIGNS - 1), 5 * (shop // 2 + 1)))
+    expected = SEASONS * (18 + min(18 * (DESIGNS - 1), 5 * (shop // 2 + 2)))
     assert kept == expected, f"shop {shop} kept {kept}, and not {expected}"
