@@ -150,6 +150,12 @@ pub fn Account.link(edit self, link: Link, designs: Catalog) -> List<Statement> 
   lines = @invoices.get(link.invoice) else fail Rejection.unknown_invoice(link.invoice)
   joined = @on_order.placed.get(link.order)?.season else fail Rejection.unknown_order(link.order)
   if @on_order.deliveries.get(link.invoice)?.order == link.order { return [] }
+  proof orders.a_linked_invoice_counts_in_full(
+    @on_order,
+    link,
+    orders.matching_cents(lines, joined, designs),
+    joined,
+  )
   value = orders.matching_total(lines, joined, designs)
   left = @on_order.season_of(link.invoice) else joined
   for_left = if left == joined { none } else { @correction_for(link, value, left) }
@@ -210,12 +216,21 @@ pub spec fn Account.has_linked(self, was: Account, link: Link, designs: Catalog)
     and every season: SeasonId {
       if was.statements.has(season)
           and @on_order.cents_for(season) != was.on_order.cents_for(season) {
-        @has_corrected(was, season, :invoice(link.invoice))
+        @has_corrected(was, season, :invoice(link.invoice)) and not was.statements[season].closed
       } else {
         @statements.get(season) == was.statements.get(season)
       }
     }
     and identical(self, Account { ..was, on_order: @on_order, statements: @statements })
+}
+
+// What a link adds to what's invoiced in a season, less what it takes from it.
+pub spec fn Account.cents_moved_by(self, link: Link, designs: Catalog, season: SeasonId) -> Int {
+  lines = @invoices.get(link.invoice) else return 0
+  if not @on_order.is_move(link) { return 0 }
+  is_joined = @on_order.placed.get(link.order)?.season == season
+  (if is_joined { orders.matching_cents(lines, season, designs) } else { 0 })
+    - @on_order.counted_in(link.invoice, season)
 }
 
 pub fn Account.settle(edit self, report: Report, designs: Catalog) -> Statement {

@@ -1,7 +1,7 @@
 // Keeps the books: the publisher's catalog, and an account for each shop.
 import ./account { Account }
 import ./catalog { Catalog }
-import ./entries { Design, Entry, SeasonId, ShopId }
+import ./entries { Design, Entry, Invoice, Link, Order, Report, SeasonId, ShopId }
 import ./history
 import ./lot { Count }
 import ./money { Amount }
@@ -29,10 +29,10 @@ pub type Ledger { designs: Catalog, accounts: Map<ShopId, Account> }
   claim every _, books in @accounts {
     every season, latest in books.statements { latest.closed == @designs.closed.has(season) }
   }
-  // A closed season's orders count only for what was invoiced against them.
+  // Each of a closed season's orders is canceled, so it counts only for what's invoiced against it.
   claim every _, books in @accounts {
-    every season in @designs.closed {
-      books.on_order.cents_for(season) == books.on_order.invoiced_for(season)
+    every _, order in books.on_order.placed {
+      if @designs.closed.has(order.season) { order.new_designs == 0 }
     }
   }
   // Once a design is withdrawn, no further season has it as new, and none that had it loses it.
@@ -54,6 +54,13 @@ pub proof fn misprints_use_no_allowance(ledger: Ledger, shop: ShopId) {
   }
 }
 
+// A closed season's orders count only for what was invoiced against them.
+pub proof fn closed_orders_count_as_invoiced(ledger: Ledger, shop: ShopId, season: SeasonId) {
+  claim if ledger.designs.closed.has(season) and ledger.accounts.get(shop) is some(books) {
+    books.on_order.cents_for(season) == books.on_order.invoiced_for(season)
+  }
+}
+
 // In a closed season, a shop's exchange credit is the lesser of its exchanges' value and what was
 // invoiced against the season's orders.
 pub proof fn a_close_pays_for_what_was_invoiced(ledger: Ledger, shop: ShopId, season: SeasonId) {
@@ -65,6 +72,8 @@ pub proof fn a_close_pays_for_what_was_invoiced(ledger: Ledger, shop: ShopId, se
           ledger.invoiced_cents(shop, season),
         )
   }
+
+  closed_orders_count_as_invoiced(ledger, shop, season)
 }
 
 pub fn Ledger.new() -> Ledger {
@@ -104,14 +113,16 @@ pub fn Ledger.record(edit self, entry: Entry) -> List<Statement> fails Rejection
         or (succeeds and entry is :close(notice) and notice.season == season))
   }
 
-  // What's invoiced in a season only grows by an invoice that names one of its orders, before the
-  // close. An invoice names one order at most, so none of its lines counts in two seasons.
+  // What's invoiced in a season only changes by an invoice that names one of its orders before the
+  // close, or by a link. That takes all of an invoice from the season that it leaves, so none of
+  // its lines counts in two seasons.
   claim if succeeds {
     every shop: ShopId {
       every season: SeasonId {
         @invoiced_cents(shop, season)
           == (old self).invoiced_cents(shop, season)
             + (old self).delivered_cents(entry, shop, season)
+            + (old self).linked_cents(entry, shop, season)
       }
     }
   } by {
@@ -130,6 +141,26 @@ pub fn Ledger.record(edit self, entry: Entry) -> List<Statement> fails Rejection
     closed_seasons_are_settled(old self, entry, self)
   }
 
+  // So a closed season's statements go by what was invoiced before the close, whatever is linked.
+  claim if succeeds {
+    every season in (old @designs).closed {
+      every shop: ShopId {
+        (old self).latest(shop, season) is none
+          or @invoiced_cents(shop, season) == (old self).invoiced_cents(shop, season)
+      }
+    }
+  } by {
+    closed_seasons_keep_their_invoices(old self, entry, self)
+  }
+
+  // A link never changes a shop's copies, their prices or its allowance.
+  claim if entry is :link(_) {
+    every shop: ShopId {
+      identical(@accounts.get(shop)?.past, (old @accounts).get(shop)?.past)
+        and @accounts.get(shop)?.allowance == (old @accounts).get(shop)?.allowance
+    }
+  }
+
   // A design is withdrawn from the moment that its notice is recorded, and for good.
   claim every design: Design {
     @designs.withdrawn.has(design)
@@ -143,38 +174,12 @@ pub fn Ledger.record(edit self, entry: Entry) -> List<Statement> fails Rejection
       books.set_allowance(shop.allowance_percent)
     }
     :season(season) => @designs.announce(season)
-    :invoice(invoice) => {
-      edit books = @accounts.get(invoice.shop) else fail :unknown_shop(invoice.shop)
-      if books.add_invoice(invoice, @designs) is some(corrected) {
-        proof one_statement_is_sent(old self, self, corrected)
-        return [corrected]
-      }
-
-      proof no_statement_is_sent(old self, self)
-    }
-    :report(report) => {
-      @designs.check_open(report.season)
-      edit books = @accounts.get(report.shop) else fail :unknown_shop(report.shop)
-      issued = books.settle(report, @designs)
-      proof one_statement_is_sent(old self, self, issued)
-      return [issued]
-    }
-    :order(order) => {
-      @designs.check_open(order.season)
-      edit books = @accounts.get(order.shop) else fail :unknown_shop(order.shop)
-      if books.put_order(order, @designs) is some(corrected) {
-        proof one_statement_is_sent(old self, self, corrected)
-        return [corrected]
-      }
-
-      proof no_statement_is_sent(old self, self)
-    }
+    :invoice(invoice) => return @add_invoice(invoice)
+    :report(report) => return @settle(report)
+    :order(order) => return @put_order(order)
     :withdrawal(withdrawal) => return @withdraw(withdrawal.design)
     :close(notice) => return @close(notice.season)
-    :link(link) => {
-      edit books = @accounts.get(link.shop) else fail :unknown_shop(link.shop)
-      return books.link(link, @designs)
-    }
+    :link(link) => return @link(link)
   }
 
   []
@@ -220,10 +225,7 @@ spec fn Ledger.has_recorded(self, was: Ledger, entry: Entry) -> Bool {
       and books.has_put(before, order, @designs)
     :withdrawal(notice) => @has_withdrawn(was, notice.design)
     :close(notice) => @has_closed(was, notice.season)
-    :link(link) => @has_changed_only(was, link.shop)
-      and @accounts.get(link.shop) is some(books)
-      and was.accounts.get(link.shop) is some(before)
-      and books.has_linked(before, link, @designs)
+    :link(link) => @has_linked(was, link)
   }
 }
 
@@ -247,6 +249,13 @@ spec fn Ledger.has_closed(self, was: Ledger, season: SeasonId) -> Bool {
     and every shop, books in @accounts {
       was.accounts.get(shop) is some(before) and books.has_closed(before, season)
     }
+}
+
+spec fn Ledger.has_linked(self, was: Ledger, link: Link) -> Bool {
+  @has_changed_only(was, link.shop)
+    and @accounts.get(link.shop) is some(books)
+    and was.accounts.get(link.shop) is some(before)
+    and books.has_linked(before, link, @designs)
 }
 
 spec fn Ledger.has_sent(self, was: Ledger, sent: [Statement]) -> Bool {
@@ -285,6 +294,55 @@ spec fn Ledger.delivered_cents(self, entry: Entry, shop: ShopId, season: SeasonI
     and books.on_order.placed.get(id)?.season == season
     and not @designs.closed.has(season)
   if is_counted { orders.matching_cents(invoice.lines, season, @designs) } else { 0 }
+}
+
+spec fn Ledger.linked_cents(self, entry: Entry, shop: ShopId, season: SeasonId) -> Int {
+  :link(link) = entry else return 0
+  books = @accounts.get(shop) else return 0
+  if link.shop == shop { books.cents_moved_by(link, @designs, season) } else { 0 }
+}
+
+fn Ledger.add_invoice(edit self, invoice: Invoice) -> List<Statement> {
+  claim fails == (old self).rejects(:invoice(invoice))
+  claim if fails { identical(self, old self) } else { @has_recorded(old self, :invoice(invoice)) }
+  claim if succeeds { @has_sent(old self, result) }
+
+  edit books = @accounts.get(invoice.shop) else fail Rejection.unknown_shop(invoice.shop)
+  if books.add_invoice(invoice, @designs) is some(corrected) {
+    proof one_statement_is_sent(old self, self, corrected)
+    return [corrected]
+  }
+
+  proof no_statement_is_sent(old self, self)
+  []
+}
+
+fn Ledger.settle(edit self, report: Report) -> List<Statement> {
+  claim fails == (old self).rejects(:report(report))
+  claim if fails { identical(self, old self) } else { @has_recorded(old self, :report(report)) }
+  claim if succeeds { @has_sent(old self, result) }
+
+  @designs.check_open(report.season)
+  edit books = @accounts.get(report.shop) else fail Rejection.unknown_shop(report.shop)
+  issued = books.settle(report, @designs)
+  proof one_statement_is_sent(old self, self, issued)
+  [issued]
+}
+
+fn Ledger.put_order(edit self, order: Order) -> List<Statement> {
+  claim fails == (old self).rejects(:order(order))
+  claim if fails { identical(self, old self) } else { @has_recorded(old self, :order(order)) }
+  claim if succeeds { @has_sent(old self, result) }
+
+  @designs.check_open(order.season)
+  edit books = @accounts.get(order.shop) else fail Rejection.unknown_shop(order.shop)
+  if books.put_order(order, @designs) is some(corrected) {
+    proof one_statement_is_sent(old self, self, corrected)
+    return [corrected]
+  }
+
+  proof no_statement_is_sent(old self, self)
+  []
 }
 
 fn Ledger.withdraw(edit self, design: Design) -> List<Statement> {
@@ -361,6 +419,17 @@ fn Ledger.close(edit self, season: SeasonId) -> List<Statement> {
   closing
 }
 
+fn Ledger.link(edit self, link: Link) -> List<Statement> {
+  claim fails == (old self).rejects(:link(link))
+  claim if fails { identical(self, old self) } else { @has_linked(old self, link) }
+  claim if succeeds { @has_sent(old self, result) }
+
+  edit books = @accounts.get(link.shop) else fail Rejection.unknown_shop(link.shop)
+  corrected = books.link(link, @designs)
+  proof sent_to_one_shop([], corrected, link.shop)
+  corrected
+}
+
 proof fn postings_follow_the_credit(was: Ledger, entry: Entry, now: Ledger, sent: [Statement]) {
   require now.has_recorded(was, entry) and now.has_sent(was, sent)
   claim every shop: ShopId {
@@ -379,7 +448,9 @@ proof fn only_deliveries_are_invoiced(was: Ledger, entry: Entry, now: Ledger) {
   claim every shop: ShopId {
     every season: SeasonId {
       now.invoiced_cents(shop, season)
-        == was.invoiced_cents(shop, season) + was.delivered_cents(entry, shop, season)
+        == was.invoiced_cents(shop, season)
+          + was.delivered_cents(entry, shop, season)
+          + was.linked_cents(entry, shop, season)
     }
   }
 }
@@ -397,6 +468,22 @@ proof fn closed_seasons_are_settled(was: Ledger, entry: Entry, now: Ledger) {
         and now.accounts.get(shop) is some(books) {
       account.a_withdrawal_lowers_no_credit(before, notice.design, books, season)
     }
+  }
+}
+
+proof fn closed_seasons_keep_their_invoices(was: Ledger, entry: Entry, now: Ledger) {
+  require now.has_recorded(was, entry) and not was.rejects(entry)
+  claim every season in was.designs.closed {
+    every shop: ShopId {
+      was.latest(shop, season) is none
+        or now.invoiced_cents(shop, season) == was.invoiced_cents(shop, season)
+    }
+  } by {
+    closed_seasons_are_settled(was, entry, now)
+    only_deliveries_are_invoiced(was, entry, now)
+    closed_orders_count_as_invoiced(was, shop, season)
+    closed_orders_count_as_invoiced(now, shop, season)
+    cases entry is :link(_)
   }
 }
 

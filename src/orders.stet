@@ -282,6 +282,16 @@ spec fn Orders.effect_of(self, id: OrderId, cents: Int, season: SeasonId) -> Int
   max(order.new_designs.units, order.invoiced.units + cents) - order.cents()
 }
 
+pub proof fn a_linked_invoice_counts_in_full(
+  orders: Orders,
+  link: Link,
+  cents: Int,
+  season: SeasonId,
+) {
+  require orders.is_move(link) and orders.placed.get(link.order)?.season == season
+  claim orders.cents_once_linked(link, cents, season) >= cents
+}
+
 // Takes an invoice from any order that it has, and counts it for `value` against another.
 pub fn Orders.link(edit self, link: Link, value: Amount) {
   proved require @is_move(link)
