@@ -21,7 +21,10 @@ pub type Account {
   pub readonly statements: Map<SeasonId, Statement> = Map(),
 }
   claim every season, latest in @statements { latest.shop == @shop and latest.season == season }
-  claim every id, _ in @on_order.deliveries { @invoices.has(id) }
+  // However often it's linked, an invoice never counts for more than the shop paid on it.
+  claim every id, delivery in @on_order.deliveries {
+    @invoices.get(id) is some(lines) and delivery.value.units <= lines.sum(line => line.net_cents())
+  }
   // Each return is on its own season's latest statement, and on no other's.
   claim every item in @past.returns { @statements.has(item.season) }
   claim every season, latest in @statements {
@@ -145,6 +148,10 @@ pub fn Account.link(edit self, link: Link, designs: Catalog) -> List<Statement> 
       result.filter(issued => issued.season == season)
         == if_changed((old @statements).get(season), @statements.get(season))
     }
+  }
+
+  claim if succeeds and result.size > 1 {
+    result[0].season == (old @on_order).season_of(link.invoice)
   }
 
   lines = @invoices.get(link.invoice) else fail Rejection.unknown_invoice(link.invoice)

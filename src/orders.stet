@@ -86,6 +86,8 @@ pub fn matching_total(lines: [Line], season: SeasonId, designs: Catalog) -> Amou
 
 // Only the season's new designs count, at their net prices.
 pub spec fn matching_cents(lines: [Line], season: SeasonId, designs: Catalog) -> Int {
+  claim 0 <= result <= lines.sum(line => line.net_cents())
+
   lines.filter(line => designs.is_new(season, line.design)).sum(line => line.net_cents())
 }
 
