@@ -70,6 +70,7 @@ Allowance left             3.50
 | `invoice` | `id`, `shop`, `lines`, and perhaps `order` | Adds copies, and earns allowance. It can name one of the shop's orders, even a canceled one. |
 | `report` | `id`, `shop`, `season`, `lines` | Returns leftovers, and issues a statement. |
 | `order` | `id`, `shop`, `season`, `lines` | Places an order, or replaces the one with that id in the same season. Empty `lines` cancel it. |
+| `link` | `shop`, `invoice`, `order` | Puts an earlier invoice against one of the shop's orders, in place of any that it had. |
 | `withdrawal` | `design` | Declares a printing error. |
 | `close` | `season` | Closes an announced season for all shops, for good. |
 
@@ -84,7 +85,7 @@ ids, as are any others that only look alike, and an invoice that's entered under
 
 A statement covers all of one shop's returns in one season, and replaces the one before it. So post
 only its `change`, and only once for each shop, season and `number`. After a season's first report,
-there's a new one for each further report, each order or invoice that changes `ordered`, the
+there's a new one for each further report, each order, invoice or link that changes `ordered`, the
 close, and the first withdrawal of each design that was accepted.
 
 The exit code is 1 for a bad entry, 2 for bad arguments or unreadable input, and 3 for lost output.
@@ -100,12 +101,14 @@ statement repeats its season's rows, so one shop's 2,000 reports in a season tak
 ```
 
 What's *invoiced against* an order is the net value of the lines for its season's new designs, on all
-the invoices that name it, whether or not the order listed them. While the season is open, each order
-counts for the greater of that and its latest version. `ordered` is the sum over the season's orders.
+the invoices that are against it, whether or not the order listed them, and even if they're later
+returned. While the season is open, each order counts for the greater of that and its latest version.
+`ordered` is the sum over the season's orders.
 
-**An invoice that names no order never counts,** even if it's for the very designs that were ordered.
-Nor does one that's recorded after the close. So before you close a season, check that each of its
-replacement invoices is in the journal and has its `order`. A close can't be undone.
+**An invoice with no order doesn't count until it's linked to one,** even if it's for the very designs
+that were ordered. Nor does one that's recorded after the close. So before you close a season, check
+that each of its replacement invoices is in the journal and has the right order. A close can't be
+undone, and a link can't correct it.
 
 At the close, each order counts only for what was invoiced against it. Exchange credit beyond that
 lapses, and its copies stay returned. Added to the demo, the two entries above leave 14.00 of the
@@ -117,9 +120,25 @@ show "New designs invoiced" and "Lapsed". In JSON they end with `"closed":true`,
 lapsed. After the close:
 
 - A report, an order or another close for the season is rejected.
+- A link is rejected if it would change `ordered` on the shop's statement for the season, whether the
+  invoice is joining or leaving. One that counted for nothing there can still be linked elsewhere.
 - A late invoice that names one of its orders adds copies and allowance, and issues no statement.
 - A withdrawal still reaches its returns, and credits even the lapsed ones as misprints.
 - The designs that it retired can be reported under a later season that's open.
+
+## Linking an invoice afterward
+
+```json
+{"type":"link","shop":"Thimble","invoice":"I-2","order":"P-1"}
+```
+
+From then on the invoice is against that order, and no longer against any that it had. It counts by
+the new designs of that order's season, at its own net prices. The order may be canceled, or newer
+than the invoice. An invoice can be linked again, and a link to the order that it has does nothing.
+
+Each season whose `ordered` changes gets a statement, if the shop has reported in it, starting with
+the season that the invoice leaves. A move within a season issues one at most. Their cause is the
+invoice, as in "Issued for invoice I-2".
 
 ## The library
 
@@ -194,10 +213,11 @@ and follows a shop's credit as its order shrinks.
 These hold for any entries given to `Ledger.record`, in any order. The claims start there, in
 [src/ledger.stet](src/ledger.stet).
 
-- An entry is rejected just when it names an unknown shop, season or order, is a report, an order or
-  a close for a closed season, repeats the id of a season, an invoice or a report, moves an order to
-  another season, lists a retired design, lists a withdrawn design as new, gives a design conflicting
-  terms, or is too large. A rejected entry changes nothing.
+- An entry is rejected just when it names an unknown shop, season, order or invoice, is a report, an
+  order or a close for a closed season, is a link that would change `ordered` on a closed season's
+  statement, repeats the id of a season, an invoice or a report, moves an order to another season,
+  lists a retired design, lists a withdrawn design as new, gives a design conflicting terms, or is
+  too large. A rejected entry changes nothing.
 - Once a design is withdrawn, no further season has it as new.
 - Any other invoice, report or order is recorded once, for the shop that it names and no other. Each
   invoice line keeps its own net price, and the invoice earns the shop's percentage at that time.
@@ -216,8 +236,10 @@ These hold for any entries given to `Ledger.record`, in any order. The claims st
 - Until the close, an order counts for the greater of its latest version and what's invoiced against
   it. Only lines for the designs that its season announced as new count, and those still do once
   they're retired or withdrawn.
-- An invoice only counts in the season of the order that it names, and only before that season's
-  close. So no line counts in two seasons.
+- An invoice counts against one order at most, and never for more than it cost. So no line counts in
+  two seasons. One that names an order after that season's close adds nothing to it.
+- A link takes all that an invoice counted for from its old order, and counts it by the new designs
+  of its new order's season. It never changes a shop's copies, their prices or its allowance.
 - In a closed season, a shop's exchange credit is exactly the lesser of its exchange returns' value
   and what was invoiced against the season's orders before the close.
 - A season is closed from its close onward, and its latest statements say so just then. After that,
@@ -243,7 +265,7 @@ over generated journals. It's the widest check of the first three here.
 - That slow sellers can use all of the allowance, line by line, and that a report takes the oldest
   copies first. That's proved for one design and a given budget, but not for a whole report.
 - Which reason a rejected entry or a refused copy is given.
-- The order of a statement's rows, and of the statements from a withdrawal or a close.
+- The order of a statement's rows, and of the statements from a withdrawal, a close or a link.
 - Which names and ids are allowed.
 - Reading a journal, printing statements as text or JSON, the exit codes, and that damaged input
   doesn't crash the command.
