@@ -90,7 +90,7 @@ close, and the first withdrawal of each design that was accepted.
 
 The exit code is 1 for a bad entry, 2 for bad arguments or unreadable input, and 3 for lost output.
 A bad entry is named by its line, and then no statements are printed. For that, the output is held
-in memory: ten seasons of 100 designs for 500 shops take about 1.5 seconds and 700 MB. Each
+in memory: ten seasons of 100 designs for 500 shops take about 1.5 seconds and 800 MB. Each
 statement repeats its season's rows, so one shop's 2,000 reports in a season take about 200 MB.
 
 ## Invoices against orders, and the close
