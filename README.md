@@ -213,48 +213,69 @@ and follows a shop's credit as its order shrinks.
 These hold for any entries given to `Ledger.record`, in any order. The claims start there, in
 [src/ledger.stet](src/ledger.stet).
 
-- An entry is rejected just when it names an unknown shop, season, order or invoice, is a report, an
-  order or a close for a closed season, is a link that would change `ordered` on a closed season's
-  statement, repeats the id of a season, an invoice or a report, moves an order to another season,
-  lists a retired design, lists a withdrawn design as new, gives a design conflicting terms, or is
-  too large. A rejected entry changes nothing.
-- Once a design is withdrawn, no further season has it as new.
-- Any other invoice, report or order is recorded once, for the shop that it names and no other. Each
-  invoice line keeps its own net price, and the invoice earns the shop's percentage at that time.
+Entries:
+
+- An entry is rejected if, and only if, it:
+  - names an unknown shop, season, order or invoice
+  - repeats the id of a season, an invoice or a report
+  - is a report, an order or a close for a closed season
+  - is a link that would change `ordered` on a closed season's statement
+  - moves an order to another season
+  - is a season that lists a design that's already retired, lists a withdrawn design as new, or has
+    a design in two of its lists
+  - has amounts or numbers of copies that are too large to add up
+- A rejected entry changes nothing. An invoice, a report or an order that isn't rejected is recorded
+  once, for the shop that it names and no other.
+- No sum of money or copies overflows, and no index or amount is out of range, in the code in src/.
+
+Returns:
+
 - Over all seasons, a shop is never credited for more copies of a design than its invoices list, or
   with more money than it paid for them.
-- Every reported copy is either accepted, on its design's terms at that time, or refused. It's only
-  refused if the shop has no more to return, if it's a slow seller, or if it's an exchange that's
-  reported under too early a season.
-- An exchange is never matched against the orders of a season from before its design was retired, or
-  against an order for that same design.
+- Every reported copy is either refused, or accepted on its design's terms at that time.
+- A misprint or a retired design is only refused if the shop has no more to return, or if it's an
+  exchange that's reported under too early a season.
 - Accepted copies earn their share of the net price of a line for their design, on the invoice that
-  their row names, to less than a cent. So free ones earn nothing.
+  their row names, to less than a cent. So free ones earn nothing. That it's the oldest such line is
+  only tested.
+- Each invoice adds to the allowance at the shop's percentage at that time, and slow sellers never
+  earn more than that allowance. That they're accepted when they fit in it is only tested.
 - Every return of a withdrawn design counts as a misprint and uses no allowance, even if it came
   before the withdrawal. Nothing else changes an earlier return.
-- Slow sellers never earn more than the allowance that the shop's invoices have earned.
+
+Orders, links and the close:
+
 - Until the close, an order counts for the greater of its latest version and what's invoiced against
-  it. Only lines for the designs that its season announced as new count, and those still do once
-  they're retired or withdrawn.
-- An invoice counts against one order at most, and never for more than it cost. So no line counts in
-  two seasons. One that names an order after that season's close adds nothing to it.
-- A link takes all that an invoice counted for from its old order, and counts it by the new designs
-  of its new order's season. It never changes a shop's copies, their prices or its allowance.
+  it. Only its season's new designs count, even if they're later retired or withdrawn.
+- A design that's been withdrawn is never announced as new afterward.
+- A design's exchange credit is never released by ordering that same design, or by the orders of a
+  season from before it was retired.
+- An invoice counts against one order at a time, and never for more than it cost. So no line counts
+  in two seasons at once.
+- A link to a different order takes the whole invoice from any order that it had, and counts it by the
+  new designs of the new order's season. It never changes a shop's copies, their prices or its
+  allowance.
 - In a closed season, a shop's exchange credit is exactly the lesser of its exchange returns' value
-  and what was invoiced against the season's orders before the close.
-- A season is closed from its close onward, and its latest statements say so just then. After that,
-  only a withdrawal changes them, and nothing lowers a shop's credit in it.
-- A shop's latest statement for a season lists exactly that season's returns and refused copies. Its
-  credit is the returns' value, less the exchange credit that the shop's current orders don't cover.
-- A statement is issued just when "The command" above says. It has the next number, and names its
-  own cause and the allowance that's left at that time.
+  and what was invoiced against the season's orders before the close. A later invoice adds nothing.
+- A closed season stays closed. Only a withdrawal changes its statements, and nothing lowers a shop's
+  credit in it.
+
+Statements:
+
+- A shop's latest statement for a season lists exactly that season's returns and refused copies, and
+  says whether the season is closed. Its credit is the returns' value, less the exchange credit that
+  the season's orders don't cover.
+- Each report issues a statement. Once a shop has reported in a season, so does each order, invoice
+  or link that changes `ordered`, the close, and the first withdrawal of each design that was accepted.
+  Nothing else does.
+- Each statement has the next number, and names its cause and the allowance that's left at that time.
 - `record` hands back each new statement once. So a shop that posts each `change` always has exactly
   the credit on its latest statement.
 - `latest_statement`, `allowance_left` and `copies_left` give the current values.
-- No sum of money or copies overflows, and no index or amount is out of range, in the code in src/.
 
-The proofs stop at the library's edge: they start from an `Entry`, and end at a `Statement`. They
-take Stet's own libraries as given, and don't cover running out of memory. The library saves
+The proofs start from an `Entry` and end at a `Statement`, so they don't cover reading or printing.
+They take each entry at its word, so an invoice that's entered under two ids is two purchases. They
+also take Stet's own libraries as given, and don't cover running out of memory. The library saves
 nothing, so they can't stop a caller from posting the statements of a second run again.
 
 ## What's only tested
