@@ -49,3 +49,57 @@ bought 100 coats at 6.00, Fall retires coats for exchange and has dresses as new
 9. **The command's memory grows with its output.** Each invoice or link that changes `ordered` repeats
    the whole statement. Ten seasons of 200 designs for 500 shops, with 26 such invoices for each shop
    and season, took 11 seconds and 3.4 GB with `--json`.
+
+## 2027-01-08, a second look at the same code (4929cc6)
+
+**No bug found.**
+
+### What I tried
+I kept to what the review above doesn't list.
+
+- The text statements, against the JSON ones, for 1,000 random journals (16,223 statements). Every
+  row, label and amount agreed.
+- The same journals with the other shop removed, with the end cut off, with the fields shuffled, and
+  with each shop, order, link and withdrawal entered twice in a row. No remaining statement changed.
+- The tickets' promise that older journals give the same statements: 500 against the build before
+  links, and 500 against the build before closes. Text and JSON were the same, byte for byte.
+- Files and pipes: symbolic links, a FIFO, a name that isn't UTF-8, a writer or a reader that stalls
+  for 75 seconds, the command piped into itself, the journal twice over, UTF-16, and CR alone. A
+  journal that's replaced during a run is read as it was, and one that's emptied gives exit code 2.
+- Numbers in quotes or of 400 digits, escaped field names, a second `type`, and wide, combining and
+  right-to-left names in the tables. Each was handled rightly, or refused with its line.
+- The library from another project: recording in a copy of the books leaves the original alone, and
+  none of 133 saved statements with one number changed caused a panic when it was read back.
+- Size: one shop with 40,000 orders and their invoices over 40 seasons, 100,000 shops, and a report of
+  40,000 lines for a design on 40,000 invoices. Each took under 6 seconds, though time grows with the
+  square of one shop's orders, and with a design's invoices times its report lines.
+
+### For the owner to decide
+These follow the written rules too, and are numbered on from the list above. The coats, the dresses,
+Fall and P-1 are as they are there, and the allowance is 10%.
+
+10. **Editing the journal reuses statement numbers.** In case 1, put the link before the close and run
+    it again. Statement 2 now charges back 120.00, where the one that was sent charged back 600.00.
+    README.md says to post each number only once, so whoever does that never pays the 480.00. Nothing
+    warns that an edit needs the postings redone.
+11. **A report under too late a season can't be moved.** With P-1 fully invoiced, report the coats
+    under Winter by mistake. They're accepted there, and reporting them under Fall is refused as
+    already returned. All 600.00 lapses at Winter's close, unless the dresses are new in Winter too
+    and their invoice is linked there, or the shop buys Winter's designs. Too early a season is
+    refused, and so can be put right.
+12. **A season's new designs can't be corrected.** Announce `dres` for `dress`. P-1 and its invoice
+    are accepted and count for 0.00, the announcement can't be repeated, and all 600.00 lapses. The
+    owner accepted misspelled retirements and withdrawals, but NOTES.md doesn't mention this one.
+13. **A recount adds to the first count.** With coats retired outright, a shop reports its 40
+    leftovers on R-1, and the same 40 on R-2. It gets 480.00 for 240.00 of envelopes, and no entry
+    takes a report back. README.md only warns of this for invoices.
+14. **Early free samples use up the first returns,** as the owner decided. With coats retired
+    outright, a shop that got 10 free before its 100 earns 0.00 for 10 leftovers. If the samples came
+    afterward, it earns 60.00.
+15. **A refunded purchase keeps its allowance,** as the owner decided. A shop buys 10 skirts and 100
+    aprons at 6.00, and returns the aprons as misprints for 600.00. It can then return all of the
+    skirts as slow sellers, for 60.00, where the skirts alone would allow 6.00.
+16. **A misspelled shop opens a second account.** An entry that cuts `thimble` to 0% is accepted, and
+    `Thimble` goes on earning 10%.
+17. **A journal that's cut at the end of a line looks whole.** Without its last line, the demo exits
+    with 0 and leaves the credit at 83.00, where it should be 58.00.
