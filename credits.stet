@@ -36,6 +36,7 @@ pub type Return = history.Return
 pub type Kind = catalog.Kind
 pub type Refusal = statement.Refusal
 pub type Reason = statement.Reason
+pub type Unlinked = statement.Unlinked
 pub type Totals = statement.Totals
 
 // Names and numbers. For outside input, use `of`, which is none if a value is outside their limits.

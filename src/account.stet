@@ -8,7 +8,7 @@ import ./lot { Count }
 import ./money { Amount, Percent }
 import ./orders { Orders }
 import ./rejection { Rejection }
-import ./statement { Cause, Reason, Refusal, Statement, if_changed, refusals_on }
+import ./statement { Cause, Reason, Refusal, Statement, Unlinked, if_changed, refusals_on }
 
 pub type Account {
   pub readonly shop: ShopId,
@@ -69,6 +69,9 @@ pub spec fn Account.has_set_allowance(self, was: Account, allowance: Percent) ->
 pub fn Account.add_invoice(edit self, invoice: Invoice, designs: Catalog) -> Statement? {
   claim fails == (old self).rejects_invoice(invoice, designs)
   claim if fails { identical(self, old self) } else { @has_added(old self, invoice, designs) }
+
+  // Invoices are kept in the order that they were recorded, which is how a close lists them.
+  claim if succeeds { @invoices.keys() == (old @invoices).keys() + [invoice.id] }
 
   // No statement changes unless the caller is given its correction.
   claim if succeeds {
@@ -337,8 +340,8 @@ pub spec fn Account.has_put(self, was: Account, order: Order, designs: Catalog) 
 }
 
 // Settles a season on what was invoiced. Returns its next statement, if the shop has had one.
-pub fn Account.close(edit self, season: SeasonId) -> Statement? {
-  claim @has_closed(old self, season)
+pub fn Account.close(edit self, season: SeasonId, designs: Catalog) -> Statement? {
+  claim @has_closed(old self, season, designs)
   claim result == @statements.get(season)
 
   @on_order.close(season)
@@ -350,16 +353,57 @@ pub fn Account.close(edit self, season: SeasonId) -> Statement? {
 }
 
 // The season's statement has been reissued even if its credit is the same, and its copies stay
-// returned.
-pub spec fn Account.has_closed(self, was: Account, season: SeasonId) -> Bool {
+// returned. If any credit lapsed, it lists the invoices that were overlooked.
+pub spec fn Account.has_closed(self, was: Account, season: SeasonId, designs: Catalog) -> Bool {
   @on_order.has_closed(was.on_order, season)
     and (if was.statements.has(season) {
       @has_corrected(was, season, :close(season))
+        and @statements.get(season) is some(issued)
+        and (issued.totals.held == 0 or was.has_overlooked(issued.unlinked, season, designs))
     } else {
       not @statements.has(season)
     })
     and @has_kept_other_statements(was, season)
     and identical(self, Account { ..was, on_order: @on_order, statements: @statements })
+}
+
+// The list has just the invoices with no order that would count in the season, in the order that
+// they were recorded, and each for what it would count.
+pub spec fn Account.has_overlooked(
+  self,
+  listed: [Unlinked],
+  season: SeasonId,
+  designs: Catalog,
+) -> Bool {
+  listed.map(item => item.invoice)
+      == @invoices.keys().filter(id => @unlinked_cents(id, season, designs) > 0)
+    and every item in listed {
+      item.value.units == @unlinked_cents(item.invoice, season, designs)
+    }
+}
+
+spec fn Account.unlinked_cents(self, id: InvoiceId, season: SeasonId, designs: Catalog) -> Int {
+  lines = @invoices.get(id) else return 0
+  if @on_order.deliveries.has(id) { 0 } else { orders.matching_cents(lines, season, designs) }
+}
+
+pub proof fn a_missed_link_is_listed(
+  books: Account,
+  listed: [Unlinked],
+  season: SeasonId,
+  designs: Catalog,
+  link: Link,
+) {
+  spec missed = books.cents_moved_by(link, designs, season)
+
+  require books.has_overlooked(listed, season, designs)
+  require not books.on_order.deliveries.has(link.invoice) and missed > 0
+
+  claim listed.any(item => item.invoice == link.invoice and item.value.units == missed)
+
+  prove books.unlinked_cents(link.invoice, season, designs) == missed
+  prove books.invoices.keys().has(link.invoice)
+  prove listed.map(item => item.invoice).has(link.invoice)
 }
 
 // Treats earlier returns of a design as misprints, and corrects the statements that they're on.

@@ -76,6 +76,31 @@ pub proof fn a_close_pays_for_what_was_invoiced(ledger: Ledger, shop: ShopId, se
   closed_orders_count_as_invoiced(ledger, shop, season)
 }
 
+// Credit never lapses in silence. If linking an invoice with no order would have added to what was
+// invoiced in the season, the close's statement names that invoice, and says how much.
+pub proof fn a_close_warns_of_each_missed_link(
+  was: Ledger,
+  season: SeasonId,
+  now: Ledger,
+  link: Link,
+) {
+  require now.has_closed(was, season)
+
+  spec missed = was.linked_cents(:link(link), link.shop, season)
+
+  claim if was.accounts.get(link.shop) is some(books)
+      and not books.on_order.deliveries.has(link.invoice)
+      and missed > 0
+      and now.latest(link.shop, season) is some(issued)
+      and issued.totals.held > 0 {
+    issued.unlinked.any(item => item.invoice == link.invoice and item.value.units == missed)
+  } by {
+    if was.accounts.get(link.shop) is some(before) and now.latest(link.shop, season) is some(sent) {
+      account.a_missed_link_is_listed(before, sent.unlinked, season, now.designs, link)
+    }
+  }
+}
+
 pub fn Ledger.new() -> Ledger {
   claim result.accounts.is_empty() and identical(result.designs, Catalog())
 
@@ -247,7 +272,7 @@ spec fn Ledger.has_closed(self, was: Ledger, season: SeasonId) -> Bool {
   @designs.has_closed(was.designs, season)
     and every shop: ShopId { @accounts.has(shop) == was.accounts.has(shop) }
     and every shop, books in @accounts {
-      was.accounts.get(shop) is some(before) and books.has_closed(before, season)
+      was.accounts.get(shop) is some(before) and books.has_closed(before, season, @designs)
     }
 }
 
@@ -399,7 +424,11 @@ fn Ledger.close(edit self, season: SeasonId) -> List<Statement> {
     invariant every shop: ShopId { @accounts.has(shop) == (old @accounts).has(shop) }
     invariant every shop, kept in @accounts {
       (old @accounts).get(shop) is some(before)
-        and if _rest.has(shop) { identical(kept, before) } else { kept.has_closed(before, season) }
+        and if _rest.has(shop) {
+          identical(kept, before)
+        } else {
+          kept.has_closed(before, season, @designs)
+        }
     }
 
     invariant every shop: ShopId {
@@ -411,7 +440,7 @@ fn Ledger.close(edit self, season: SeasonId) -> List<Statement> {
       }
     }
 
-    issued = books.close(season) else continue
+    issued = books.close(season, @designs) else continue
     proof sent_to_one_shop(closing, [issued], books.shop)
     closing.push(issued)
   }

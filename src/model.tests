@@ -7,7 +7,7 @@ import ./history { Return }
 import ./ledger { Ledger }
 import ./money { Money, Rate }
 import ./rejection { Rejection }
-import ./statement { Cause, Reason, Refusal, Statement, Totals }
+import ./statement { Cause, Reason, Refusal, Statement, Totals, Unlinked }
 
 // With so few of each, generated steps often meet.
 table Store | id: ShopId {
@@ -81,6 +81,7 @@ data Sheet {
   previous_credit: Money,
   change: Money,
   allowance_left: Money,
+  unlinked: List<Unlinked>,
   closed: Bool,
 }
 
@@ -271,6 +272,16 @@ fn Model.refused_rows(self, store: Store, term: Term) -> List<Refusal> {
   })
 }
 
+// The shop's invoices with no order whose lines for the season's new designs are worth something.
+fn Model.unlinked_rows(self, store: Store, term: Term) -> List<Unlinked> {
+  @invoices.keys().sorted_by(number => @recorded_steps.find(number) else 0).filter_map(number => {
+    billed = @invoices[number]
+    cents = billed.basket.filter(goods => @notices[term].has((goods.pattern, :new))).sum(net)
+    if billed.store != store or billed.order is not none or cents == 0 { return none }
+    Unlinked { invoice: invoice_id(number), value: Money.units(cents) }
+  })
+}
+
 // Works a statement out from scratch. Its change is whatever brings the shop's postings so far up
 // or down to its credit.
 fn Model.send_statement(edit self, store: Store, term: Term, cause: Cause) {
@@ -297,6 +308,7 @@ fn Model.send_statement(edit self, store: Store, term: Term, cause: Cause) {
     previous_credit: Money.units(posted),
     change: Money.units(value - held - posted),
     allowance_left: Money.units(@allowance_left(store)),
+    unlinked: if cause is :close(_) and held > 0 { @unlinked_rows(store, term) } else { [] },
     closed: @closed.has(term),
   })
 }
@@ -481,6 +493,7 @@ fn sheet_of(issued: Statement) -> Sheet {
     previous_credit: issued.previous_credit,
     change: issued.change,
     allowance_left: issued.allowance_left,
+    unlinked: issued.unlinked,
     closed: issued.closed,
   }
 }

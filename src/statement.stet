@@ -22,6 +22,9 @@ pub table Reason | label: Str {
 // Some reported copies that earn no credit.
 pub data Refusal { report: ReportId, design: Design, copies: Copies, reason: Reason }
 
+// An invoice that had no order when a season closed, and what a link would have counted it for.
+pub data Unlinked { invoice: InvoiceId, value: Amount }
+
 pub data Totals {
   accepted: Amount,     // The value of all the accepted copies.
   needs_order: Amount,  // The part of that which needs a matching order.
@@ -44,10 +47,13 @@ pub type Statement {
   pub readonly change: Money,
   // This is as it stood when the statement was issued. All seasons share the allowance.
   pub readonly allowance_left: Amount,
+  // If a close lapsed credit, these are the invoices that could have saved some, oldest first.
+  pub readonly unlinked: List<Unlinked> = [],
   pub readonly closed: Bool = false,
 }
   claim @totals.are_right_for(@accepted)
   claim @change == @totals.credit - @previous_credit
+  claim @unlinked.is_empty() or (@cause is :close(_) and @totals.held > 0)
 
 pub Statement is Json { omits_defaults = true }
 

@@ -106,6 +106,14 @@ test "a caller can close a season, and see that its statement is closed" {
   expect books.latest_statement(shop, season)?.closed == true
 }
 
+test "a caller can read which invoices a close overlooked" {
+  var books = settled()
+  _ = books.record(invoice("I-2", [line("dress", 2, 7.00), line("vest", 1, 4.00)]))
+  expect books.record(:close(credits.Close { season })) is [issued]
+    and issued.unlinked == [credits.Unlinked { invoice: "I-2", value: 14.00 }]
+    and books.latest_statement(shop, season) == issued
+}
+
 test "a caller can ask the three questions" {
   books = settled()
   vests: credits.Count? = books.copies_left(shop, "vest")
