@@ -21,6 +21,8 @@ pub type Account {
   pub readonly statements: Map<SeasonId, Statement> = Map(),
 }
   claim every season, latest in @statements { latest.shop == @shop and latest.season == season }
+  // So a close can value any invoice, and needn't be rejected as too large.
+  claim every _, lines in @invoices { can_add_up(lines) }
   // However often it's linked, an invoice never counts for more than the shop paid on it.
   claim every id, delivery in @on_order.deliveries {
     @invoices.get(id) is some(lines) and delivery.value.units <= lines.sum(line => line.net_cents())
@@ -347,9 +349,39 @@ pub fn Account.close(edit self, season: SeasonId, designs: Catalog) -> Statement
   @on_order.close(season)
   previous = try @statements.get(season)
   ordered = @on_order.total_for(season)
-  issued = Statement.issue(@shop, season, :close(season), previous, @past, ordered, [])
-  @statements[season] = issued
-  issued
+  @statements[season] = Statement.issue(@shop, season, :close(season), previous, @past, ordered, [])
+  if @statements[season].totals.held > 0 {
+    unlinked = @overlooked(season, designs)
+    @statements[season].list_unlinked(unlinked)
+  }
+
+  @statements[season]
+}
+
+// The invoices with no order that would count in a season, oldest first.
+fn Account.overlooked(self, season: SeasonId, designs: Catalog) -> List<Unlinked> {
+  claim @has_overlooked(result, season, designs)
+
+  var listed = List<Unlinked>()
+  ids = @invoices.keys()
+  for at, invoice in ids {
+    invariant listed.map(item => item.invoice)
+      == ids[..at].filter(id => @unlinked_cents(id, season, designs) > 0)
+    invariant every item in listed {
+      item.value.units == @unlinked_cents(item.invoice, season, designs)
+    }
+
+    if @on_order.deliveries.has(invoice) { continue }
+    value = orders.matching_total(@invoices[invoice], season, designs) catch _ { never }
+    if value > 0 { listed.push(Unlinked { invoice, value }) }
+  }
+
+  listed
+}
+
+spec fn can_add_up(lines: [Line]) -> Bool {
+  not lines.any(line => line.is_too_large())
+    and lines.sum(line => line.net_cents()) <= Int.max_value()
 }
 
 // The season's statement has been reissued even if its credit is the same, and its copies stay

@@ -440,7 +440,9 @@ fn Ledger.close(edit self, season: SeasonId) -> List<Statement> {
       }
     }
 
+    spec before = books
     issued = books.close(season, @designs) else continue
+    prove issued.season == season and issued != before.statements.get(season)
     proof sent_to_one_shop(closing, [issued], books.shop)
     closing.push(issued)
   }

@@ -327,3 +327,25 @@ test "an invoice can leave a closed season in which the shop never reported" {
   _ = ledger.record(:close(Close { season: "Winter" }))
   expect ledger.record(link("I-4", "P-3")) is [issued] and issued.totals.ordered == 40.00
 }
+
+test "a close lists the largest invoice, though the season had no room to link it" {
+  var ledger = matched_exchange()
+  _ = ledger.record(summer_delivery("I-3", 1))
+  _ = ledger.record(:order(Order { id: "P-2", shop: "Thimble", season: "Summer", lines: [] }))
+  _ = ledger.record(summer_order(1000))
+  most = Int.max_value() - 8400
+  lines: List<Line> = [Line { design: "N", copies: 1, price: money.Money.units(most) }]
+  _ = ledger.record(:invoice(Invoice { id: "I-4", shop: "Thimble", lines }))
+  expect ledger.record(link("I-4", "P-2")) fails :too_large
+  expect ledger.record(:close(Close { season: "Summer" }))[0].unlinked is [item]
+    and item.invoice == "I-4"
+    and item.value.units == most
+}
+
+test "an invoice that a close listed can still count in an open season" {
+  var ledger = summer_and_fall()
+  last = ledger.record(:close(Close { season: "Summer" }))[0]
+  expect last.unlinked == [statement.Unlinked { invoice: "I-4", value: 40.00 }]
+  expect ledger.record(link("I-4", "P-3")) is [issued] and issued.totals.ordered == 40.00
+  expect ledger.latest_statement("Thimble", "Summer") == last
+}

@@ -8,6 +8,7 @@ pub fn text(issued: Statement) -> Text {
   var sections: List<Text> = [heading(issued)]
   if not issued.accepted.is_empty() { sections.push(accepted_table(issued)) }
   if not issued.refused.is_empty() { sections.push(refused_table(issued)) }
+  if not issued.unlinked.is_empty() { sections.push(unlinked_table(issued)) }
   sections.push(totals_table(issued))
   sections.join("\n")
 }
@@ -54,6 +55,12 @@ fn refused_table(issued: Statement) -> Text {
     rows.push(["{item.design}", item.copies.with_commas(), "{item.report}", item.reason.label])
   }
 
+  unicode.format_table(rows, [:left, :right])
+}
+
+fn unlinked_table(issued: Statement) -> Text {
+  var rows: List<List<Text>> = [["Invoice with no order", "New designs"]]
+  for item in issued.unlinked { rows.push(["{item.invoice}", amount(item.value)]) }
   unicode.format_table(rows, [:left, :right])
 }
 

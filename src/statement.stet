@@ -132,6 +132,13 @@ internal fn Statement.issue(
   }
 }
 
+internal fn Statement.list_unlinked(edit self, take unlinked: List<Unlinked>) {
+  proved require @cause is :close(_) and @totals.held > 0
+  claim self == Statement { ..old self, unlinked }
+
+  @unlinked = unlinked
+}
+
 pub spec fn refusals_on(issued: read Statement?) -> [Refusal] {
   if issued is some(sent) { sent.refused } else { [] }
 }
