@@ -1,5 +1,6 @@
 // These tests run the real main on a simulated machine.
 import server/scenarios { CommandResult, run_command, start_command }
+import ./statement
 
 const journal: Str = embed "../demo/spring.jsonl"
 const statements: Str = embed "../demo/spring.txt"
@@ -843,5 +844,44 @@ test "a correction after the close doesn't repeat its list" with scenarios {
     """
   with_tool(() => {
     expect run_command("", input: lines.join("\n")) == CommandResult { stdout }
+  })
+}
+
+// The demo, with its order revised often enough that the output can't be written in one piece.
+fn long_journal() -> Text {
+  revision = journal.lines()[7]
+  journal + List.filled_by(300, n => revision.replace(":5,", ":{n + 1},") + "\n").join("")
+}
+
+test "a long output has each statement once, and the same gap between any two" with scenarios {
+  var books = Ledger(), issued = List<statement.Statement>()
+  input = long_journal()
+  for line in input.lines() { issued.append(books.record(json.decode_strict<Entry>(line))) }
+  expect issued.size == 302
+  with_tool(() => {
+    expect run_command("", input: input)
+      == CommandResult { stdout: issued.map(sent => printout.text(sent)).join("\n\n") }
+    expect run_command("--json", input: input)
+      == CommandResult { stdout: issued.map(sent => "{json.encode(sent)}\n").join("") }
+  })
+}
+
+test "a bad last line prints nothing, however much came before it" with scenarios {
+  (last, message) = each(
+    (`{"type":"close"`, "must be JSON, but ends too soon"),
+    (`{"type":"close","season":"W"}`, "season W hasn't been announced"),
+  )
+
+  with_tool(() => {
+    expect run_command(each("", "--json"), input: long_journal() + last)
+      == CommandResult { exit_code: 1, stderr: "pattern-credits: line 309: {message}\n" }
+  })
+}
+
+test "a long output that's lost has its exit code too" with scenarios {
+  scenarios.run(main, autostart: false, files: [("in", long_journal())], () => {
+    process = start_command(each("in", "--json in"))
+    process.close_output()
+    expect process.wait_for_exit(1m) == 3
   })
 }
