@@ -27,6 +27,8 @@
 12. Once a season is closed, only a withdrawal changes its statements, and nothing lowers a shop's
     credit in it.
 13. A link never changes a shop's copies, their prices or its allowance.
+14. A journal with a bad entry prints no statements.
+15. The command's memory may grow with the journal, but not with the output, and it writes no file.
 
 ## Other rules
 - The publisher chooses which credit needs a matching order, for each design that it retires:

@@ -89,9 +89,10 @@ there's a new one for each further report, each order, invoice or link that chan
 close, and the first withdrawal of each design that was accepted.
 
 The exit code is 1 for a bad entry, 2 for bad arguments or unreadable input, and 3 for lost output.
-A bad entry is named by its line, and then no statements are printed. For that, the output is held
-in memory: ten seasons of 100 designs for 500 shops take about 1.5 seconds and 800 MB. Each
-statement repeats its season's rows, so one shop's 2,000 reports in a season take about 200 MB.
+A bad entry is named by its line, and then no statements are printed. For that, the command reads the
+journal once and settles it twice: first to check it, and then to print. It holds the entries and the
+books in memory, but not the output, and writes no file. Ten seasons of 200 designs for 500 shops,
+with 26 corrections each, print 3.3 GB of JSON in about 7 seconds and 900 MB.
 
 ## Invoices against orders, and the close
 
@@ -273,10 +274,15 @@ Statements:
   the credit on its latest statement.
 - `latest_statement`, `allowance_left` and `copies_left` give the current values.
 
-The proofs start from an `Entry` and end at a `Statement`, so they don't cover reading or printing.
-They take each entry at its word, so an invoice that's entered under two ids is two purchases. They
-also take Stet's own libraries as given, and don't cover running out of memory. The library saves
-nothing, so they can't stop a caller from posting the statements of a second run again.
+The command:
+
+- It prints no statement until it has finished reading the journal, and none at all if a line that it
+  read was malformed or rejected. That it reads every line is only tested.
+
+Apart from that, the proofs start from an `Entry` and end at a `Statement`, so they don't cover reading
+or printing. They take each entry at its word, so an invoice that's entered under two ids is two
+purchases. They also take Stet's own libraries as given, and don't cover running out of memory. The
+library saves nothing, so they can't stop a caller from posting the statements of a second run again.
 
 ## What's only tested
 
@@ -290,6 +296,7 @@ over generated journals. It's the widest check of the first three here.
 - Which names and ids are allowed.
 - Reading a journal, printing statements as text or JSON, the exit codes, and that damaged input
   doesn't crash the command.
+- That the command's memory grows with the journal, and not with the output.
 - That another project can add the library, do all that "The library" describes, and change the
   books in no other way.
 
@@ -299,3 +306,4 @@ over generated journals. It's the widest check of the first three here.
   caller of the library that builds one outside its limits gets a panic, unless it uses `of`, as in
   `Design.of(text)`.
 - A statement's number, and the command's count of lines, would panic beyond 2^63 - 1.
+- The command would panic if it rejected an entry while printing that it had accepted while checking.

@@ -25,10 +25,22 @@ Options is cli.Cli {
 
 type BadEntry { line_number: Int, reason: Text }
 
-// The output is kept until the whole journal has been read, since an entry after a bad one might
+// Nothing is printed until the whole journal has been checked, since an entry after a bad one might
 // have corrected a statement.
-fn settle(options: Options) -> Text {
-  var books = Ledger(), output = "", line_number = 0
+claim before io.write_stdout(_) { read_journal returned _ }
+claim never uses Stdout except [io.write_stdout, cli.read, cli.report]
+
+// Output is gathered into writes of about this size.
+const write_bytes = 65_536
+
+// Returns the entries, once a ledger has accepted them all. Their statements aren't kept, since
+// those can be far larger than the journal.
+fn read_journal(options: Options) -> List<Entry> {
+  claim if succeeds {
+    json.decode_strict<Entry> never failed and Ledger.record never failed
+  }
+
+  var books = Ledger(), journal = List<Entry>(), line_number = 0
   io.reader_or_stdin(options.journal?.path()).each_line(line => {
     line_number += 1
     if line.trim().is_empty() { return }
@@ -39,18 +51,35 @@ fn settle(options: Options) -> Text {
       fail BadEntry { line_number, reason: "{e}".replace("line 1: ", "") }
     }
 
-    statements = books.record(entry) catch e { fail BadEntry { line_number, reason: "{e}" } }
-    for issued in statements {
-      if options.as_json {
-        output.add("{json.encode(issued)}\n")
-      } else {
-        if not output.is_empty() { output.add("\n\n") }
-        output.add(printout.text(issued))
-      }
-    }
+    _ = books.record(entry) catch e { fail BadEntry { line_number, reason: "{e}" } }
+    journal.push(entry)
   })
 
-  output
+  journal
+}
+
+// Records the entries again in a new ledger, and prints the statements as they're issued.
+fn print_statements(take journal: List<Entry>, as_json: Bool) {
+  var books = Ledger(), output = "", is_first = true
+  for entry in take journal {
+    statements = books.record(entry) catch _ { panic("a ledger has accepted these same entries") }
+    for issued in statements {
+      if as_json {
+        output.add("{json.encode(issued)}\n")
+      } else {
+        if not is_first { output.add("\n\n") }
+        output.add(printout.text(issued))
+      }
+
+      is_first = false
+      if output.size >= write_bytes {
+        io.write_stdout(output)
+        output.clear()
+      }
+    }
+  }
+
+  io.write_stdout(output)
 }
 
 fn report_error(exit_code: u8, message: Str) -> u8 {
@@ -59,13 +88,16 @@ fn report_error(exit_code: u8, message: Str) -> u8 {
 
 fn main() -> u8 {
   options = cli.read<Options>("pattern-credits") catch e { return cli.report(e) }
-  output = settle(options) catch e {
+  journal = read_journal(options) catch e {
     return match e {
       BadEntry(bad) => report_error(1, "line {bad.line_number}: {bad.reason}")
       io.Error(reason) => report_error(2, "{reason}")
     }
   }
 
-  io.write_stdout(output) catch e { return report_error(3, "the output is incomplete: {e}") }
+  print_statements(journal, options.as_json) catch e {
+    return report_error(3, "the output is incomplete: {e}")
+  }
+
   0
 }
