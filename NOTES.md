@@ -1,11 +1,7 @@
 # Notes
 
 ## Open questions
-1. Should a link be able to correct a closed season? The ticket for links doesn't mention the close,
-   and rules 10 to 12 make it final. So a link is rejected, with "season Fall is closed", just when it
-   would change `ordered` on the shop's statement for a closed season, whether the invoice is joining
-   that season or leaving it. A shop whose invoice is only found after the close still gets nothing
-   for it in that season, so link invoices before you close.
+None.
 
 ## Rules that always hold
 1. A shop is never credited for more copies than it bought and hasn't already returned.
@@ -29,6 +25,8 @@
 13. A link never changes a shop's copies, their prices or its allowance.
 14. A journal with a bad entry prints no statements.
 15. The command's memory may grow with the journal, but not with the output, and it writes no file.
+16. When a close lapses credit, its statement lists exactly the shop's invoices with no order that
+    would have counted there.
 
 ## Other rules
 - The publisher chooses which credit needs a matching order, for each design that it retires:
@@ -44,6 +42,12 @@
   that it already has does nothing, even after the close. No entry leaves it with no order again.
 - A link issues a statement for each reported season whose `ordered` it changes, first for the one
   that the invoice leaves. A move within a season goes by its net effect.
+- A close is final. A link is rejected, with "season Fall is closed", just when it would change
+  `ordered` on the shop's statement for a closed season, whether the invoice is joining that season
+  or leaving it. So an invoice that's only found after the close earns nothing in that season.
+- A close lapses credit whenever its statement's `held` is above zero, even if that credit was already
+  held back and nothing is charged. Its list has each invoice's whole value, even if less than that
+  lapsed, and stays as it was if one of them is later linked elsewhere.
 - A link can involve a closed season if it leaves the shop's statement there as it is. So an invoice
   can move between that season's orders if it counted at the close, and can leave if it counted for
   nothing, as a late one does. It can come or go freely if the shop never reported in that season.

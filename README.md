@@ -108,8 +108,8 @@ returned. While the season is open, each order counts for the greater of that an
 
 **An invoice with no order doesn't count until it's linked to one,** even if it's for the very designs
 that were ordered. Nor does one that's recorded after the close. So before you close a season, check
-that each of its replacement invoices is in the journal and has the right order. A close can't be
-undone, and a link can't correct it.
+that each of its replacement invoices is in the journal and has the right order, and
+[try the close](#trying-a-close). A close can't be undone, and a link can't correct it.
 
 At the close, each order counts only for what was invoiced against it. Exchange credit beyond that
 lapses, and its copies stay returned. Added to the demo, the two entries above leave 14.00 of the
@@ -140,6 +140,46 @@ than the invoice. An invoice can be linked again, and a link to the order that i
 Each season whose `ordered` changes gets a statement, if the shop has reported in it, starting with
 the season that the invoice leaves. A move within a season issues one at most. Their cause is the
 invoice, as in "Issued for invoice I-2".
+
+## Trying a close
+
+When a close lapses some of a shop's credit, its statement lists each of that shop's invoices that has
+no order, and whose lines for the season's new designs are worth more than zero. They're in the order
+that they were recorded, even if that was before the season was announced, and each has the value that
+a link would count. No other statement has the list, not even a later correction.
+
+By then it's too late to link them, so try the close first without adding it to the journal. Here a
+shop has returned 600.00 of coats, and its replacements came on I-2, which named no order:
+
+```sh
+cp demo/fall.jsonl tmp/books.jsonl
+close='{"type":"close","season":"Fall"}'
+echo "$close" | cat tmp/books.jsonl - | tmp/main
+```
+
+**Don't send or post anything from a trial.** Its last statement lapses all 600.00, and has this just
+before the totals:
+
+```text
+Invoice with no order  New designs
+I-2                         480.00
+```
+
+In JSON that's `"unlinked":[{"invoice":"I-2","value":480.00}]`, just before `"closed"`. An empty list
+gives no table and no field.
+
+Link each listed invoice that was a replacement to one of the season's orders. If the shop has none,
+first add one with empty `lines`. An invoice that's against the wrong order isn't listed, so look for
+those yourself. Try the close again until it's right, and only then add it and send the statements:
+
+```sh
+echo '{"type":"link","shop":"Thimble","invoice":"I-2","order":"P-1"}' >> tmp/books.jsonl
+echo "$close" | cat tmp/books.jsonl - | tmp/main
+echo "$close" >> tmp/books.jsonl
+tmp/main tmp/books.jsonl
+```
+
+Now the shop keeps 480.00, and only 120.00 lapses.
 
 ## The library
 
@@ -202,7 +242,9 @@ Invoice I-1 is already in the books.
   [a case for each reason](src/rejection.stet).
 - An `Entry` has a case for each `type` in the table above, with the same fields.
 - A `Statement` has [the fields](src/statement.stet) that `--json` prints, and
-  `credits.text(statement)` lays it out. Its `closed` is false while the season is open.
+  `credits.text(statement)` lays it out. Its `closed` is false while the season is open, and its
+  `unlinked` is a list of `Unlinked`, which is empty wherever `--json` leaves it out.
+- To try a close, record it in a copy of the books, as in `var trial = copy books`.
 - The books answer `latest_statement(shop, season)`, `allowance_left(shop)` and
   `copies_left(shop, design)`. Each is none if there's no such shop or statement.
 
@@ -258,6 +300,9 @@ Orders, links and the close:
   allowance.
 - In a closed season, a shop's exchange credit is exactly the lesser of its exchange returns' value
   and what was invoiced against the season's orders before the close. A later invoice adds nothing.
+- When a close lapses some of a shop's credit, its statement lists exactly the shop's invoices that
+  have no order and would have counted for something there. They're in the order that they were
+  recorded, each at the value that a link would count. No other statement lists any.
 - A closed season stays closed. Only a withdrawal changes its statements, and nothing lowers a shop's
   credit in it.
 
@@ -292,7 +337,8 @@ over generated journals. It's the widest check of the first three here.
 - That slow sellers can use all of the allowance, line by line, and that a report takes the oldest
   copies first. That's proved for one design and a given budget, but not for a whole report.
 - Which reason a rejected entry or a refused copy is given.
-- The order of a statement's rows, and of the statements from a withdrawal, a close or a link.
+- The order of a statement's accepted and refused rows, and of the statements from a withdrawal, a
+  close or a link.
 - Which names and ids are allowed.
 - Reading a journal, printing statements as text or JSON, the exit codes, and that damaged input
   doesn't crash the command.

@@ -885,3 +885,21 @@ test "a long output that's lost has its exit code too" with scenarios {
     expect process.wait_for_exit(1m) == 3
   })
 }
+
+test "an invoice that a close listed can't be linked to that season afterward" with scenarios {
+  lines: List<Text> = [
+    `{"type":"shop","id":"Thimble","allowance_percent":10}`,
+    `{"type":"invoice","id":"I-1","shop":"Thimble","lines":[{"design":"coat","copies":100,"price":6}]}`,
+    `{"type":"season","id":"Fall","new":["dress"],"exchange":["coat"]}`,
+    `{"type":"order","id":"P-1","shop":"Thimble","season":"Fall","lines":[{"design":"dress","copies":100,"price":6}]}`,
+    `{"type":"report","id":"R-1","shop":"Thimble","season":"Fall","lines":[{"design":"coat","copies":100}]}`,
+    `{"type":"invoice","id":"I-2","shop":"Thimble","lines":[{"design":"dress","copies":80,"price":6}]}`,
+    `{"type":"close","season":"Fall"}`,
+    `{"type":"link","shop":"Thimble","invoice":"I-2","order":"P-1"}`,
+  ]
+
+  stderr = "pattern-credits: line 8: season Fall is closed\n"
+  with_tool(() => {
+    expect run_command("--json", input: lines.join("\n")) == CommandResult { exit_code: 1, stderr }
+  })
+}

@@ -114,6 +114,19 @@ test "a caller can read which invoices a close overlooked" {
     and books.latest_statement(shop, season) == issued
 }
 
+test "a caller can try a close in a copy of the books, and then link what it lists" {
+  var books = settled()
+  _ = books.record(invoice("I-2", [line("dress", 2, 7.00)]))
+  var trial = copy books
+  for item in trial.record(:close(credits.Close { season }))[0].unlinked {
+    _ = books.record(:link(credits.Link { shop, invoice: item.invoice, order: "P-1" }))
+  }
+
+  expect books.record(:close(credits.Close { season })) is [issued]
+    and issued.totals.credit == 14.00
+    and issued.unlinked.is_empty()
+}
+
 test "a caller can ask the three questions" {
   books = settled()
   vests: credits.Count? = books.copies_left(shop, "vest")
