@@ -73,7 +73,7 @@ None.
 - If an order's old version arrives again, after it was cut or canceled, it counts as the latest and
   releases the credit again, unless its season is closed. Orders have no version numbers to tell
   the two apart.
-- A misspelled withdrawal or retirement is accepted, and misses its design.
+- A misspelled withdrawal, retirement or new design is accepted, and misses its design.
 - A line's discount is taken off its total, which is rounded to the nearest cent, with halves going
   up. An invoice's allowance is rounded down.
 - Where a line's net total doesn't divide by its copies, the running credit is rounded down. Three

@@ -84,9 +84,18 @@ hyphen or a zero-width space or joiner. All else is compared exactly. So `i-1` a
 ids, as are any others that only look alike, and an invoice that's entered under both counts twice.
 
 A statement covers all of one shop's returns in one season, and replaces the one before it. So post
-only its `change`, and only once for each shop, season and `number`. After a season's first report,
-there's a new one for each further report, each order, invoice or link that changes `ordered`, the
-close, and the first withdrawal of each design that was accepted.
+only its `change`, and only once for each shop, season and `number`. **That rule holds only while
+lines are added at the end of the journal.** After any other edit, see
+[Editing the journal](#editing-the-journal).
+
+After a season's first report, there's a new statement for each further report, each order, invoice or
+link that changes `ordered`, the close, and the first withdrawal of each design that was accepted.
+
+**Each report adds to the earlier ones, and no entry undoes a report or moves it to another season.**
+So a recount of the same envelopes under a new id is credited again, up to the copies that the shop
+bought. Copies that are accepted under the wrong season stay there, and their exchange credit can lapse
+there. The journal can't show either slip. The cure is to correct or remove the report's line, and
+then post as [Editing the journal](#editing-the-journal) says.
 
 The exit code is 1 for a bad entry, 2 for bad arguments or unreadable input, and 3 for lost output.
 A bad entry is named by its line, and then no statements are printed. For that, the command reads the
@@ -180,6 +189,21 @@ tmp/main tmp/books.jsonl
 ```
 
 Now the shop keeps 480.00, and only 120.00 lapses.
+
+## Editing the journal
+
+The command can't know what you've posted. If you insert, change, move or remove a line, it numbers
+the statements afresh, so a number that you've posted may now have another amount, or be gone.
+
+After such an edit, don't post any statement's `change`. Instead, **for each shop and season, post the
+latest statement's credit, or zero if there's none, less all that you've posted for it.** Do that for
+every shop and season that has a statement or a posting, since one edit can reach several.
+
+Say that you had closed Fall above without the link, and posted 600.00 and then -600.00. With the link
+put before the close, statement 2 has a credit of 480.00. Your postings come to 0.00, so post 480.00.
+
+From then on, count just the edited journal's statements as posted. Post the `change` of each one that
+a later line adds, even if its number was used before the edit.
 
 ## The library
 

@@ -103,3 +103,11 @@ Fall and P-1 are as they are there, and the allowance is 10%.
     `Thimble` goes on earning 10%.
 17. **A journal that's cut at the end of a line looks whole.** Without its last line, the demo exits
     with 0 and leaves the credit at 83.00, where it should be 58.00.
+
+## The owner's decisions on cases 1 to 17
+
+- Case 1: a close stays final. Its statement now lists the invoices with no order, and README.md shows
+  how to try it first.
+- Case 9: the command no longer holds its output in memory.
+- Cases 10, 11 and 13: the answers stand. README.md warns of them, and says what to post after an edit.
+- The other cases stand.

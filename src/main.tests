@@ -854,9 +854,8 @@ fn long_journal() -> Text {
 }
 
 test "a long output has each statement once, and the same gap between any two" with scenarios {
-  var books = Ledger(), issued = List<statement.Statement>()
   input = long_journal()
-  for line in input.lines() { issued.append(books.record(json.decode_strict<Entry>(line))) }
+  issued = statements_of(input.lines().map(line => Text(line)))
   expect issued.size == 302
   with_tool(() => {
     expect run_command("", input: input)
@@ -902,4 +901,58 @@ test "an invoice that a close listed can't be linked to that season afterward" w
   with_tool(() => {
     expect run_command("--json", input: lines.join("\n")) == CommandResult { exit_code: 1, stderr }
   })
+}
+
+test "a report adds to the earlier ones, and stays in the season that it names" with scenarios {
+  lines = coats_retired + [
+    `{"type":"season","id":"Winter"}`,
+    `{"type":"order","id":"P-1","shop":"Thimble","season":"Fall","lines":[{"design":"dress","copies":10,"price":6}]}`,
+    `{"type":"report","id":"R-1","shop":"Thimble","season":"Fall","lines":[{"design":"coat","copies":4}]}`,
+    `{"type":"report","id":"R-2","shop":"Thimble","season":"Fall","lines":[{"design":"coat","copies":4}]}`,
+    `{"type":"report","id":"R-3","shop":"Thimble","season":"Winter","lines":[{"design":"coat","copies":2}]}`,
+    `{"type":"report","id":"R-4","shop":"Thimble","season":"Fall","lines":[{"design":"coat","copies":2}]}`,
+  ]
+
+  expect_json(lines, [
+    `{"shop":"Thimble","season":"Fall","number":1,"cause":{"report":"R-1"},"accepted":[`
+      + `{"season":"Fall","report":"R-1","design":"coat","kind":"exchange","invoice":"I-1","copies":4,"value":24.00}],`
+      + `"refused":[],"totals":{"accepted":24.00,"needs_order":24.00,"ordered":60.00,"held":0.00,"credit":24.00},`
+      + `"previous_credit":0.00,"change":24.00,"allowance_left":6.00}`,
+    `{"shop":"Thimble","season":"Fall","number":2,"cause":{"report":"R-2"},"accepted":[`
+      + `{"season":"Fall","report":"R-1","design":"coat","kind":"exchange","invoice":"I-1","copies":4,"value":24.00},`
+      + `{"season":"Fall","report":"R-2","design":"coat","kind":"exchange","invoice":"I-1","copies":4,"value":24.00}],`
+      + `"refused":[],"totals":{"accepted":48.00,"needs_order":48.00,"ordered":60.00,"held":0.00,"credit":48.00},`
+      + `"previous_credit":24.00,"change":24.00,"allowance_left":6.00}`,
+    `{"shop":"Thimble","season":"Winter","number":1,"cause":{"report":"R-3"},"accepted":[`
+      + `{"season":"Winter","report":"R-3","design":"coat","kind":"exchange","invoice":"I-1","copies":2,"value":12.00}],`
+      + `"refused":[],"totals":{"accepted":12.00,"needs_order":12.00,"ordered":0.00,"held":12.00,"credit":0.00},`
+      + `"previous_credit":0.00,"change":0.00,"allowance_left":6.00}`,
+    `{"shop":"Thimble","season":"Fall","number":3,"cause":{"report":"R-4"},"accepted":[`
+      + `{"season":"Fall","report":"R-1","design":"coat","kind":"exchange","invoice":"I-1","copies":4,"value":24.00},`
+      + `{"season":"Fall","report":"R-2","design":"coat","kind":"exchange","invoice":"I-1","copies":4,"value":24.00}],`
+      + `"refused":[{"report":"R-4","design":"coat","copies":2,"reason":"none_left"}],"totals":{"accepted":48.00,"needs_order":48.00,"ordered":60.00,"held":0.00,"credit":48.00},`
+      + `"previous_credit":48.00,"change":0.00,"allowance_left":6.00}`,
+  ])
+}
+
+fn statements_of(lines: [Text]) -> List<statement.Statement> {
+  var books = Ledger(), issued = List<statement.Statement>()
+  for line in lines { issued.append(books.record(json.decode_strict<Entry>(line))) }
+  issued
+}
+
+test "an edit reuses a statement's number, and the latest credit says what's still to post" {
+  before = coats_retired + [
+    `{"type":"order","id":"P-1","shop":"Thimble","season":"Fall","lines":[{"design":"dress","copies":10,"price":6}]}`,
+    `{"type":"report","id":"R-1","shop":"Thimble","season":"Fall","lines":[{"design":"coat","copies":10}]}`,
+    `{"type":"invoice","id":"I-2","shop":"Thimble","lines":[{"design":"dress","copies":8,"price":6}]}`,
+  ]
+
+  link: Text = `{"type":"link","shop":"Thimble","invoice":"I-2","order":"P-1"}`
+  close: Text = `{"type":"close","season":"Fall"}`
+  posted = statements_of(before + [close])
+  edited = statements_of(before + [link, close])
+  expect posted.map(sent => (sent.number, sent.change)) == [(1, 60.00), (2, -60.00)]
+  expect edited.map(sent => (sent.number, sent.change)) == [(1, 60.00), (2, -12.00)]
+  expect edited[1].totals.credit - posted.sum(sent => sent.change) == 48.00
 }
