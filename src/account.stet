@@ -433,9 +433,7 @@ pub proof fn a_missed_link_is_listed(
 
   claim listed.any(item => item.invoice == link.invoice and item.value.units == missed)
 
-  prove books.unlinked_cents(link.invoice, season, designs) == missed
   prove books.invoices.keys().has(link.invoice)
-  prove listed.map(item => item.invoice).has(link.invoice)
 }
 
 // Treats earlier returns of a design as misprints, and corrects the statements that they're on.
