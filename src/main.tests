@@ -5,7 +5,7 @@ import ./statement
 const journal: Str = embed "../demo/spring.jsonl"
 const statements: Str = embed "../demo/spring.txt"
 
-fn with_tool(scene: fn()) {
+pub fn with_tool(scene: fn()) {
   scenarios.run(main, autostart: false, files: [("in", journal)], scene)
 }
 
