@@ -19,14 +19,29 @@ fn Placed.value(self) -> Amount {
   if @invoiced > @new_designs { @invoiced } else { @new_designs }
 }
 
+// Changes what's invoiced against the order, and its season's total along with it.
+fn Placed.set_invoiced(edit self, invoiced: Amount, edit totals: Map<SeasonId, Amount>) {
+  proved require 0
+    <= (totals.get(@season)?.units else 0) - @cents()
+    <= Int.max_value() - max(@new_designs.units, invoiced.units)
+
+  edit total = totals.get_or_insert(@season, 0)
+  total -= @value()
+  @invoiced = invoiced
+  total += @value()
+}
+
 // The one order that an invoice is against, and what it counts for there.
 pub data Delivery { order: OrderId, value: Amount }
 
 pub type Orders {
   pub readonly placed: Map<OrderId, Placed>,
   pub readonly deliveries: Map<InvoiceId, Delivery>,
+  // Each season's total is kept, since adding up its orders for every entry would be slow.
+  totals: Map<SeasonId, Amount>,
 }
   claim every season: SeasonId { @cents_for(season) <= Int.max_value() }
+  claim every season: SeasonId { @cents_for(season) == (@totals.get(season)?.units else 0) }
   // Each invoice counts once, against one order, and nothing else counts as invoiced.
   claim every _, delivery in @deliveries { @placed.has(delivery.order) }
   claim every id: OrderId {
@@ -34,7 +49,7 @@ pub type Orders {
       .sum(delivery => if delivery.order == id { delivery.value.units } else { 0 })
   }
 
-pub fn Orders.new() -> Orders { Orders { placed: Map(), deliveries: Map() } }
+pub fn Orders.new() -> Orders { Orders { placed: Map(), deliveries: Map(), totals: Map() } }
 
 pub spec fn Orders.cents_for(self, season: SeasonId) -> Int {
   @placed.values().sum(order => if order.season == season { order.cents() } else { 0 })
@@ -48,12 +63,7 @@ pub spec fn Orders.invoiced_for(self, season: SeasonId) -> Int {
 pub fn Orders.total_for(self, season: SeasonId) -> Amount {
   claim result.units == @cents_for(season)
 
-  var total: Amount = 0
-  for _, order in @placed {
-    if order.season == season { total += order.value() }
-  }
-
-  total
+  @totals.get(season) else 0
 }
 
 // Adds an order, or replaces the one that has its id.
@@ -69,8 +79,10 @@ pub fn Orders.put(edit self, order: Order, designs: Catalog) {
   }
 
   new_designs = matching_total(order.lines, order.season, designs)
-  if others.checked_add(new_designs) is none { fail Rejection.too_large }
-  @placed[order.id] = Placed { season: order.season, new_designs, invoiced }
+  latest = Placed { season: order.season, new_designs, invoiced }
+  total = others.checked_add(latest.value()) else fail Rejection.too_large
+  @totals[order.season] = total
+  @placed[order.id] = latest
 }
 
 pub fn matching_total(lines: [Line], season: SeasonId, designs: Catalog) -> Amount {
@@ -187,7 +199,7 @@ pub fn Orders.fill(edit self, invoice: InvoiceId, id: OrderId, added: Amount) ->
   @deliveries[invoice] = Delivery { order: id, value: added }
   edit order = @placed.get(id) else never
   before = order.value()
-  order.invoiced += added
+  order.set_invoiced(order.invoiced + added, edit @totals)
   if order.value() == before { none } else { order.season }
 }
 
@@ -268,13 +280,13 @@ pub spec fn Orders.is_move(self, link: Link) -> Bool {
 }
 
 pub spec fn Orders.cents_once_linked(self, link: Link, cents: Int, season: SeasonId) -> Int {
-  lost = if @deliveries.get(link.invoice) is some(earlier) {
-    @effect_of(earlier.order, -earlier.value.units, season)
-  } else {
-    0
-  }
+  @cents_without(link.invoice, season) + @effect_of(link.order, cents, season)
+}
 
-  @cents_for(season) + lost + @effect_of(link.order, cents, season)
+// A season's total once an invoice has been taken from any order that it's against.
+spec fn Orders.cents_without(self, invoice: InvoiceId, season: SeasonId) -> Int {
+  earlier = @deliveries.get(invoice) else return @cents_for(season)
+  @cents_for(season) + @effect_of(earlier.order, -earlier.value.units, season)
 }
 
 // How a season's total would change if that much more were invoiced against an order.
@@ -300,14 +312,31 @@ pub fn Orders.link(edit self, link: Link, value: Amount) {
     and @cents_once_linked(link, value.units, @placed[link.order].season) <= Int.max_value()
   claim @has_linked(old self, link, value.units)
 
-  if @deliveries.get(link.invoice) is some(earlier) {
-    edit left = @placed.get(earlier.order) else never
-    left.invoiced -= earlier.value
+  @remove_invoice(link.invoice)
+  _ = @fill(link.invoice, link.order, value)
+}
+
+// Takes an invoice from any order that it's against.
+fn Orders.remove_invoice(edit self, invoice: InvoiceId) {
+  spec was = old self
+
+  claim every other: InvoiceId {
+    @deliveries.get(other) == if other == invoice { none } else { was.deliveries.get(other) }
   }
 
-  edit joined = @placed.get(link.order) else never
-  joined.invoiced += value
-  @deliveries[link.invoice] = Delivery { order: link.order, value }
+  claim @has_same_versions(was)
+  claim every id: OrderId {
+    was.deliveries.get(invoice)?.order == id or @placed.get(id) == was.placed.get(id)
+  }
+
+  claim every season: SeasonId { @cents_for(season) == was.cents_without(invoice, season) }
+  claim every season: SeasonId {
+    @invoiced_for(season) == was.invoiced_for(season) - was.counted_in(invoice, season)
+  }
+
+  earlier = @deliveries.swap_remove(invoice) else return
+  edit order = @placed.get(earlier.order) else never
+  order.set_invoiced(order.invoiced - earlier.value, edit @totals)
 }
 
 // What the invoice counts for in a season.
@@ -320,10 +349,7 @@ pub spec fn Orders.counted_in(self, invoice: InvoiceId, season: SeasonId) -> Int
 // version.
 pub spec fn Orders.has_linked(self, was: Orders, link: Link, cents: Int) -> Bool {
   @has_delivered(was, link.invoice, link.order, cents)
-    and every id: OrderId {
-      @placed.get(id)?.season == was.placed.get(id)?.season
-        and @placed.get(id)?.new_designs == was.placed.get(id)?.new_designs
-    }
+    and @has_same_versions(was)
     and every season: SeasonId {
       @cents_for(season) == was.cents_once_linked(link, cents, season)
     }
@@ -335,12 +361,21 @@ pub spec fn Orders.has_linked(self, was: Orders, link: Link, cents: Int) -> Bool
     }
 }
 
+spec fn Orders.has_same_versions(self, was: Orders) -> Bool {
+  every id: OrderId {
+    @placed.get(id)?.season == was.placed.get(id)?.season
+      and @placed.get(id)?.new_designs == was.placed.get(id)?.new_designs
+  }
+}
+
 // Cancels what's left of a season's orders, so that each counts only for what was invoiced.
 pub fn Orders.close(edit self, season: SeasonId) {
   claim @has_closed(old self, season)
 
   for _, edit order in @placed {
-    if order.season == season { order.new_designs = 0 }
+    if order.season != season { continue }
+    @totals.get_or_insert(season, 0) -= order.value() - order.invoiced
+    order.new_designs = 0
   }
 }
 
