@@ -4,6 +4,7 @@ import ./entries {
   Design, Invoice, InvoiceId, Leftover, Line, Link, Order, Report, ReportId, SeasonId, ShopId,
 }
 import ./history { History, Request }
+import ./issuer { Issuer }
 import ./lot { Count }
 import ./money { Amount, Percent }
 import ./orders { Orders }
@@ -17,10 +18,9 @@ pub type Account {
   pub readonly on_order: Orders,
   invoices: Map<InvoiceId, List<Line>> = Map(),
   reports: Set<ReportId> = Set(),
-  // The latest statement for each season in which the shop has reported.
-  pub readonly statements: Map<SeasonId, Statement> = Map(),
+  pub readonly statements: Issuer,
 }
-  claim every season, latest in @statements { latest.shop == @shop and latest.season == season }
+  claim @statements.shop == @shop
   // So a close can value any invoice, and needn't be rejected as too large.
   claim every _, lines in @invoices { can_add_up(lines) }
   // However often it's linked, an invoice never counts for more than the shop paid on it.
@@ -28,19 +28,17 @@ pub type Account {
     @invoices.get(id) is some(lines) and delivery.value.units <= lines.sum(line => line.net_cents())
   }
   // Each return is on its own season's latest statement, and on no other's.
-  claim every item in @past.returns { @statements.has(item.season) }
-  claim every season, latest in @statements {
-    latest.accepted == @past.returns.filter(item => item.season == season)
-  }
+  claim every item in @past.returns { @statements.latest.has(item.season) }
+  claim @statements.lists_each_season_of(@past.returns)
   // The latest statements go by the orders as they stand now.
-  claim every season, latest in @statements {
+  claim every season, latest in @statements.latest {
     latest.totals.ordered.units == @on_order.cents_for(season)
   }
 
 pub fn Account.new(shop: ShopId, allowance: Percent) -> Account {
   claim result.shop == shop and result.allowance == allowance and result.is_blank()
 
-  Account { shop, allowance, past: History(), on_order: Orders() }
+  Account { shop, allowance, past: History(), on_order: Orders(), statements: Issuer(shop) }
 }
 
 pub spec fn Account.is_blank(self) -> Bool {
@@ -54,7 +52,7 @@ pub spec fn Account.is_blank(self) -> Bool {
     and @on_order.placed.is_empty()
     and @invoices.is_empty()
     and @reports.is_empty()
-    and @statements.is_empty()
+    and @statements.latest.is_empty()
 }
 
 pub fn Account.set_allowance(edit self, allowance: Percent) {
@@ -67,35 +65,29 @@ pub spec fn Account.has_set_allowance(self, was: Account, allowance: Percent) ->
   identical(self, Account { ..was, allowance })
 }
 
+spec fn Account.has_followed_orders(self, was: Account, cause: Cause) -> Bool {
+  every season: SeasonId {
+    @statements.has_followed_orders(was.statements, season, cause, @past, @on_order)
+  }
+}
+
 // Returns a corrected statement, if the invoice changes what its order's season counts for.
-pub fn Account.add_invoice(edit self, invoice: Invoice, designs: Catalog) -> Statement? {
+pub fn Account.add_invoice(edit self, invoice: Invoice, designs: Catalog) -> List<Statement> {
   claim fails == (old self).rejects_invoice(invoice, designs)
   claim if fails { identical(self, old self) } else { @has_added(old self, invoice, designs) }
+  claim if succeeds { @statements.has_sent(old @statements, result) }
 
   // Invoices are kept in the order that they were recorded, which is how a close lists them.
   claim if succeeds { @invoices.keys() == (old @invoices).keys() + [invoice.id] }
-
-  // No statement changes unless the caller is given its correction.
-  claim if succeeds {
-    if result is some(issued) {
-      @statements.get(issued.season) == issued
-        and issued.follows((old @statements).get(issued.season))
-        and @has_kept_other_statements(old self, issued.season)
-    } else {
-      every season: SeasonId { @statements.get(season) == (old @statements).get(season) }
-    }
-  }
 
   if @invoices.has(invoice.id) { fail Rejection.repeated_invoice(invoice.id) }
   added = @on_order.check_invoice(invoice, designs)
   @past.add_invoice(invoice.id, invoice.lines, @allowance)
   @invoices[invoice.id] = invoice.lines
-  season = try @on_order.fill(invoice.id, try invoice.order, added)
-  previous = try @statements.get(season)
-  ordered = @on_order.total_for(season)
-  issued = Statement.issue(@shop, season, :invoice(invoice.id), previous, @past, ordered, [])
-  @statements[season] = issued
-  issued
+  order = invoice.order else return []
+  season = @on_order.placed[order].season
+  @on_order.fill(invoice.id, order, added)
+  @statements.follow_orders(season, :invoice(invoice.id), @past, @on_order)
 }
 
 pub spec fn Account.rejects_invoice(self, invoice: Invoice, designs: Catalog) -> Bool {
@@ -111,27 +103,17 @@ pub spec fn Account.has_added(self, was: Account, invoice: Invoice, designs: Cat
     and every id: InvoiceId {
       id == invoice.id or @invoices.get(id) == was.invoices.get(id)
     }
-    and if invoice.order is none {
+    and (if invoice.order is some(order) {
+      @on_order.has_filled(
+        was.on_order,
+        invoice.id,
+        order,
+        was.on_order.cents_added_by(invoice, designs),
+      )
+    } else {
       identical(self, Account { ..was, past: @past, invoices: @invoices })
-    } else {
-      @has_filled(was, invoice, designs)
-    }
-}
-
-// The invoice counts once against its order, and that season's statement has been corrected if the
-// total changed.
-spec fn Account.has_filled(self, was: Account, invoice: Invoice, designs: Catalog) -> Bool {
-  id = invoice.order else return false
-  season = was.on_order.placed.get(id)?.season else return false
-  is_outdated =
-    was.statements.has(season) and @on_order.cents_for(season) != was.on_order.cents_for(season)
-  @on_order.has_filled(was.on_order, invoice.id, id, was.on_order.cents_added_by(invoice, designs))
-    and (if is_outdated {
-      @has_corrected(was, season, :invoice(invoice.id))
-    } else {
-      @statements.get(season) == was.statements.get(season)
     })
-    and @has_kept_other_statements(was, season)
+    and @has_followed_orders(was, :invoice(invoice.id))
     and identical(self, Account {
       ..was,
       past: @past,
@@ -146,15 +128,7 @@ spec fn Account.has_filled(self, was: Account, invoice: Invoice, designs: Catalo
 pub fn Account.link(edit self, link: Link, designs: Catalog) -> List<Statement> {
   claim fails == (old self).rejects_link(link, designs)
   claim if fails { identical(self, old self) } else { @has_linked(old self, link, designs) }
-
-  // The caller is given each correction once, and nothing else.
-  claim if succeeds {
-    every issued in result { issued.shop == @shop } and every season: SeasonId {
-      result.filter(issued => issued.season == season)
-        == if_changed((old @statements).get(season), @statements.get(season))
-    }
-  }
-
+  claim if succeeds { @statements.has_sent(old @statements, result) }
   claim if succeeds and result.size > 1 {
     result[0].season == (old @on_order).season_of(link.invoice)
   }
@@ -170,33 +144,34 @@ pub fn Account.link(edit self, link: Link, designs: Catalog) -> List<Statement> 
   )
   value = orders.matching_total(lines, joined, designs)
   left = @on_order.season_of(link.invoice) else joined
-  for_left = if left == joined { none } else { @correction_for(link, value, left) }
-  for_joined = @correction_for(link, value, joined)
+  if left != joined { @check_link(link, value, left) }
+  @check_link(link, value, joined)
 
   @on_order.link(link, value)
-  var corrected = List<Statement>()
-  if for_left is some(issued) {
-    @statements[left] = issued
-    corrected.push(issued)
+  prove every season: SeasonId {
+    season == left
+      or season == joined
+      or @on_order.cents_for(season) == (old @on_order).cents_for(season)
   }
 
-  if for_joined is some(issued) {
-    @statements[joined] = issued
-    corrected.push(issued)
+  cause: Cause = :invoice(link.invoice)
+  var corrected = @statements.follow_orders(left, cause, @past, @on_order)
+  if left != joined {
+    corrected.append(@statements.follow_orders(joined, cause, @past, @on_order))
   }
 
   corrected
 }
 
-// The statement that a season will need once a link is made, if any.
-fn Account.correction_for(self, link: Link, value: Amount, season: SeasonId) -> Statement? {
+// Rejects a link that would overflow a season's total, or change its statement after the close.
+fn Account.check_link(self, link: Link, value: Amount, season: SeasonId) {
   proved require @on_order.is_move(link)
 
   ordered = @on_order.total_once_linked(link, value, season)
-  previous = try @statements.get(season)
-  if ordered == previous.totals.ordered { return none }
-  if previous.closed { fail Rejection.closed_season(season) }
-  Statement.issue(@shop, season, :invoice(link.invoice), previous, @past, ordered, [])
+  if @statements.latest.get(season)?.closed == true
+      and @statements.is_outdated_by(season, ordered) {
+    fail Rejection.closed_season(season)
+  }
 }
 
 pub spec fn Account.rejects_link(self, link: Link, designs: Catalog) -> Bool {
@@ -213,7 +188,7 @@ pub spec fn Account.rejects_link(self, link: Link, designs: Catalog) -> Bool {
 
 // Whether the link would change what's ordered on the statement of a closed season.
 spec fn Account.would_reopen(self, link: Link, cents: Int, season: SeasonId) -> Bool {
-  @statements.get(season) is some(latest)
+  @statements.latest.get(season) is some(latest)
     and latest.closed
     and @on_order.cents_once_linked(link, cents, season) != latest.totals.ordered.units
 }
@@ -225,12 +200,10 @@ pub spec fn Account.has_linked(self, was: Account, link: Link, designs: Catalog)
   lines = was.invoices.get(link.invoice) else return false
   joined = was.on_order.placed.get(link.order)?.season else return false
   @on_order.has_linked(was.on_order, link, orders.matching_cents(lines, joined, designs))
-    and every season: SeasonId {
-      if was.statements.has(season)
-          and @on_order.cents_for(season) != was.on_order.cents_for(season) {
-        @has_corrected(was, season, :invoice(link.invoice)) and not was.statements[season].closed
-      } else {
-        @statements.get(season) == was.statements.get(season)
+    and @has_followed_orders(was, :invoice(link.invoice))
+    and every season, issued in was.statements.latest {
+      if issued.closed {
+        @on_order.cents_for(season) == was.on_order.cents_for(season)
       }
     }
     and identical(self, Account { ..was, on_order: @on_order, statements: @statements })
@@ -248,7 +221,7 @@ pub spec fn Account.cents_moved_by(self, link: Link, designs: Catalog, season: S
 pub fn Account.settle(edit self, report: Report, designs: Catalog) -> Statement {
   claim fails == (old self).rejects_report(report)
   claim if fails { identical(self, old self) } else { @has_settled(old self, report, designs) }
-  claim if succeeds { @statements.get(report.season) == result }
+  claim if succeeds { @statements.latest.get(report.season) == result }
   claim if (old @past).treats_as_misprints(designs.withdrawn) {
     @past.treats_as_misprints(designs.withdrawn)
   }
@@ -258,121 +231,78 @@ pub fn Account.settle(edit self, report: Report, designs: Catalog) -> Statement 
   season = report.season
   refused = accept_report(edit @past, report, designs)
   proof other_seasons_are_the_same((old @past).returns, @past.returns, season)
-  previous: read Statement? = @statements.get(season)
-  ordered = @on_order.total_for(season)
-  issued = Statement.issue(@shop, season, :report(report.id), previous, @past, ordered, refused)
-  @statements[season] = issued
-  issued
+  @statements.issue(season, :report(report.id), @past, @on_order, refused)
 }
 
 pub spec fn Account.rejects_report(self, report: Report) -> Bool { @reports.has(report.id) }
 
 // The report's lines have been answered once, on a new statement, and its id is used up.
 pub spec fn Account.has_settled(self, was: Account, report: Report, designs: Catalog) -> Bool {
-  earlier = refusals_on(was.statements.get(report.season))
-  refused = refusals_on(@statements.get(report.season))
-  @has_reissued(was, report.season, :report(report.id))
-    and @has_kept_other_statements(was, report.season)
+  earlier = refusals_on(was.statements.latest.get(report.season))
+  refused = refusals_on(@statements.latest.get(report.season))
+  @statements.has_issued(was.statements, report.season, :report(report.id), @past)
+    and @statements.has_kept_others(was.statements, report.season)
     and earlier.is_prefix_of(refused)
     and is_answered(report, designs, was.past, @past, refused[earlier.size..])
     and every id: ReportId { @reports.has(id) == (id == report.id or was.reports.has(id)) }
     and identical(self, Account { ..was, past: @past, reports: @reports, statements: @statements })
 }
 
-// The season has its next statement, which names its own cause and today's allowance.
-pub spec fn Account.has_reissued(self, was: Account, season: SeasonId, cause: Cause) -> Bool {
-  @statements.get(season) is some(issued)
-    and issued.follows(was.statements.get(season))
-    and issued.cause == cause
-    and issued.closed == (cause is :close(_) or (was.statements.get(season)?.closed else false))
-    and issued.allowance_left.units == @past.allowance_earned.units - @past.allowance_used.units
-}
-
-// The same, for an entry that can't change which copies were refused.
-pub spec fn Account.has_corrected(self, was: Account, season: SeasonId, cause: Cause) -> Bool {
-  @has_reissued(was, season, cause)
-    and refusals_on(@statements.get(season)) == refusals_on(was.statements.get(season))
-}
-
-spec fn Account.has_kept_other_statements(self, was: Account, season: SeasonId) -> Bool {
-  every other: SeasonId {
-    other == season or @statements.get(other) == was.statements.get(other)
-  }
-}
-
 // Returns a corrected statement, if the season has one that this order puts out of date.
-pub fn Account.put_order(edit self, order: Order, designs: Catalog) -> Statement? {
+pub fn Account.put_order(edit self, order: Order, designs: Catalog) -> List<Statement> {
   claim fails == (old @on_order).rejects(order, designs)
   claim if fails { identical(self, old self) } else { @has_put(old self, order, designs) }
-
-  // No statement changes unless the caller is given its correction.
-  claim if succeeds {
-    if (old self).is_outdated_by(order, designs) {
-      result == @statements.get(order.season)
-    } else {
-      result is none
-    }
-  }
+  claim if succeeds { @statements.has_sent(old @statements, result) }
 
   @on_order.put(order, designs)
-  season = order.season
-  previous = try @statements.get(season)
-  ordered = @on_order.total_for(season)
-  if ordered == previous.totals.ordered { return none }
-  issued = Statement.issue(@shop, season, :order(order.id), previous, @past, ordered, [])
-  @statements[season] = issued
-  issued
-}
-
-pub spec fn Account.is_outdated_by(self, order: Order, designs: Catalog) -> Bool {
-  @statements.has(order.season)
-    and @on_order.cents_with(order, designs) != @on_order.cents_for(order.season)
+  @statements.follow_orders(order.season, :order(order.id), @past, @on_order)
 }
 
 // The order counts once, and its season's statement has been corrected if the total changed.
 pub spec fn Account.has_put(self, was: Account, order: Order, designs: Catalog) -> Bool {
   @on_order.has_put(was.on_order, order, designs)
-    and (if was.is_outdated_by(order, designs) {
-      @has_corrected(was, order.season, :order(order.id))
-    } else {
-      @statements.get(order.season) == was.statements.get(order.season)
-    })
-    and @has_kept_other_statements(was, order.season)
+    and @has_followed_orders(was, :order(order.id))
     and identical(self, Account { ..was, on_order: @on_order, statements: @statements })
 }
 
 // Settles a season on what was invoiced. Returns its next statement, if the shop has had one.
 pub fn Account.close(edit self, season: SeasonId, designs: Catalog) -> Statement? {
   claim @has_closed(old self, season, designs)
-  claim result == @statements.get(season)
+  claim result == @statements.latest.get(season)
 
   @on_order.close(season)
-  previous = try @statements.get(season)
-  ordered = @on_order.total_for(season)
-  @statements[season] = Statement.issue(@shop, season, :close(season), previous, @past, ordered, [])
-  if @statements[season].totals.held > 0 {
-    unlinked = @overlooked(season, designs)
-    @statements[season].list_unlinked(unlinked)
+  previous = try @statements.latest.get(season)
+  lapses_credit = previous.totals.needs_order > @on_order.total_for(season)
+  unlinked: List<Unlinked> = if lapses_credit {
+    overlooked(@invoices, @on_order, season, designs)
+  } else {
+    []
   }
 
-  @statements[season]
+  @statements.issue(season, :close(season), @past, @on_order, unlinked: unlinked)
 }
 
 // The invoices with no order that would count in a season, oldest first.
-fn Account.overlooked(self, season: SeasonId, designs: Catalog) -> List<Unlinked> {
-  claim @has_overlooked(result, season, designs)
+fn overlooked(
+  invoices: Map<InvoiceId, List<Line>>,
+  on_order: Orders,
+  season: SeasonId,
+  designs: Catalog,
+) -> List<Unlinked> {
+  proved require every _, lines in invoices { can_add_up(lines) }
+  claim lists_overlooked(result, invoices, on_order, season, designs)
 
   var listed = List<Unlinked>()
-  ids = @invoices.keys()
+  ids = invoices.keys()
   for at, invoice in ids {
     invariant listed.map(item => item.invoice)
-      == ids[..at].filter(id => @unlinked_cents(id, season, designs) > 0)
+      == ids[..at].filter(id => unlinked_cents(invoices, on_order, id, season, designs) > 0)
     invariant every item in listed {
-      item.value.units == @unlinked_cents(item.invoice, season, designs)
+      item.value.units == unlinked_cents(invoices, on_order, item.invoice, season, designs)
     }
 
-    if @on_order.deliveries.has(invoice) { continue }
-    value = orders.matching_total(@invoices[invoice], season, designs) catch _ { never }
+    if on_order.deliveries.has(invoice) { continue }
+    value = orders.matching_total(invoices[invoice], season, designs) catch _ { never }
     if value > 0 { listed.push(Unlinked { invoice, value }) }
   }
 
@@ -388,14 +318,14 @@ spec fn can_add_up(lines: [Line]) -> Bool {
 // returned. If any credit lapsed, it lists the invoices that were overlooked.
 pub spec fn Account.has_closed(self, was: Account, season: SeasonId, designs: Catalog) -> Bool {
   @on_order.has_closed(was.on_order, season)
-    and (if was.statements.has(season) {
-      @has_corrected(was, season, :close(season))
-        and @statements.get(season) is some(issued)
+    and (if was.statements.latest.has(season) {
+      @statements.has_corrected(was.statements, season, :close(season), @past)
+        and @statements.latest.get(season) is some(issued)
         and (issued.totals.held == 0 or was.has_overlooked(issued.unlinked, season, designs))
     } else {
-      not @statements.has(season)
+      not @statements.latest.has(season)
     })
-    and @has_kept_other_statements(was, season)
+    and @statements.has_kept_others(was.statements, season)
     and identical(self, Account { ..was, on_order: @on_order, statements: @statements })
 }
 
@@ -407,16 +337,32 @@ pub spec fn Account.has_overlooked(
   season: SeasonId,
   designs: Catalog,
 ) -> Bool {
+  lists_overlooked(listed, @invoices, @on_order, season, designs)
+}
+
+spec fn lists_overlooked(
+  listed: [Unlinked],
+  invoices: Map<InvoiceId, List<Line>>,
+  on_order: Orders,
+  season: SeasonId,
+  designs: Catalog,
+) -> Bool {
   listed.map(item => item.invoice)
-      == @invoices.keys().filter(id => @unlinked_cents(id, season, designs) > 0)
+      == invoices.keys().filter(id => unlinked_cents(invoices, on_order, id, season, designs) > 0)
     and every item in listed {
-      item.value.units == @unlinked_cents(item.invoice, season, designs)
+      item.value.units == unlinked_cents(invoices, on_order, item.invoice, season, designs)
     }
 }
 
-spec fn Account.unlinked_cents(self, id: InvoiceId, season: SeasonId, designs: Catalog) -> Int {
-  lines = @invoices.get(id) else return 0
-  if @on_order.deliveries.has(id) { 0 } else { orders.matching_cents(lines, season, designs) }
+spec fn unlinked_cents(
+  invoices: Map<InvoiceId, List<Line>>,
+  on_order: Orders,
+  id: InvoiceId,
+  season: SeasonId,
+  designs: Catalog,
+) -> Int {
+  lines = invoices.get(id) else return 0
+  if on_order.deliveries.has(id) { 0 } else { orders.matching_cents(lines, season, designs) }
 }
 
 pub proof fn a_missed_link_is_listed(
@@ -439,74 +385,18 @@ pub proof fn a_missed_link_is_listed(
 // Treats earlier returns of a design as misprints, and corrects the statements that they're on.
 pub fn Account.withdraw(edit self, design: Design) -> List<Statement> {
   claim @has_withdrawn(old self, design)
-
-  // The caller is given each correction once, and nothing else.
-  claim every issued in result { issued.shop == @shop }
-  claim every season: SeasonId {
-    result.filter(issued => issued.season == season)
-      == if_changed((old @statements).get(season), @statements.get(season))
-  }
+  claim @statements.has_sent(old @statements, result)
 
   @past.mark_misprinted(design)
-  var corrected = List<Statement>()
-  for season, edit latest in @statements {
-    invariant every other: SeasonId { @statements.has(other) == (old @statements).has(other) }
-    invariant every other, kept in @statements {
-      if _rest.has(other) {
-        (old @statements).get(other) == kept
-      } else {
-        kept.accepted == @past.returns.filter(item => item.season == other)
-      }
-    }
-
-    invariant every other, kept in @statements {
-      if not _rest.has(other) and (old self).has_sound_copies(other, design) {
-        kept.follows((old @statements).get(other))
-          and kept.cause == :withdrawal(design)
-          and kept.closed == ((old @statements).get(other)?.closed else false)
-          and kept.allowance_left.units == @past.allowance_earned.units - @past.allowance_used.units
-          and kept.refused == refusals_on((old @statements).get(other))
-      } else {
-        (old @statements).get(other) == kept
-      }
-    }
-
-    invariant every issued in corrected { issued.shop == @shop }
-    invariant every other: SeasonId {
-      corrected.filter(issued => issued.season == other)
-        == if_changed((old @statements).get(other), @statements.get(other))
-    }
-
-    proof untouched_season_is_the_same((old @past).returns, season, design)
-    if not latest.accepted.any(item => item.design == design and item.kind != :misprint) {
-      continue
-    }
-
-    ordered = latest.totals.ordered
-    latest = Statement.issue(@shop, season, :withdrawal(design), latest, @past, ordered, [])
-    corrected.push(latest)
-  }
-
-  corrected
-}
-
-// Whether the season's statement lists copies of a design that it doesn't yet count as misprints.
-spec fn Account.has_sound_copies(self, season: SeasonId, design: Design) -> Bool {
-  @statements.get(season) is some(latest)
-    and latest.accepted.any(item => item.design == design and item.kind != :misprint)
+  proof untouched_seasons_are_the_same((old @past).returns, design)
+  @statements.follow_withdrawal(design, @past, @on_order)
 }
 
 // The design's returns are now misprints, and just the statements that they're on are corrected.
 pub spec fn Account.has_withdrawn(self, was: Account, design: Design) -> Bool {
   @past.returns == was.past.returns.map(item => item.after_withdrawal(design))
     and @past.has_same_invoices(was.past)
-    and every season: SeasonId {
-      if was.has_sound_copies(season, design) {
-        @has_corrected(was, season, :withdrawal(design))
-      } else {
-        @statements.get(season) == was.statements.get(season)
-      }
-    }
+    and @statements.has_followed_withdrawal(was.statements, design, @past)
     and identical(self, Account { ..was, past: @past, statements: @statements })
 }
 
@@ -517,8 +407,8 @@ pub proof fn a_withdrawal_lowers_no_credit(
   season: SeasonId,
 ) {
   require now.has_withdrawn(was, design)
-  claim (now.statements.get(season)?.totals.credit.units else 0)
-    >= (was.statements.get(season)?.totals.credit.units else 0)
+  claim (now.statements.latest.get(season)?.totals.credit.units else 0)
+    >= (was.statements.latest.get(season)?.totals.credit.units else 0)
 
   misprints_keep_their_value(was.past.returns, season, design)
 }
@@ -624,11 +514,12 @@ spec fn reported_copies(lines: [Leftover], design: Design) -> Int {
   lines.sum(line => if line.design == design { line.copies } else { 0 })
 }
 
-proof fn untouched_season_is_the_same(items: [history.Return], season: SeasonId, design: Design) {
-  spec listed = items.filter(item => item.season == season)
-
-  claim if not listed.any(item => item.design == design and item.kind != :misprint) {
-    items.map(item => item.after_withdrawal(design)).filter(item => item.season == season) == listed
+proof fn untouched_seasons_are_the_same(items: [history.Return], design: Design) {
+  claim every season: SeasonId {
+    listed = items.filter(item => item.season == season)
+    listed.any(item => item.design == design and item.kind != :misprint)
+      or items.map(item => item.after_withdrawal(design)).filter(item => item.season == season)
+        == listed
   }
 }
 

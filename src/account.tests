@@ -63,6 +63,11 @@ test "a document that's sent twice counts once" {
   expect account.past.left("O") == 9
 }
 
+fn at_most_one(corrected: [Statement]) -> Statement? {
+  expect corrected.size <= 1
+  corrected.first()
+}
+
 // Orders copies at 5.00 each, after the discount.
 fn Account.order(
   edit self,
@@ -76,7 +81,7 @@ fn Account.order(
     lines.push(Line { design, copies, price: 10.00, discount_percent: 50 })
   }
 
-  @put_order(Order { id, shop: "Thimble", season, lines }, designs())
+  at_most_one(@put_order(Order { id, shop: "Thimble", season, lines }, designs()))
 }
 
 test "credit follows an order as it's placed, cut and canceled" {
@@ -106,7 +111,7 @@ test "only the same season's new designs release credit" {
   expect account.order("P-1", each("S", "X", "F"), 10) is none
   expect account.order("P-2", "F", 10, "Fall") is none
   expect account.order("P-2", "N", 10) fails :order_in_other_season(_)
-  expect account.statements["Spring"].totals.credit == 0
+  expect account.statements.latest["Spring"].totals.credit == 0
 }
 
 test "orders that are too large to add up are rejected" {
@@ -151,7 +156,7 @@ fn Account.deliver(
   copies: Int,
 ) -> Statement? {
   lines: List<Line> = [Line { design, copies, price: 10.00, discount_percent: 50 }]
-  @add_invoice(Invoice { id, shop: "Thimble", order, lines }, designs())
+  at_most_one(@add_invoice(Invoice { id, shop: "Thimble", order, lines }, designs()))
 }
 
 test "canceling the rest of an order keeps the credit for what was delivered" {

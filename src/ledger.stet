@@ -27,7 +27,7 @@ pub type Ledger { designs: Catalog, accounts: Map<ShopId, Account> }
   }
   // A latest statement says that it's closed just when its season is.
   claim every _, books in @accounts {
-    every season, latest in books.statements { latest.closed == @designs.closed.has(season) }
+    every season, latest in books.statements.latest { latest.closed == @designs.closed.has(season) }
   }
   // Each of a closed season's orders is canceled, so it counts only for what's invoiced against it.
   claim every _, books in @accounts {
@@ -300,7 +300,7 @@ spec fn sent_to(sent: [Statement], shop: ShopId, season: SeasonId) -> [Statement
 }
 
 spec fn Ledger.latest(self, shop: ShopId, season: SeasonId) -> read Statement? {
-  if @accounts.get(shop) is some(books) { books.statements.get(season) } else { none }
+  if @accounts.get(shop) is some(books) { books.statements.latest.get(season) } else { none }
 }
 
 spec fn Ledger.credit_cents(self, shop: ShopId, season: SeasonId) -> Int {
@@ -333,13 +333,9 @@ fn Ledger.add_invoice(edit self, invoice: Invoice) -> List<Statement> {
   claim if succeeds { @has_sent(old self, result) }
 
   edit books = @accounts.get(invoice.shop) else fail Rejection.unknown_shop(invoice.shop)
-  if books.add_invoice(invoice, @designs) is some(corrected) {
-    proof one_statement_is_sent(old self, self, corrected)
-    return [corrected]
-  }
-
-  proof no_statement_is_sent(old self, self)
-  []
+  corrected = books.add_invoice(invoice, @designs)
+  proof sent_to_one_shop([], corrected, invoice.shop)
+  corrected
 }
 
 fn Ledger.settle(edit self, report: Report) -> List<Statement> {
@@ -361,13 +357,9 @@ fn Ledger.put_order(edit self, order: Order) -> List<Statement> {
 
   @designs.check_open(order.season)
   edit books = @accounts.get(order.shop) else fail Rejection.unknown_shop(order.shop)
-  if books.put_order(order, @designs) is some(corrected) {
-    proof one_statement_is_sent(old self, self, corrected)
-    return [corrected]
-  }
-
-  proof no_statement_is_sent(old self, self)
-  []
+  corrected = books.put_order(order, @designs)
+  proof sent_to_one_shop([], corrected, order.shop)
+  corrected
 }
 
 fn Ledger.withdraw(edit self, design: Design) -> List<Statement> {
@@ -399,7 +391,7 @@ fn Ledger.withdraw(edit self, design: Design) -> List<Statement> {
       every season: SeasonId {
         sent_to(corrected, shop, season) == if_changed(
           (old self).latest(shop, season),
-          if @accounts.get(shop) is some(kept) { kept.statements.get(season) } else { none },
+          if @accounts.get(shop) is some(kept) { kept.statements.latest.get(season) } else { none },
         )
       }
     }
@@ -435,14 +427,14 @@ fn Ledger.close(edit self, season: SeasonId) -> List<Statement> {
       every other: SeasonId {
         sent_to(closing, shop, other) == if_changed(
           (old self).latest(shop, other),
-          if @accounts.get(shop) is some(kept) { kept.statements.get(other) } else { none },
+          if @accounts.get(shop) is some(kept) { kept.statements.latest.get(other) } else { none },
         )
       }
     }
 
     spec before = books
     issued = books.close(season, @designs) else continue
-    prove issued.season == season and issued != before.statements.get(season)
+    prove issued.season == season and issued != before.statements.latest.get(season)
     proof sent_to_one_shop(closing, [issued], books.shop)
     closing.push(issued)
   }
@@ -531,14 +523,6 @@ proof fn one_statement_is_sent(was: Ledger, now: Ledger, issued: Statement) {
   claim now.has_sent(was, [issued])
 }
 
-proof fn no_statement_is_sent(was: Ledger, now: Ledger) {
-  require every shop: ShopId {
-    every season: SeasonId { now.latest(shop, season) == was.latest(shop, season) }
-  }
-
-  claim now.has_sent(was, [])
-}
-
 proof fn sent_to_one_shop(earlier: [Statement], added: [Statement], receiver: ShopId) {
   require every issued in added { issued.shop == receiver }
   claim every shop: ShopId {
@@ -554,7 +538,7 @@ proof fn sent_to_one_shop(earlier: [Statement], added: [Statement], receiver: Sh
 pub fn Ledger.latest_statement(self, shop: ShopId, season: SeasonId) -> Statement? {
   claim result == @latest(shop, season)
 
-  (try @accounts.get(shop)).statements.get(season)
+  (try @accounts.get(shop)).statements.latest.get(season)
 }
 
 // What a shop can still get for slow sellers, or none if there's no such shop.

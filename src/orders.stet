@@ -185,22 +185,14 @@ spec fn Orders.cents_once_filled(self, order: Placed, cents: Int) -> Int {
     + max(order.new_designs.units, order.invoiced.units + cents)
 }
 
-// Adds to what's invoiced against an order, and returns its season if that season's total changed.
-pub fn Orders.fill(edit self, invoice: InvoiceId, id: OrderId, added: Amount) -> SeasonId? {
+// Adds to what's invoiced against an order.
+pub fn Orders.fill(edit self, invoice: InvoiceId, id: OrderId, added: Amount) {
   proved require @can_fill(id, added.units) and not @deliveries.has(invoice)
   claim @has_filled(old self, invoice, id, added.units)
-  claim @placed.get(id) is some(order)
-    and if @cents_for(order.season) == (old self).cents_for(order.season) {
-      result is none
-    } else {
-      result == order.season
-    }
 
   @deliveries[invoice] = Delivery { order: id, value: added }
   edit order = @placed.get(id) else never
-  before = order.value()
   order.set_invoiced(order.invoiced + added, edit @totals)
-  if order.value() == before { none } else { order.season }
 }
 
 // The order has that much more invoiced against it, and no other order or season has changed.
@@ -313,7 +305,7 @@ pub fn Orders.link(edit self, link: Link, value: Amount) {
   claim @has_linked(old self, link, value.units)
 
   @remove_invoice(link.invoice)
-  _ = @fill(link.invoice, link.order, value)
+  @fill(link.invoice, link.order, value)
 }
 
 // Takes an invoice from any order that it's against.

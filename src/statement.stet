@@ -65,6 +65,10 @@ pub spec fn Totals.are_right_for(self, items: [Return]) -> Bool {
     and @credit.units == @accepted.units - @held.units
 }
 
+pub spec fn exchange_cents(items: [Return]) -> Int {
+  items.sum(item => if item.kind == :exchange { item.value.units } else { 0 })
+}
+
 // A shop always gets the credit that needs no order, however far its order shrinks. Beyond that,
 // the publisher never pays more than is on order, or more than the copies are worth.
 pub proof fn neither_side_is_cheated(statement: Statement) {
@@ -101,13 +105,17 @@ internal fn Statement.issue(
   past: History,
   ordered: Amount,
   newly_refused: [Refusal],
+  unlinked: [Unlinked] = [],
 ) -> Statement {
+  proved require unlinked.is_empty()
+    or (cause is :close(_)
+      and exchange_cents(past.returns.filter(item => item.season == season)) > ordered.units)
   claim result.shop == shop and result.season == season and result.totals.ordered == ordered
   claim result.accepted == past.returns.filter(item => item.season == season)
   claim result.follows(previous) and result.cause == cause
   claim result.allowance_left.units == past.allowance_earned.units - past.allowance_used.units
   claim result.closed == (cause is :close(_) or (previous?.closed else false))
-  claim result.refused == refusals_on(previous) + newly_refused
+  claim result.refused == refusals_on(previous) + newly_refused and result.unlinked == unlinked
 
   accepted = past.returns.filter(item => item.season == season)
   proof history.all_credit_fits(past)
@@ -128,15 +136,9 @@ internal fn Statement.issue(
     previous_credit,
     change: totals.credit - previous_credit,
     allowance_left: past.allowance_left(),
+    unlinked,
     closed: cause is :close(_) or (previous?.closed else false),
   }
-}
-
-internal fn Statement.list_unlinked(edit self, take unlinked: List<Unlinked>) {
-  proved require @cause is :close(_) and @totals.held > 0
-  claim self == Statement { ..old self, unlinked }
-
-  @unlinked = unlinked
 }
 
 pub spec fn refusals_on(issued: read Statement?) -> [Refusal] {
