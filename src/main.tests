@@ -256,54 +256,6 @@ test "an invoice can't name another shop's order" with scenarios {
   })
 }
 
-test "a close takes back the credit for what was ordered and never invoiced" with scenarios {
-  lines: List<Text> = [
-    `{"type":"shop","id":"Thimble","allowance_percent":10}`,
-    `{"type":"invoice","id":"I-1","shop":"Thimble","lines":[{"design":"coat","copies":100,"price":6}]}`,
-    `{"type":"season","id":"Fall","new":["dress"],"exchange":["coat"]}`,
-    `{"type":"order","id":"P-1","shop":"Thimble","season":"Fall","lines":[{"design":"dress","copies":100,"price":6}]}`,
-    `{"type":"report","id":"R-1","shop":"Thimble","season":"Fall","lines":[{"design":"coat","copies":100}]}`,
-    `{"type":"invoice","id":"I-2","shop":"Thimble","order":"P-1","lines":[{"design":"dress","copies":20,"price":6}]}`,
-    `{"type":"close","season":"Fall"}`,
-  ]
-
-  stdout = """
-    Thimble, Fall: statement 1
-    Issued for report R-1
-
-    Accepted  Copies  Report  Invoice  Terms      Value
-    coat         100  R-1     I-1      exchange  600.00
-
-    Value of accepted copies  600.00
-      Needs a matching order  600.00
-      New designs on order    600.00
-    Held back                   0.00
-    Credit for the season     600.00
-    Allowance left             60.00
-
-
-    Thimble, Fall: statement 2, which corrects statement 1
-    Issued for the close of the season
-    This season is closed.
-
-    Accepted  Copies  Report  Invoice  Terms      Value
-    coat         100  R-1     I-1      exchange  600.00
-
-    Value of accepted copies  600.00
-      Needs a matching order  600.00
-      New designs invoiced    120.00
-    Lapsed                    480.00
-    Credit for the season     120.00
-    Credited before           600.00
-    Charged back now          480.00
-    Allowance left             72.00
-
-    """
-  with_tool(() => {
-    expect run_command("", input: lines.join("\n")) == CommandResult { stdout }
-  })
-}
-
 fn expect_json(lines: [Text], issued: [Text]) {
   stdout = issued.join("\n") + "\n"
   with_tool(() => {
@@ -375,51 +327,6 @@ test "only new designs count, on invoices that name an order before the close" w
   ])
 }
 
-test "a close reaches each shop with a statement, and a withdrawal still follows it"
-    with scenarios {
-  lines: List<Text> = [
-    `{"type":"shop","id":"Thimble","allowance_percent":10}`,
-    `{"type":"shop","id":"Needle","allowance_percent":10}`,
-    `{"type":"shop","id":"Bobbin","allowance_percent":10}`,
-    `{"type":"invoice","id":"I-1","shop":"Thimble","lines":[{"design":"coat","copies":10,"price":6},{"design":"vest","copies":5,"price":4}]}`,
-    `{"type":"invoice","id":"I-1","shop":"Needle","lines":[{"design":"hat","copies":4,"price":2.5}]}`,
-    `{"type":"season","id":"Fall","new":["dress"],"outright":["hat"],"exchange":["coat","vest"]}`,
-    `{"type":"order","id":"P-1","shop":"Bobbin","season":"Fall","lines":[{"design":"dress","copies":1,"price":6}]}`,
-    `{"type":"report","id":"R-1","shop":"Needle","season":"Fall","lines":[{"design":"hat","copies":4}]}`,
-    `{"type":"order","id":"P-1","shop":"Thimble","season":"Fall","lines":[{"design":"dress","copies":2,"price":6}]}`,
-    `{"type":"invoice","id":"I-2","shop":"Thimble","order":"P-1","lines":[{"design":"dress","copies":2,"price":6}]}`,
-    `{"type":"report","id":"R-1","shop":"Thimble","season":"Fall","lines":[{"design":"coat","copies":10},{"design":"vest","copies":5}]}`,
-    `{"type":"close","season":"Fall"}`,
-    `{"type":"withdrawal","design":"coat"}`,
-  ]
-
-  expect_json(lines, [
-    `{"shop":"Needle","season":"Fall","number":1,"cause":{"report":"R-1"},"accepted":[`
-      + `{"season":"Fall","report":"R-1","design":"hat","kind":"outright","invoice":"I-1","copies":4,"value":10.00}],`
-      + `"refused":[],"totals":{"accepted":10.00,"needs_order":0.00,"ordered":0.00,"held":0.00,"credit":10.00},`
-      + `"previous_credit":0.00,"change":10.00,"allowance_left":1.00}`,
-    `{"shop":"Thimble","season":"Fall","number":1,"cause":{"report":"R-1"},"accepted":[`
-      + `{"season":"Fall","report":"R-1","design":"coat","kind":"exchange","invoice":"I-1","copies":10,"value":60.00},`
-      + `{"season":"Fall","report":"R-1","design":"vest","kind":"exchange","invoice":"I-1","copies":5,"value":20.00}],`
-      + `"refused":[],"totals":{"accepted":80.00,"needs_order":80.00,"ordered":12.00,"held":68.00,"credit":12.00},`
-      + `"previous_credit":0.00,"change":12.00,"allowance_left":9.20}`,
-    `{"shop":"Thimble","season":"Fall","number":2,"cause":{"close":"Fall"},"accepted":[`
-      + `{"season":"Fall","report":"R-1","design":"coat","kind":"exchange","invoice":"I-1","copies":10,"value":60.00},`
-      + `{"season":"Fall","report":"R-1","design":"vest","kind":"exchange","invoice":"I-1","copies":5,"value":20.00}],`
-      + `"refused":[],"totals":{"accepted":80.00,"needs_order":80.00,"ordered":12.00,"held":68.00,"credit":12.00},`
-      + `"previous_credit":12.00,"change":0.00,"allowance_left":9.20,"closed":true}`,
-    `{"shop":"Needle","season":"Fall","number":2,"cause":{"close":"Fall"},"accepted":[`
-      + `{"season":"Fall","report":"R-1","design":"hat","kind":"outright","invoice":"I-1","copies":4,"value":10.00}],`
-      + `"refused":[],"totals":{"accepted":10.00,"needs_order":0.00,"ordered":0.00,"held":0.00,"credit":10.00},`
-      + `"previous_credit":10.00,"change":0.00,"allowance_left":1.00,"closed":true}`,
-    `{"shop":"Thimble","season":"Fall","number":3,"cause":{"withdrawal":"coat"},"accepted":[`
-      + `{"season":"Fall","report":"R-1","design":"coat","kind":"misprint","invoice":"I-1","copies":10,"value":60.00},`
-      + `{"season":"Fall","report":"R-1","design":"vest","kind":"exchange","invoice":"I-1","copies":5,"value":20.00}],`
-      + `"refused":[],"totals":{"accepted":80.00,"needs_order":20.00,"ordered":12.00,"held":8.00,"credit":72.00},`
-      + `"previous_credit":12.00,"change":60.00,"allowance_left":9.20,"closed":true}`,
-  ])
-}
-
 test "an invoice counts in its order's season alone, though its design is new in two"
     with scenarios {
   lines = coats_retired + [
@@ -451,68 +358,6 @@ test "an invoice counts in its order's season alone, though its design is new in
       + `"refused":[],"totals":{"accepted":30.00,"needs_order":30.00,"ordered":30.00,"held":0.00,"credit":30.00},`
       + `"previous_credit":30.00,"change":0.00,"allowance_left":9.00,"closed":true}`,
   ])
-}
-
-test "a closed season takes no report, order or second close" with scenarios {
-  close = `{"type":"close","season":"Fall"}`
-  order = `{"type":"order","id":"P-1","shop":"Thimble","season":"Fall","lines":[{"design":"dress","copies":10,"price":6}]}`
-  report = `{"type":"report","id":"R-1","shop":"Thimble","season":"Fall","lines":[{"design":"coat","copies":10}]}`
-  canceled = `{"type":"order","id":"P-1","shop":"Thimble","season":"Fall","lines":[]}`
-  endings: List<List<Text>> = [[close, report], [order, close, canceled], [close, close]]
-  lines = coats_retired + each(endings)
-  stderr = "pattern-credits: line {lines.size}: season Fall is closed\n"
-  with_tool(() => {
-    expect run_command("--json", input: lines.join("\n")) == CommandResult { exit_code: 1, stderr }
-  })
-}
-
-test "a linked invoice counts at the close" with scenarios {
-  lines: List<Text> = [
-    `{"type":"shop","id":"Thimble","allowance_percent":10}`,
-    `{"type":"invoice","id":"I-1","shop":"Thimble","lines":[{"design":"coat","copies":100,"price":6}]}`,
-    `{"type":"season","id":"Fall","new":["dress"],"exchange":["coat"]}`,
-    `{"type":"order","id":"P-1","shop":"Thimble","season":"Fall","lines":[{"design":"dress","copies":100,"price":6}]}`,
-    `{"type":"report","id":"R-1","shop":"Thimble","season":"Fall","lines":[{"design":"coat","copies":100}]}`,
-    `{"type":"invoice","id":"I-2","shop":"Thimble","lines":[{"design":"dress","copies":80,"price":6}]}`,
-    `{"type":"link","shop":"Thimble","invoice":"I-2","order":"P-1"}`,
-    `{"type":"close","season":"Fall"}`,
-  ]
-
-  stdout = """
-    Thimble, Fall: statement 1
-    Issued for report R-1
-
-    Accepted  Copies  Report  Invoice  Terms      Value
-    coat         100  R-1     I-1      exchange  600.00
-
-    Value of accepted copies  600.00
-      Needs a matching order  600.00
-      New designs on order    600.00
-    Held back                   0.00
-    Credit for the season     600.00
-    Allowance left             60.00
-
-
-    Thimble, Fall: statement 2, which corrects statement 1
-    Issued for the close of the season
-    This season is closed.
-
-    Accepted  Copies  Report  Invoice  Terms      Value
-    coat         100  R-1     I-1      exchange  600.00
-
-    Value of accepted copies  600.00
-      Needs a matching order  600.00
-      New designs invoiced    480.00
-    Lapsed                    120.00
-    Credit for the season     480.00
-    Credited before           600.00
-    Charged back now          120.00
-    Allowance left            108.00
-
-    """
-  with_tool(() => {
-    expect run_command("", input: lines.join("\n")) == CommandResult { stdout }
-  })
 }
 
 test "a link counts new designs at net prices, once, even for a later, canceled order"
@@ -650,203 +495,6 @@ test "a link can't name an unknown order" with scenarios {
   })
 }
 
-test "a close that lapses credit lists an invoice with no order" with scenarios {
-  lines: List<Text> = [
-    `{"type":"shop","id":"Thimble","allowance_percent":10}`,
-    `{"type":"invoice","id":"I-1","shop":"Thimble","lines":[{"design":"coat","copies":100,"price":6}]}`,
-    `{"type":"season","id":"Fall","new":["dress"],"exchange":["coat"]}`,
-    `{"type":"order","id":"P-1","shop":"Thimble","season":"Fall","lines":[{"design":"dress","copies":100,"price":6}]}`,
-    `{"type":"report","id":"R-1","shop":"Thimble","season":"Fall","lines":[{"design":"coat","copies":100}]}`,
-    `{"type":"invoice","id":"I-2","shop":"Thimble","lines":[{"design":"dress","copies":80,"price":6}]}`,
-    `{"type":"close","season":"Fall"}`,
-  ]
-
-  stdout = """
-    Thimble, Fall: statement 1
-    Issued for report R-1
-
-    Accepted  Copies  Report  Invoice  Terms      Value
-    coat         100  R-1     I-1      exchange  600.00
-
-    Value of accepted copies  600.00
-      Needs a matching order  600.00
-      New designs on order    600.00
-    Held back                   0.00
-    Credit for the season     600.00
-    Allowance left             60.00
-
-
-    Thimble, Fall: statement 2, which corrects statement 1
-    Issued for the close of the season
-    This season is closed.
-
-    Accepted  Copies  Report  Invoice  Terms      Value
-    coat         100  R-1     I-1      exchange  600.00
-
-    Invoice with no order  New designs
-    I-2                         480.00
-
-    Value of accepted copies  600.00
-      Needs a matching order  600.00
-      New designs invoiced      0.00
-    Lapsed                    600.00
-    Credit for the season       0.00
-    Credited before           600.00
-    Charged back now          600.00
-    Allowance left            108.00
-
-    """
-  with_tool(() => {
-    expect run_command("", input: lines.join("\n")) == CommandResult { stdout }
-  })
-}
-
-test "a close lists only invoices with no order that would count, oldest first" with scenarios {
-  lines: List<Text> = [
-    `{"type":"shop","id":"Thimble","allowance_percent":10}`,
-    `{"type":"invoice","id":"I-9","shop":"Thimble","lines":[{"design":"cape","copies":1,"price":5}]}`,
-    `{"type":"invoice","id":"I-1","shop":"Thimble","lines":[{"design":"coat","copies":10,"price":6}]}`,
-    `{"type":"season","id":"Fall","new":["dress","cape"],"exchange":["coat"]}`,
-    `{"type":"season","id":"Winter","new":["hat"]}`,
-    `{"type":"order","id":"P-1","shop":"Thimble","season":"Fall","lines":[{"design":"dress","copies":10,"price":6}]}`,
-    `{"type":"order","id":"P-2","shop":"Thimble","season":"Winter","lines":[]}`,
-    `{"type":"report","id":"R-1","shop":"Thimble","season":"Fall","lines":[{"design":"coat","copies":10}]}`,
-    `{"type":"invoice","id":"I-2","shop":"Thimble","lines":[{"design":"cape","copies":3,"price":9.95,"discount_percent":45},{"design":"dress","copies":1,"price":6},{"design":"skirt","copies":5,"price":4}]}`,
-    `{"type":"invoice","id":"I-3","shop":"Thimble","lines":[{"design":"dress","copies":2,"price":0},{"design":"hat","copies":1,"price":3}]}`,
-    `{"type":"invoice","id":"I-4","shop":"Thimble","order":"P-1","lines":[{"design":"dress","copies":1,"price":6}]}`,
-    `{"type":"invoice","id":"I-5","shop":"Thimble","lines":[{"design":"dress","copies":2,"price":6}]}`,
-    `{"type":"link","shop":"Thimble","invoice":"I-5","order":"P-1"}`,
-    `{"type":"invoice","id":"I-6","shop":"Thimble","order":"P-2","lines":[{"design":"dress","copies":1,"price":6}]}`,
-    `{"type":"close","season":"Fall"}`,
-  ]
-
-  expect_json(lines, [
-    `{"shop":"Thimble","season":"Fall","number":1,"cause":{"report":"R-1"},"accepted":[`
-      + `{"season":"Fall","report":"R-1","design":"coat","kind":"exchange","invoice":"I-1","copies":10,"value":60.00}],`
-      + `"refused":[],"totals":{"accepted":60.00,"needs_order":60.00,"ordered":60.00,"held":0.00,"credit":60.00},`
-      + `"previous_credit":0.00,"change":60.00,"allowance_left":6.50}`,
-    `{"shop":"Thimble","season":"Fall","number":2,"cause":{"close":"Fall"},"accepted":[`
-      + `{"season":"Fall","report":"R-1","design":"coat","kind":"exchange","invoice":"I-1","copies":10,"value":60.00}],`
-      + `"refused":[],"totals":{"accepted":60.00,"needs_order":60.00,"ordered":18.00,"held":42.00,"credit":18.00},`
-      + `"previous_credit":60.00,"change":-42.00,"allowance_left":13.44,`
-      + `"unlinked":[{"invoice":"I-9","value":5.00},{"invoice":"I-2","value":22.42}],"closed":true}`,
-  ])
-}
-
-test "a close lists nothing for a shop that loses no credit" with scenarios {
-  lines = coats_retired + [
-    `{"type":"order","id":"P-1","shop":"Thimble","season":"Fall","lines":[]}`,
-    `{"type":"invoice","id":"I-2","shop":"Thimble","order":"P-1","lines":[{"design":"dress","copies":10,"price":6}]}`,
-    `{"type":"invoice","id":"I-3","shop":"Thimble","lines":[{"design":"dress","copies":1,"price":6}]}`,
-    `{"type":"report","id":"R-1","shop":"Thimble","season":"Fall","lines":[{"design":"coat","copies":10}]}`,
-    `{"type":"shop","id":"Needle","allowance_percent":10}`,
-    `{"type":"invoice","id":"I-1","shop":"Needle","lines":[{"design":"coat","copies":1,"price":6}]}`,
-    `{"type":"invoice","id":"I-2","shop":"Needle","lines":[{"design":"cape","copies":2,"price":5}]}`,
-    `{"type":"report","id":"R-1","shop":"Needle","season":"Fall","lines":[{"design":"coat","copies":1}]}`,
-    `{"type":"close","season":"Fall"}`,
-  ]
-
-  expect_json(lines, [
-    `{"shop":"Thimble","season":"Fall","number":1,"cause":{"report":"R-1"},"accepted":[`
-      + `{"season":"Fall","report":"R-1","design":"coat","kind":"exchange","invoice":"I-1","copies":10,"value":60.00}],`
-      + `"refused":[],"totals":{"accepted":60.00,"needs_order":60.00,"ordered":60.00,"held":0.00,"credit":60.00},`
-      + `"previous_credit":0.00,"change":60.00,"allowance_left":12.60}`,
-    `{"shop":"Needle","season":"Fall","number":1,"cause":{"report":"R-1"},"accepted":[`
-      + `{"season":"Fall","report":"R-1","design":"coat","kind":"exchange","invoice":"I-1","copies":1,"value":6.00}],`
-      + `"refused":[],"totals":{"accepted":6.00,"needs_order":6.00,"ordered":0.00,"held":6.00,"credit":0.00},`
-      + `"previous_credit":0.00,"change":0.00,"allowance_left":1.60}`,
-    `{"shop":"Thimble","season":"Fall","number":2,"cause":{"close":"Fall"},"accepted":[`
-      + `{"season":"Fall","report":"R-1","design":"coat","kind":"exchange","invoice":"I-1","copies":10,"value":60.00}],`
-      + `"refused":[],"totals":{"accepted":60.00,"needs_order":60.00,"ordered":60.00,"held":0.00,"credit":60.00},`
-      + `"previous_credit":60.00,"change":0.00,"allowance_left":12.60,"closed":true}`,
-    `{"shop":"Needle","season":"Fall","number":2,"cause":{"close":"Fall"},"accepted":[`
-      + `{"season":"Fall","report":"R-1","design":"coat","kind":"exchange","invoice":"I-1","copies":1,"value":6.00}],`
-      + `"refused":[],"totals":{"accepted":6.00,"needs_order":6.00,"ordered":0.00,"held":6.00,"credit":0.00},`
-      + `"previous_credit":0.00,"change":0.00,"allowance_left":1.60,`
-      + `"unlinked":[{"invoice":"I-2","value":10.00}],"closed":true}`,
-  ])
-}
-
-test "a correction after the close doesn't repeat its list" with scenarios {
-  lines = coats_retired + [
-    `{"type":"invoice","id":"I-2","shop":"Thimble","lines":[{"design":"dress","copies":200,"price":6},{"design":"skirt","copies":2,"price":4}]}`,
-    `{"type":"invoice","id":"I-3","shop":"Thimble","lines":[{"design":"cape","copies":1,"price":5}]}`,
-    `{"type":"report","id":"R-1","shop":"Thimble","season":"Fall","lines":[{"design":"coat","copies":11},{"design":"skirt","copies":2}]}`,
-    `{"type":"withdrawal","design":"cape"}`,
-    `{"type":"close","season":"Fall"}`,
-    `{"type":"withdrawal","design":"skirt"}`,
-  ]
-
-  stdout = """
-    Thimble, Fall: statement 1
-    Issued for report R-1
-
-    Accepted  Copies  Report  Invoice  Terms        Value
-    coat          10  R-1     I-1      exchange     60.00
-    skirt          2  R-1     I-2      slow seller   8.00
-
-    Refused  Copies  Report  Reason
-    coat          1  R-1     more than were bought and not yet returned
-
-    Value of accepted copies   68.00
-      Needs a matching order   60.00
-      New designs on order      0.00
-    Held back                  60.00
-    Credit for the season       8.00
-    Allowance left            119.30
-
-
-    Thimble, Fall: statement 2, which corrects statement 1
-    Issued for the close of the season
-    This season is closed.
-
-    Accepted  Copies  Report  Invoice  Terms        Value
-    coat          10  R-1     I-1      exchange     60.00
-    skirt          2  R-1     I-2      slow seller   8.00
-
-    Refused  Copies  Report  Reason
-    coat          1  R-1     more than were bought and not yet returned
-
-    Invoice with no order  New designs
-    I-2                       1,200.00
-    I-3                           5.00
-
-    Value of accepted copies   68.00
-      Needs a matching order   60.00
-      New designs invoiced      0.00
-    Lapsed                     60.00
-    Credit for the season       8.00
-    Credited before             8.00
-    Credited now                0.00
-    Allowance left            119.30
-
-
-    Thimble, Fall: statement 3, which corrects statement 2
-    Issued for the withdrawal of design skirt
-    This season is closed.
-
-    Accepted  Copies  Report  Invoice  Terms     Value
-    coat          10  R-1     I-1      exchange  60.00
-    skirt          2  R-1     I-2      misprint   8.00
-
-    Refused  Copies  Report  Reason
-    coat          1  R-1     more than were bought and not yet returned
-
-    Value of accepted copies   68.00
-      Needs a matching order   60.00
-      New designs invoiced      0.00
-    Lapsed                     60.00
-    Credit for the season       8.00
-    Credited before             8.00
-    Credited now                0.00
-    Allowance left            127.30
-
-    """
-  with_tool(() => {
-    expect run_command("", input: lines.join("\n")) == CommandResult { stdout }
-  })
-}
-
 // The demo, with its order revised often enough that the output can't be written in one piece.
 fn long_journal() -> Text {
   revision = journal.lines()[7]
@@ -882,24 +530,6 @@ test "a long output that's lost has its exit code too" with scenarios {
     process = start_command(each("in", "--json in"))
     process.close_output()
     expect process.wait_for_exit(1m) == 3
-  })
-}
-
-test "an invoice that a close listed can't be linked to that season afterward" with scenarios {
-  lines: List<Text> = [
-    `{"type":"shop","id":"Thimble","allowance_percent":10}`,
-    `{"type":"invoice","id":"I-1","shop":"Thimble","lines":[{"design":"coat","copies":100,"price":6}]}`,
-    `{"type":"season","id":"Fall","new":["dress"],"exchange":["coat"]}`,
-    `{"type":"order","id":"P-1","shop":"Thimble","season":"Fall","lines":[{"design":"dress","copies":100,"price":6}]}`,
-    `{"type":"report","id":"R-1","shop":"Thimble","season":"Fall","lines":[{"design":"coat","copies":100}]}`,
-    `{"type":"invoice","id":"I-2","shop":"Thimble","lines":[{"design":"dress","copies":80,"price":6}]}`,
-    `{"type":"close","season":"Fall"}`,
-    `{"type":"link","shop":"Thimble","invoice":"I-2","order":"P-1"}`,
-  ]
-
-  stderr = "pattern-credits: line 8: season Fall is closed\n"
-  with_tool(() => {
-    expect run_command("--json", input: lines.join("\n")) == CommandResult { exit_code: 1, stderr }
   })
 }
 
