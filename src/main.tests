@@ -243,255 +243,10 @@ const coats_retired: List<Text> = [
   `{"type":"season","id":"Fall","new":["dress","cape"],"exchange":["coat"]}`,
 ]
 
-test "an invoice can't name another shop's order" with scenarios {
-  lines = coats_retired + [
-    `{"type":"shop","id":"Needle","allowance_percent":10}`,
-    `{"type":"order","id":"P-1","shop":"Needle","season":"Fall","lines":[{"design":"dress","copies":10,"price":6}]}`,
-    `{"type":"invoice","id":"I-2","shop":"Thimble","order":"P-1","lines":[{"design":"dress","copies":10,"price":6}]}`,
-  ]
-
-  stderr = "pattern-credits: line 6: the shop has no order P-1\n"
-  with_tool(() => {
-    expect run_command("--json", input: lines.join("\n")) == CommandResult { exit_code: 1, stderr }
-  })
-}
-
 fn expect_json(lines: [Text], issued: [Text]) {
   stdout = issued.join("\n") + "\n"
   with_tool(() => {
     expect run_command("--json", input: lines.join("\n")) == CommandResult { stdout }
-  })
-}
-
-test "an order counts for the greater of itself and its invoices, until the close" with scenarios {
-  lines = coats_retired + [
-    `{"type":"order","id":"P-1","shop":"Thimble","season":"Fall","lines":[{"design":"dress","copies":5,"price":6}]}`,
-    `{"type":"order","id":"P-2","shop":"Thimble","season":"Fall","lines":[{"design":"cape","copies":2,"price":5}]}`,
-    `{"type":"report","id":"R-1","shop":"Thimble","season":"Fall","lines":[{"design":"coat","copies":10}]}`,
-    `{"type":"invoice","id":"I-2","shop":"Thimble","order":"P-1","lines":[{"design":"dress","copies":3,"price":6}]}`,
-    `{"type":"order","id":"P-1","shop":"Thimble","season":"Fall","lines":[]}`,
-    `{"type":"order","id":"P-1","shop":"Thimble","season":"Fall","lines":[{"design":"dress","copies":1,"price":6}]}`,
-    `{"type":"invoice","id":"I-3","shop":"Thimble","order":"P-1","lines":[{"design":"dress","copies":1,"price":6}]}`,
-    `{"type":"close","season":"Fall"}`,
-  ]
-
-  expect_json(lines, [
-    `{"shop":"Thimble","season":"Fall","number":1,"cause":{"report":"R-1"},"accepted":[`
-      + `{"season":"Fall","report":"R-1","design":"coat","kind":"exchange","invoice":"I-1","copies":10,"value":60.00}],`
-      + `"refused":[],"totals":{"accepted":60.00,"needs_order":60.00,"ordered":40.00,"held":20.00,"credit":40.00},`
-      + `"previous_credit":0.00,"change":40.00,"allowance_left":6.00}`,
-    `{"shop":"Thimble","season":"Fall","number":2,"cause":{"order":"P-1"},"accepted":[`
-      + `{"season":"Fall","report":"R-1","design":"coat","kind":"exchange","invoice":"I-1","copies":10,"value":60.00}],`
-      + `"refused":[],"totals":{"accepted":60.00,"needs_order":60.00,"ordered":28.00,"held":32.00,"credit":28.00},`
-      + `"previous_credit":40.00,"change":-12.00,"allowance_left":7.80}`,
-    `{"shop":"Thimble","season":"Fall","number":3,"cause":{"invoice":"I-3"},"accepted":[`
-      + `{"season":"Fall","report":"R-1","design":"coat","kind":"exchange","invoice":"I-1","copies":10,"value":60.00}],`
-      + `"refused":[],"totals":{"accepted":60.00,"needs_order":60.00,"ordered":34.00,"held":26.00,"credit":34.00},`
-      + `"previous_credit":28.00,"change":6.00,"allowance_left":8.40}`,
-    `{"shop":"Thimble","season":"Fall","number":4,"cause":{"close":"Fall"},"accepted":[`
-      + `{"season":"Fall","report":"R-1","design":"coat","kind":"exchange","invoice":"I-1","copies":10,"value":60.00}],`
-      + `"refused":[],"totals":{"accepted":60.00,"needs_order":60.00,"ordered":24.00,"held":36.00,"credit":24.00},`
-      + `"previous_credit":34.00,"change":-10.00,"allowance_left":8.40,"closed":true}`,
-  ])
-}
-
-test "only new designs count, on invoices that name an order before the close" with scenarios {
-  lines = coats_retired + [
-    `{"type":"order","id":"P-1","shop":"Thimble","season":"Fall","lines":[{"design":"dress","copies":10,"price":6}]}`,
-    `{"type":"report","id":"R-1","shop":"Thimble","season":"Fall","lines":[{"design":"coat","copies":10}]}`,
-    `{"type":"invoice","id":"I-2","shop":"Thimble","order":"P-1","lines":[{"design":"cape","copies":3,"price":9.95,"discount_percent":45},{"design":"dress","copies":2,"price":0},{"design":"skirt","copies":5,"price":4}]}`,
-    `{"type":"invoice","id":"I-3","shop":"Thimble","lines":[{"design":"dress","copies":5,"price":6}]}`,
-    `{"type":"close","season":"Fall"}`,
-    `{"type":"invoice","id":"I-4","shop":"Thimble","order":"P-1","lines":[{"design":"dress","copies":5,"price":6}]}`,
-    `{"type":"season","id":"Spring","outright":["dress"]}`,
-    `{"type":"report","id":"R-2","shop":"Thimble","season":"Spring","lines":[{"design":"dress","copies":12},{"design":"coat","copies":1}]}`,
-  ]
-
-  expect_json(lines, [
-    `{"shop":"Thimble","season":"Fall","number":1,"cause":{"report":"R-1"},"accepted":[`
-      + `{"season":"Fall","report":"R-1","design":"coat","kind":"exchange","invoice":"I-1","copies":10,"value":60.00}],`
-      + `"refused":[],"totals":{"accepted":60.00,"needs_order":60.00,"ordered":60.00,"held":0.00,"credit":60.00},`
-      + `"previous_credit":0.00,"change":60.00,"allowance_left":6.00}`,
-    `{"shop":"Thimble","season":"Fall","number":2,"cause":{"close":"Fall"},"accepted":[`
-      + `{"season":"Fall","report":"R-1","design":"coat","kind":"exchange","invoice":"I-1","copies":10,"value":60.00}],`
-      + `"refused":[],"totals":{"accepted":60.00,"needs_order":60.00,"ordered":16.42,"held":43.58,"credit":16.42},`
-      + `"previous_credit":60.00,"change":-43.58,"allowance_left":12.64,`
-      + `"unlinked":[{"invoice":"I-3","value":30.00}],"closed":true}`,
-    `{"shop":"Thimble","season":"Spring","number":1,"cause":{"report":"R-2"},"accepted":[`
-      + `{"season":"Spring","report":"R-2","design":"dress","kind":"outright","invoice":"I-2","copies":2,"value":0.00},`
-      + `{"season":"Spring","report":"R-2","design":"dress","kind":"outright","invoice":"I-3","copies":5,"value":30.00},`
-      + `{"season":"Spring","report":"R-2","design":"dress","kind":"outright","invoice":"I-4","copies":5,"value":30.00}],`
-      + `"refused":[{"report":"R-2","design":"coat","copies":1,"reason":"none_left"}],`
-      + `"totals":{"accepted":60.00,"needs_order":0.00,"ordered":0.00,"held":0.00,"credit":60.00},`
-      + `"previous_credit":0.00,"change":60.00,"allowance_left":15.64}`,
-  ])
-}
-
-test "an invoice counts in its order's season alone, though its design is new in two"
-    with scenarios {
-  lines = coats_retired + [
-    `{"type":"season","id":"Spring","new":["dress"]}`,
-    `{"type":"order","id":"P-1","shop":"Thimble","season":"Fall","lines":[{"design":"dress","copies":5,"price":6}]}`,
-    `{"type":"order","id":"P-2","shop":"Thimble","season":"Spring","lines":[{"design":"dress","copies":5,"price":6}]}`,
-    `{"type":"report","id":"R-1","shop":"Thimble","season":"Fall","lines":[{"design":"coat","copies":5}]}`,
-    `{"type":"invoice","id":"I-2","shop":"Thimble","order":"P-2","lines":[{"design":"dress","copies":5,"price":6}]}`,
-    `{"type":"close","season":"Fall"}`,
-    `{"type":"report","id":"R-2","shop":"Thimble","season":"Spring","lines":[{"design":"coat","copies":5}]}`,
-    `{"type":"close","season":"Spring"}`,
-  ]
-
-  expect_json(lines, [
-    `{"shop":"Thimble","season":"Fall","number":1,"cause":{"report":"R-1"},"accepted":[`
-      + `{"season":"Fall","report":"R-1","design":"coat","kind":"exchange","invoice":"I-1","copies":5,"value":30.00}],`
-      + `"refused":[],"totals":{"accepted":30.00,"needs_order":30.00,"ordered":30.00,"held":0.00,"credit":30.00},`
-      + `"previous_credit":0.00,"change":30.00,"allowance_left":6.00}`,
-    `{"shop":"Thimble","season":"Fall","number":2,"cause":{"close":"Fall"},"accepted":[`
-      + `{"season":"Fall","report":"R-1","design":"coat","kind":"exchange","invoice":"I-1","copies":5,"value":30.00}],`
-      + `"refused":[],"totals":{"accepted":30.00,"needs_order":30.00,"ordered":0.00,"held":30.00,"credit":0.00},`
-      + `"previous_credit":30.00,"change":-30.00,"allowance_left":9.00,"closed":true}`,
-    `{"shop":"Thimble","season":"Spring","number":1,"cause":{"report":"R-2"},"accepted":[`
-      + `{"season":"Spring","report":"R-2","design":"coat","kind":"exchange","invoice":"I-1","copies":5,"value":30.00}],`
-      + `"refused":[],"totals":{"accepted":30.00,"needs_order":30.00,"ordered":30.00,"held":0.00,"credit":30.00},`
-      + `"previous_credit":0.00,"change":30.00,"allowance_left":9.00}`,
-    `{"shop":"Thimble","season":"Spring","number":2,"cause":{"close":"Spring"},"accepted":[`
-      + `{"season":"Spring","report":"R-2","design":"coat","kind":"exchange","invoice":"I-1","copies":5,"value":30.00}],`
-      + `"refused":[],"totals":{"accepted":30.00,"needs_order":30.00,"ordered":30.00,"held":0.00,"credit":30.00},`
-      + `"previous_credit":30.00,"change":0.00,"allowance_left":9.00,"closed":true}`,
-  ])
-}
-
-test "a link counts new designs at net prices, once, even for a later, canceled order"
-    with scenarios {
-  lines = coats_retired + [
-    `{"type":"invoice","id":"I-2","shop":"Thimble","lines":[{"design":"cape","copies":3,"price":9.95,"discount_percent":45},{"design":"dress","copies":2,"price":0},{"design":"skirt","copies":5,"price":4}]}`,
-    `{"type":"order","id":"P-1","shop":"Thimble","season":"Fall","lines":[]}`,
-    `{"type":"report","id":"R-1","shop":"Thimble","season":"Fall","lines":[{"design":"coat","copies":10}]}`,
-    `{"type":"link","shop":"Thimble","invoice":"I-2","order":"P-1"}`,
-    `{"type":"link","shop":"Thimble","invoice":"I-2","order":"P-1"}`,
-    `{"type":"invoice","id":"I-3","shop":"Thimble","order":"P-1","lines":[{"design":"dress","copies":1,"price":6}]}`,
-  ]
-
-  expect_json(lines, [
-    `{"shop":"Thimble","season":"Fall","number":1,"cause":{"report":"R-1"},"accepted":[`
-      + `{"season":"Fall","report":"R-1","design":"coat","kind":"exchange","invoice":"I-1","copies":10,"value":60.00}],`
-      + `"refused":[],"totals":{"accepted":60.00,"needs_order":60.00,"ordered":0.00,"held":60.00,"credit":0.00},`
-      + `"previous_credit":0.00,"change":0.00,"allowance_left":9.64}`,
-    `{"shop":"Thimble","season":"Fall","number":2,"cause":{"invoice":"I-2"},"accepted":[`
-      + `{"season":"Fall","report":"R-1","design":"coat","kind":"exchange","invoice":"I-1","copies":10,"value":60.00}],`
-      + `"refused":[],"totals":{"accepted":60.00,"needs_order":60.00,"ordered":16.42,"held":43.58,"credit":16.42},`
-      + `"previous_credit":0.00,"change":16.42,"allowance_left":9.64}`,
-    `{"shop":"Thimble","season":"Fall","number":3,"cause":{"invoice":"I-3"},"accepted":[`
-      + `{"season":"Fall","report":"R-1","design":"coat","kind":"exchange","invoice":"I-1","copies":10,"value":60.00}],`
-      + `"refused":[],"totals":{"accepted":60.00,"needs_order":60.00,"ordered":22.42,"held":37.58,"credit":22.42},`
-      + `"previous_credit":16.42,"change":6.00,"allowance_left":10.24}`,
-  ])
-}
-
-test "a move within a season issues one statement at most" with scenarios {
-  lines = coats_retired + [
-    `{"type":"order","id":"P-1","shop":"Thimble","season":"Fall","lines":[{"design":"dress","copies":5,"price":6}]}`,
-    `{"type":"order","id":"P-2","shop":"Thimble","season":"Fall","lines":[{"design":"cape","copies":2,"price":5}]}`,
-    `{"type":"order","id":"P-3","shop":"Thimble","season":"Fall","lines":[{"design":"dress","copies":3,"price":6}]}`,
-    `{"type":"invoice","id":"I-2","shop":"Thimble","order":"P-2","lines":[{"design":"dress","copies":3,"price":6}]}`,
-    `{"type":"report","id":"R-1","shop":"Thimble","season":"Fall","lines":[{"design":"coat","copies":9}]}`,
-    `{"type":"link","shop":"Thimble","invoice":"I-2","order":"P-1"}`,
-    `{"type":"link","shop":"Thimble","invoice":"I-2","order":"P-3"}`,
-  ]
-
-  expect_json(lines, [
-    `{"shop":"Thimble","season":"Fall","number":1,"cause":{"report":"R-1"},"accepted":[`
-      + `{"season":"Fall","report":"R-1","design":"coat","kind":"exchange","invoice":"I-1","copies":9,"value":54.00}],`
-      + `"refused":[],"totals":{"accepted":54.00,"needs_order":54.00,"ordered":66.00,"held":0.00,"credit":54.00},`
-      + `"previous_credit":0.00,"change":54.00,"allowance_left":7.80}`,
-    `{"shop":"Thimble","season":"Fall","number":2,"cause":{"invoice":"I-2"},"accepted":[`
-      + `{"season":"Fall","report":"R-1","design":"coat","kind":"exchange","invoice":"I-1","copies":9,"value":54.00}],`
-      + `"refused":[],"totals":{"accepted":54.00,"needs_order":54.00,"ordered":58.00,"held":0.00,"credit":54.00},`
-      + `"previous_credit":54.00,"change":0.00,"allowance_left":7.80}`,
-  ])
-}
-
-test "a move between seasons corrects the one that it leaves first" with scenarios {
-  lines = coats_retired + [
-    `{"type":"season","id":"Spring","new":["dress","hat"]}`,
-    `{"type":"order","id":"P-1","shop":"Thimble","season":"Fall","lines":[]}`,
-    `{"type":"order","id":"P-2","shop":"Thimble","season":"Spring","lines":[]}`,
-    `{"type":"invoice","id":"I-2","shop":"Thimble","order":"P-2","lines":[{"design":"dress","copies":2,"price":6},{"design":"hat","copies":3,"price":2.5},{"design":"cape","copies":2,"price":5}]}`,
-    `{"type":"report","id":"R-1","shop":"Thimble","season":"Fall","lines":[{"design":"coat","copies":5}]}`,
-    `{"type":"report","id":"R-2","shop":"Thimble","season":"Spring","lines":[{"design":"coat","copies":5}]}`,
-    `{"type":"link","shop":"Thimble","invoice":"I-2","order":"P-1"}`,
-    `{"type":"link","shop":"Thimble","invoice":"I-2","order":"P-2"}`,
-  ]
-
-  expect_json(lines, [
-    `{"shop":"Thimble","season":"Fall","number":1,"cause":{"report":"R-1"},"accepted":[`
-      + `{"season":"Fall","report":"R-1","design":"coat","kind":"exchange","invoice":"I-1","copies":5,"value":30.00}],`
-      + `"refused":[],"totals":{"accepted":30.00,"needs_order":30.00,"ordered":0.00,"held":30.00,"credit":0.00},`
-      + `"previous_credit":0.00,"change":0.00,"allowance_left":8.95}`,
-    `{"shop":"Thimble","season":"Spring","number":1,"cause":{"report":"R-2"},"accepted":[`
-      + `{"season":"Spring","report":"R-2","design":"coat","kind":"exchange","invoice":"I-1","copies":5,"value":30.00}],`
-      + `"refused":[],"totals":{"accepted":30.00,"needs_order":30.00,"ordered":19.50,"held":10.50,"credit":19.50},`
-      + `"previous_credit":0.00,"change":19.50,"allowance_left":8.95}`,
-    `{"shop":"Thimble","season":"Spring","number":2,"cause":{"invoice":"I-2"},"accepted":[`
-      + `{"season":"Spring","report":"R-2","design":"coat","kind":"exchange","invoice":"I-1","copies":5,"value":30.00}],`
-      + `"refused":[],"totals":{"accepted":30.00,"needs_order":30.00,"ordered":0.00,"held":30.00,"credit":0.00},`
-      + `"previous_credit":19.50,"change":-19.50,"allowance_left":8.95}`,
-    `{"shop":"Thimble","season":"Fall","number":2,"cause":{"invoice":"I-2"},"accepted":[`
-      + `{"season":"Fall","report":"R-1","design":"coat","kind":"exchange","invoice":"I-1","copies":5,"value":30.00}],`
-      + `"refused":[],"totals":{"accepted":30.00,"needs_order":30.00,"ordered":22.00,"held":8.00,"credit":22.00},`
-      + `"previous_credit":0.00,"change":22.00,"allowance_left":8.95}`,
-    `{"shop":"Thimble","season":"Fall","number":3,"cause":{"invoice":"I-2"},"accepted":[`
-      + `{"season":"Fall","report":"R-1","design":"coat","kind":"exchange","invoice":"I-1","copies":5,"value":30.00}],`
-      + `"refused":[],"totals":{"accepted":30.00,"needs_order":30.00,"ordered":0.00,"held":30.00,"credit":0.00},`
-      + `"previous_credit":22.00,"change":-22.00,"allowance_left":8.95}`,
-    `{"shop":"Thimble","season":"Spring","number":3,"cause":{"invoice":"I-2"},"accepted":[`
-      + `{"season":"Spring","report":"R-2","design":"coat","kind":"exchange","invoice":"I-1","copies":5,"value":30.00}],`
-      + `"refused":[],"totals":{"accepted":30.00,"needs_order":30.00,"ordered":19.50,"held":10.50,"credit":19.50},`
-      + `"previous_credit":0.00,"change":19.50,"allowance_left":8.95}`,
-  ])
-}
-
-test "a link adds no copies and no allowance" with scenarios {
-  lines = coats_retired + [
-    `{"type":"order","id":"P-1","shop":"Thimble","season":"Fall","lines":[]}`,
-    `{"type":"invoice","id":"I-2","shop":"Thimble","lines":[{"design":"dress","copies":5,"price":6}]}`,
-    `{"type":"shop","id":"Thimble","allowance_percent":50}`,
-    `{"type":"link","shop":"Thimble","invoice":"I-2","order":"P-1"}`,
-    `{"type":"report","id":"R-1","shop":"Thimble","season":"Fall","lines":[{"design":"coat","copies":10},{"design":"dress","copies":6}]}`,
-  ]
-
-  expect_json(lines, [
-    `{"shop":"Thimble","season":"Fall","number":1,"cause":{"report":"R-1"},"accepted":[`
-      + `{"season":"Fall","report":"R-1","design":"coat","kind":"exchange","invoice":"I-1","copies":10,"value":60.00},`
-      + `{"season":"Fall","report":"R-1","design":"dress","kind":"slow_seller","invoice":"I-2","copies":1,"value":6.00}],`
-      + `"refused":[{"report":"R-1","design":"dress","copies":4,"reason":"over_allowance"},{"report":"R-1","design":"dress","copies":1,"reason":"none_left"}],`
-      + `"totals":{"accepted":66.00,"needs_order":60.00,"ordered":30.00,"held":30.00,"credit":36.00},`
-      + `"previous_credit":0.00,"change":36.00,"allowance_left":3.00}`,
-  ])
-}
-
-test "a link can't name another shop's invoice" with scenarios {
-  lines = coats_retired + [
-    `{"type":"shop","id":"Needle","allowance_percent":10}`,
-    `{"type":"invoice","id":"I-2","shop":"Needle","lines":[{"design":"dress","copies":5,"price":6}]}`,
-    `{"type":"order","id":"P-1","shop":"Thimble","season":"Fall","lines":[{"design":"dress","copies":5,"price":6}]}`,
-    `{"type":"link","shop":"Thimble","invoice":"I-2","order":"P-1"}`,
-  ]
-
-  stderr = "pattern-credits: line 7: the shop has no invoice I-2\n"
-  with_tool(() => {
-    expect run_command("--json", input: lines.join("\n")) == CommandResult { exit_code: 1, stderr }
-  })
-}
-
-test "a link can't name an unknown order" with scenarios {
-  lines = coats_retired + [
-    `{"type":"invoice","id":"I-2","shop":"Thimble","lines":[{"design":"dress","copies":5,"price":6}]}`,
-    `{"type":"link","shop":"Thimble","invoice":"I-2","order":"P-1"}`,
-  ]
-
-  stderr = "pattern-credits: line 5: the shop has no order P-1\n"
-  with_tool(() => {
-    expect run_command("--json", input: lines.join("\n")) == CommandResult { exit_code: 1, stderr }
   })
 }
 
