@@ -1,17 +1,14 @@
 // How the command closes a season, and which unlinked invoices it then lists.
 import server/scenarios
+import ../main { statements_of }
 import ./command { expect_json, expect_rejected, expect_text }
 import ./expected { Rows, accepted, exchanged_coats }
 import ./journal {
-  close, coats_retired, invoice, line, link, order, report, season, shop, unsold, withdrawal,
+  close, coats_retired, fall_demo, invoice, line, link, order, report, season, shop, unsold,
+  withdrawal,
 }
 
 with scenarios
-
-// Thimble has returned 100 coats for 600.00, and has ordered as much in dresses on P-1. In the
-// sixth and last line, 480.00 of them come on I-2, which names no order.
-const fall_file: Str = embed "../../demo/fall.jsonl"
-const fall_demo: List<Text> = fall_file.lines().map(entry => Text(entry))
 
 // Expects the report's statement and then the close's, which has `ending` below its accepted
 // copies.
@@ -318,4 +315,18 @@ test "a closed season takes no report, order or second close" {
 
   entries = coats_retired + each(endings)
   expect_rejected(entries, "line {entries.size}: season Fall is closed")
+}
+
+test "an edit reuses a statement's number, and the latest credit says what's still to post" {
+  before = coats_retired + [
+    order("P-1", [line(10, "dress", 6.00)]),
+    report("R-1", [unsold(10, "coat")]),
+    invoice("I-2", [line(8, "dress", 6.00)]),
+  ]
+
+  posted = statements_of(before + [close("Fall")])
+  edited = statements_of(before + [link("I-2", "P-1"), close("Fall")])
+  expect posted.map(sent => (sent.number, sent.change)) == [(1, 60.00), (2, -60.00)]
+  expect edited.map(sent => (sent.number, sent.change)) == [(1, 60.00), (2, -12.00)]
+  expect edited[1].totals.credit - posted.sum(sent => sent.change) == 48.00
 }

@@ -65,6 +65,19 @@ pub const coats_retired: List<Text> = [
   season("Fall", new: ["dress", "cape"], exchange: ["coat"]),
 ]
 
+// Thimble has returned 100 coats for 600.00, and has ordered as much in dresses on P-1. In the
+// sixth and last line, 480.00 of them come on I-2, which names no order.
+const fall_file: Str = embed "../../demo/fall.jsonl"
+pub const fall_demo: List<Text> = fall_file.lines().map(text => Text(text))
+
+// Eight lines in which Thimble returns coats, aprons and skirts, and then halves its order.
+pub const spring_file: Str = embed "../../demo/spring.jsonl"
+pub const spring_demo: List<Text> = spring_file.lines().map(text => Text(text))
+
+pub fn spring_demo_with(right: Str, wrong: Str) -> List<Text> {
+  spring_demo.map(text => text.replace(right, wrong))
+}
+
 fn document(kind: Str, id: Str, shop_id: Str, season_id: Str, lines: [Text]) -> Text {
   entry(kind, [
     text_field("id", id),

@@ -1,10 +1,48 @@
 // Which reported copies the command accepts, and what they earn.
 import server/scenarios
 import ./command { expect_json, expect_text }
-import ./expected { Rows, accepted, refused }
-import ./journal { coats_retired, invoice, line, report, season, shop, unsold }
+import ./expected { Rows, accepted, exchanged_coats, refused }
+import ./journal { coats_retired, invoice, line, order, report, season, shop, unsold }
 
 with scenarios
+
+test "a report adds to the earlier ones, and stays in the season that it names" {
+  entries = coats_retired + [
+    season("Winter"),
+    order("P-1", [line(10, "dress", 6.00)]),
+    report("R-1", [unsold(4, "coat")]),
+    report("R-2", [unsold(4, "coat")]),
+    report("R-3", [unsold(2, "coat")], under: "Winter"),
+    report("R-4", [unsold(2, "coat")]),
+  ]
+
+  first = exchanged_coats(4, 24.00)
+  recounted = Rows {
+    accepted: [
+      accepted("R-1", 4, "coat", "exchange", "I-1", 24.00),
+      accepted("R-2", 4, "coat", "exchange", "I-1", 24.00),
+    ],
+    value: 48.00,
+    needs_order: 48.00,
+  }
+
+  winter = exchanged_coats(2, 12.00, "R-3", "Winter")
+  with_refusal = Rows { ..recounted, refused: [refused("R-4", 2, "coat", "none_left")] }
+  expect_json(entries, [
+    first.statement(1, "report", "R-1")
+      .totals(ordered: 60.00, held: 0.00, credit: 24.00)
+      .posts(previous_credit: 0.00, change: 24.00, allowance_left: 6.00),
+    recounted.statement(2, "report", "R-2")
+      .totals(ordered: 60.00, held: 0.00, credit: 48.00)
+      .posts(previous_credit: 24.00, change: 24.00, allowance_left: 6.00),
+    winter.statement(1, "report", "R-3")
+      .totals(ordered: 0.00, held: 12.00, credit: 0.00)
+      .posts(previous_credit: 0.00, change: 0.00, allowance_left: 6.00),
+    with_refusal.statement(3, "report", "R-4")
+      .totals(ordered: 60.00, held: 0.00, credit: 48.00)
+      .posts(previous_credit: 48.00, change: 0.00, allowance_left: 6.00),
+  ])
+}
 
 test "exchanges that are refused under too early a season can be reported again" {
   entries = [season("Spring")] + coats_retired + [

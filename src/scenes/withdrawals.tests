@@ -1,8 +1,8 @@
 // What the command does with a design that's withdrawn for a printing error.
 import server/scenarios
-import ./command { expect_json }
+import ./command { expect_json, expect_rejected }
 import ./expected { Rows, accepted }
-import ./journal { invoice, line, report, season, shop, unsold, withdrawal }
+import ./journal { invoice, line, order, report, season, shop, unsold, withdrawal }
 
 with scenarios
 
@@ -51,5 +51,47 @@ test "a withdrawal corrects seasons in the order of their first reports, and onl
     spring_after.statement(2, "withdrawal", "apron")
       .totals(ordered: 0.00, held: 0.00, credit: 7.00)
       .posts(previous_credit: 7.00, change: 0.00, allowance_left: 7.00),
+  ])
+}
+
+test "a misprint can't be announced as new, to release credit and then come back" {
+  entries = [
+    shop(),
+    invoice("I-1", [line(10, "coat", 6.00)]),
+    withdrawal("apron"),
+    season("Fall", new: ["dress", "apron"], exchange: ["coat"]),
+    order("P-1", [line(10, "apron", 6.00)]),
+    invoice("I-2", [line(10, "apron", 6.00)]),
+    report("R-1", [unsold(10, "coat"), unsold(10, "apron")]),
+  ]
+
+  expect_rejected(entries, "line 4: design apron was withdrawn for a printing error")
+}
+
+test "a misprint can be retired, and one that was already new still counts" {
+  entries = [
+    shop(),
+    invoice("I-1", [line(10, "coat", 6.00), line(5, "apron", 3.00)]),
+    withdrawal("apron"),
+    season("Fall", new: ["apron 2"], exchange: ["coat", "apron"]),
+    order("P-1", [line(10, "apron 2", 4.00)]),
+    withdrawal("apron 2"),
+    order("P-2", [line(1, "apron 2", 4.00)]),
+    report("R-1", [unsold(10, "coat"), unsold(5, "apron")]),
+  ]
+
+  rows = Rows {
+    accepted: [
+      accepted("R-1", 10, "coat", "exchange", "I-1", 60.00),
+      accepted("R-1", 5, "apron", "misprint", "I-1", 15.00),
+    ],
+    value: 75.00,
+    needs_order: 60.00,
+  }
+
+  expect_json(entries, [
+    rows.statement(1, "report", "R-1")
+      .totals(ordered: 44.00, held: 16.00, credit: 59.00)
+      .posts(previous_credit: 0.00, change: 59.00, allowance_left: 7.50),
   ])
 }
