@@ -1,4 +1,5 @@
 import ./entries { Leftover, Season }
+import ./statement { Reason }
 
 fn designs() -> Catalog {
   var known = Catalog()
