@@ -1,10 +1,9 @@
 // Settles one shop's documents, and keeps its statements up to date.
 import ./acceptance { accept_report, is_answered }
 import ./catalog { Catalog }
-import ./entries {
-  Design, Invoice, InvoiceId, Line, Link, Order, Report, ReportId, SeasonId, ShopId,
-}
+import ./entries { Design, Invoice, InvoiceId, Link, Order, Report, ReportId, SeasonId, ShopId }
 import ./history { History }
+import ./invoices { Invoices }
 import ./issuer { Issuer }
 import ./money { Amount, Percent }
 import ./orders { Orders }
@@ -16,16 +15,15 @@ pub type Account {
   pub readonly allowance: Percent,
   pub readonly past: History,
   pub readonly on_order: Orders,
-  invoices: Map<InvoiceId, List<Line>> = Map(),
+  invoices: Invoices,
   reports: Set<ReportId> = Set(),
   pub readonly statements: Issuer,
 }
   claim @statements.shop == @shop
-  // So a close can value any invoice, and needn't be rejected as too large.
-  claim every _, lines in @invoices { can_add_up(lines) }
   // However often it's linked, an invoice never counts for more than the shop paid on it.
   claim every id, delivery in @on_order.deliveries {
-    @invoices.get(id) is some(lines) and delivery.value.units <= lines.sum(line => line.net_cents())
+    @invoices.lines.get(id) is some(lines)
+      and delivery.value.units <= lines.sum(line => line.net_cents())
   }
   // Each return is on its own season's latest statement, and on no other's.
   claim every item in @past.returns { @statements.latest.has(item.season) }
@@ -38,7 +36,14 @@ pub type Account {
 pub fn Account.new(shop: ShopId, allowance: Percent) -> Account {
   claim result.shop == shop and result.allowance == allowance and result.is_blank()
 
-  Account { shop, allowance, past: History(), on_order: Orders(), statements: Issuer(shop) }
+  Account {
+    shop,
+    allowance,
+    past: History(),
+    on_order: Orders(),
+    invoices: Invoices(),
+    statements: Issuer(shop),
+  }
 }
 
 pub spec fn Account.is_blank(self) -> Bool {
@@ -50,7 +55,7 @@ pub spec fn Account.is_blank(self) -> Bool {
     and @past.returns.is_empty()
     and @past.allowance_earned == 0
     and @on_order.placed.is_empty()
-    and @invoices.is_empty()
+    and @invoices.lines.is_empty()
     and @reports.is_empty()
     and @statements.latest.is_empty()
 }
@@ -78,12 +83,14 @@ pub fn Account.add_invoice(edit self, invoice: Invoice, designs: Catalog) -> Lis
   claim if succeeds { @statements.has_sent(old @statements, result) }
 
   // Invoices are kept in the order that they were recorded, which is how a close lists them.
-  claim if succeeds { @invoices.keys() == (old @invoices).keys() + [invoice.id] }
+  claim if succeeds {
+    @invoices.lines.keys() == (old @invoices).lines.keys() + [invoice.id]
+  }
 
-  if @invoices.has(invoice.id) { fail Rejection.repeated_invoice(invoice.id) }
+  if @invoices.lines.has(invoice.id) { fail Rejection.repeated_invoice(invoice.id) }
   added = @on_order.check_invoice(invoice, designs)
   @past.add_invoice(invoice.id, invoice.lines, @allowance)
-  @invoices[invoice.id] = invoice.lines
+  @invoices.add(invoice.id, invoice.lines)
   order = invoice.order else return []
   season = @on_order.placed[order].season
   @on_order.fill(invoice.id, order, added)
@@ -91,7 +98,7 @@ pub fn Account.add_invoice(edit self, invoice: Invoice, designs: Catalog) -> Lis
 }
 
 pub spec fn Account.rejects_invoice(self, invoice: Invoice, designs: Catalog) -> Bool {
-  @invoices.has(invoice.id)
+  @invoices.lines.has(invoice.id)
     or @past.has_no_room_for(invoice.lines)
     or @on_order.rejects_invoice(invoice, designs)
 }
@@ -99,9 +106,9 @@ pub spec fn Account.rejects_invoice(self, invoice: Invoice, designs: Catalog) ->
 // The invoice's lines have been added once, at the shop's percentage, and its id is used up.
 pub spec fn Account.has_added(self, was: Account, invoice: Invoice, designs: Catalog) -> Bool {
   @past.has_added(was.past, invoice.id, invoice.lines, was.allowance)
-    and @invoices.get(invoice.id) == invoice.lines
+    and @invoices.lines.get(invoice.id) == invoice.lines
     and every id: InvoiceId {
-      id == invoice.id or @invoices.get(id) == was.invoices.get(id)
+      id == invoice.id or @invoices.lines.get(id) == was.invoices.lines.get(id)
     }
     and (if invoice.order is some(order) {
       @on_order.has_filled(
@@ -133,7 +140,7 @@ pub fn Account.link(edit self, link: Link, designs: Catalog) -> List<Statement> 
     result[0].season == (old @on_order).season_of(link.invoice)
   }
 
-  lines = @invoices.get(link.invoice) else fail Rejection.unknown_invoice(link.invoice)
+  lines = @invoices.lines.get(link.invoice) else fail Rejection.unknown_invoice(link.invoice)
   joined = @on_order.placed.get(link.order)?.season else fail Rejection.unknown_order(link.order)
   if @on_order.deliveries.get(link.invoice)?.order == link.order { return [] }
   proof orders.a_linked_invoice_counts_in_full(
@@ -175,7 +182,7 @@ fn Account.check_link(self, link: Link, value: Amount, season: SeasonId) {
 }
 
 pub spec fn Account.rejects_link(self, link: Link, designs: Catalog) -> Bool {
-  lines = @invoices.get(link.invoice) else return true
+  lines = @invoices.lines.get(link.invoice) else return true
   joined = @on_order.placed.get(link.order)?.season else return true
   left = @on_order.season_of(link.invoice) else joined
   cents = orders.matching_cents(lines, joined, designs)
@@ -197,7 +204,7 @@ spec fn Account.would_reopen(self, link: Link, cents: Int, season: SeasonId) -> 
 // total changed have been corrected. A link to the order that it already had has done nothing.
 pub spec fn Account.has_linked(self, was: Account, link: Link, designs: Catalog) -> Bool {
   if not was.on_order.is_move(link) { return identical(self, was) }
-  lines = was.invoices.get(link.invoice) else return false
+  lines = was.invoices.lines.get(link.invoice) else return false
   joined = was.on_order.placed.get(link.order)?.season else return false
   @on_order.has_linked(was.on_order, link, orders.matching_cents(lines, joined, designs))
     and @has_followed_orders(was, :invoice(link.invoice))
@@ -211,7 +218,7 @@ pub spec fn Account.has_linked(self, was: Account, link: Link, designs: Catalog)
 
 // What a link adds to what's invoiced in a season, less what it takes from it.
 pub spec fn Account.cents_moved_by(self, link: Link, designs: Catalog, season: SeasonId) -> Int {
-  lines = @invoices.get(link.invoice) else return 0
+  lines = @invoices.lines.get(link.invoice) else return 0
   if not @on_order.is_move(link) { return 0 }
   is_joined = @on_order.placed.get(link.order)?.season == season
   (if is_joined { orders.matching_cents(lines, season, designs) } else { 0 })
@@ -274,44 +281,12 @@ pub fn Account.close(edit self, season: SeasonId, designs: Catalog) -> Statement
   previous = try @statements.latest.get(season)
   lapses_credit = previous.totals.needs_order > @on_order.total_for(season)
   unlinked: List<Unlinked> = if lapses_credit {
-    overlooked(@invoices, @on_order, season, designs)
+    @invoices.unlinked(@on_order, season, designs)
   } else {
     []
   }
 
   @statements.issue(season, :close(season), @past, @on_order, unlinked: unlinked)
-}
-
-// The invoices with no order that would count in a season, oldest first.
-fn overlooked(
-  invoices: Map<InvoiceId, List<Line>>,
-  on_order: Orders,
-  season: SeasonId,
-  designs: Catalog,
-) -> List<Unlinked> {
-  proved require every _, lines in invoices { can_add_up(lines) }
-  claim lists_overlooked(result, invoices, on_order, season, designs)
-
-  var listed = List<Unlinked>()
-  ids = invoices.keys()
-  for at, invoice in ids {
-    invariant listed.map(item => item.invoice)
-      == ids[..at].filter(id => unlinked_cents(invoices, on_order, id, season, designs) > 0)
-    invariant every item in listed {
-      item.value.units == unlinked_cents(invoices, on_order, item.invoice, season, designs)
-    }
-
-    if on_order.deliveries.has(invoice) { continue }
-    value = orders.matching_total(invoices[invoice], season, designs) catch _ { never }
-    if value > 0 { listed.push(Unlinked { invoice, value }) }
-  }
-
-  listed
-}
-
-spec fn can_add_up(lines: [Line]) -> Bool {
-  not lines.any(line => line.is_too_large())
-    and lines.sum(line => line.net_cents()) <= Int.max_value()
 }
 
 // The season's statement has been reissued even if its credit is the same, and its copies stay
@@ -321,48 +296,13 @@ pub spec fn Account.has_closed(self, was: Account, season: SeasonId, designs: Ca
     and (if was.statements.latest.has(season) {
       @statements.has_corrected(was.statements, season, :close(season), @past)
         and @statements.latest.get(season) is some(issued)
-        and (issued.totals.held == 0 or was.has_overlooked(issued.unlinked, season, designs))
+        and (issued.totals.held == 0
+          or was.invoices.is_unlinked_list(issued.unlinked, was.on_order, season, designs))
     } else {
       not @statements.latest.has(season)
     })
     and @statements.has_kept_others(was.statements, season)
     and identical(self, Account { ..was, on_order: @on_order, statements: @statements })
-}
-
-// The list has just the invoices with no order that would count in the season, in the order that
-// they were recorded, and each for what it would count.
-pub spec fn Account.has_overlooked(
-  self,
-  listed: [Unlinked],
-  season: SeasonId,
-  designs: Catalog,
-) -> Bool {
-  lists_overlooked(listed, @invoices, @on_order, season, designs)
-}
-
-spec fn lists_overlooked(
-  listed: [Unlinked],
-  invoices: Map<InvoiceId, List<Line>>,
-  on_order: Orders,
-  season: SeasonId,
-  designs: Catalog,
-) -> Bool {
-  listed.map(item => item.invoice)
-      == invoices.keys().filter(id => unlinked_cents(invoices, on_order, id, season, designs) > 0)
-    and every item in listed {
-      item.value.units == unlinked_cents(invoices, on_order, item.invoice, season, designs)
-    }
-}
-
-spec fn unlinked_cents(
-  invoices: Map<InvoiceId, List<Line>>,
-  on_order: Orders,
-  id: InvoiceId,
-  season: SeasonId,
-  designs: Catalog,
-) -> Int {
-  lines = invoices.get(id) else return 0
-  if on_order.deliveries.has(id) { 0 } else { orders.matching_cents(lines, season, designs) }
 }
 
 pub proof fn a_missed_link_is_listed(
@@ -374,12 +314,12 @@ pub proof fn a_missed_link_is_listed(
 ) {
   spec missed = books.cents_moved_by(link, designs, season)
 
-  require books.has_overlooked(listed, season, designs)
+  require books.invoices.is_unlinked_list(listed, books.on_order, season, designs)
   require not books.on_order.deliveries.has(link.invoice) and missed > 0
 
   claim listed.any(item => item.invoice == link.invoice and item.value.units == missed)
 
-  prove books.invoices.keys().has(link.invoice)
+  prove books.invoices.lines.keys().has(link.invoice)
 }
 
 // Treats earlier returns of a design as misprints, and corrects the statements that they're on.

@@ -1,4 +1,4 @@
-import ./entries { Leftover, Season }
+import ./entries { Leftover, Line, Season }
 import ./statement { Reason }
 
 fn designs() -> Catalog {
@@ -225,7 +225,7 @@ test "an invoice's lines are kept, with what it counts for against its order" {
   var account = stocked()
   _ = account.order("P-1", "N", 1)
   _ = account.deliver("I-2", "P-1", "N", 3)
-  expect account.invoices["I-1"].map(line => line.design) == ["O", "X", "S"]
+  expect account.invoices.lines["I-1"].map(line => line.design) == ["O", "X", "S"]
   expect account.on_order.deliveries.get("I-1") is none
   expect account.on_order.deliveries["I-2"] == orders.Delivery { order: "P-1", value: 15.00 }
 }
