@@ -4,12 +4,12 @@ pub module
 
 import ./src/catalog
 import ./src/entries
-import ./src/history
 import ./src/ledger
 import ./src/lot
 import ./src/money
 import ./src/printout
 import ./src/rejection
+import ./src/returned
 import ./src/statement
 
 // The books, which only `record` can change, and its reasons for rejecting an entry.
@@ -32,7 +32,7 @@ pub type Close = entries.Close
 // What comes out.
 pub type Statement = statement.Statement
 pub type Cause = statement.Cause
-pub type Return = history.Return
+pub type Return = returned.Return
 pub type Kind = catalog.Kind
 pub type Refusal = statement.Refusal
 pub type Reason = statement.Reason

@@ -8,6 +8,7 @@ import ./issuer { Issuer }
 import ./money { Amount, Percent }
 import ./orders { Orders }
 import ./rejection { Rejection }
+import ./returned
 import ./statement { Cause, Statement, Unlinked, refusals_on }
 
 pub type Account {
@@ -237,7 +238,7 @@ pub fn Account.settle(edit self, report: Report, designs: Catalog) -> Statement 
   _ = @reports.add(report.id)
   season = report.season
   refused = accept_report(edit @past, report, designs)
-  proof other_seasons_are_the_same((old @past).returns, @past.returns, season)
+  proof returned.other_seasons_are_the_same((old @past).returns, @past.returns, season)
   @statements.issue(season, :report(report.id), @past, @on_order, refused)
 }
 
@@ -328,7 +329,7 @@ pub fn Account.withdraw(edit self, design: Design) -> List<Statement> {
   claim @statements.has_sent(old @statements, result)
 
   @past.mark_misprinted(design)
-  proof untouched_seasons_are_the_same((old @past).returns, design)
+  proof returned.untouched_seasons_are_the_same((old @past).returns, design)
   @statements.follow_withdrawal(design, @past, @on_order)
 }
 
@@ -350,36 +351,5 @@ pub proof fn a_withdrawal_lowers_no_credit(
   claim (now.statements.latest.get(season)?.totals.credit.units else 0)
     >= (was.statements.latest.get(season)?.totals.credit.units else 0)
 
-  misprints_keep_their_value(was.past.returns, season, design)
-}
-
-proof fn untouched_seasons_are_the_same(items: [history.Return], design: Design) {
-  claim every season: SeasonId {
-    listed = items.filter(item => item.season == season)
-    listed.any(item => item.design == design and item.kind != :misprint)
-      or items.map(item => item.after_withdrawal(design)).filter(item => item.season == season)
-        == listed
-  }
-}
-
-proof fn misprints_keep_their_value(items: [history.Return], season: SeasonId, design: Design) {
-  spec listed = items.filter(item => item.season == season)
-  spec corrected =
-    items.map(item => item.after_withdrawal(design)).filter(item => item.season == season)
-
-  claim corrected.sum(item => item.value.units) == listed.sum(item => item.value.units)
-  claim corrected.sum(item => if item.kind == :exchange { item.value.units } else { 0 })
-    <= listed.sum(item => if item.kind == :exchange { item.value.units } else { 0 })
-}
-
-proof fn other_seasons_are_the_same(
-  was: [history.Return],
-  now: [history.Return],
-  season: SeasonId,
-) {
-  require was.is_prefix_of(now) and every item in now[was.size..] { item.season == season }
-  claim every other: SeasonId {
-    other == season
-      or now.filter(item => item.season == other) == was.filter(item => item.season == other)
-  }
+  returned.misprints_keep_their_value(was.past.returns, season, design)
 }

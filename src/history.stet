@@ -5,20 +5,10 @@ import ./holding { Holding }
 import ./lot { Count, Lot, Purchase }
 import ./money { Amount, Percent }
 import ./rejection { Rejection }
+import ./returned { Return, slow_seller_cents }
 
 // Some copies of one design that a shop has asked to return.
 pub data Request { season: SeasonId, report: ReportId, design: Design, kind: Kind, copies: Copies }
-
-// Some accepted copies, all from one invoice line.
-pub data Return {
-  season: SeasonId,
-  report: ReportId,
-  design: Design,
-  kind: Kind,
-  invoice: InvoiceId,
-  copies: Copies,
-  value: Amount,
-}
 
 pub type History {
   holdings: Map<Design, Holding> = Map(),
@@ -46,10 +36,6 @@ pub type History {
   // Only slow sellers use the allowance, and they never use more than was earned.
   claim @allowance_used.units == slow_seller_cents(@returns)
   claim @allowance_used <= @allowance_earned
-
-pub spec fn slow_seller_cents(items: [Return]) -> Int {
-  items.sum(item => if item.kind == :slow_seller { item.value.units } else { 0 })
-}
 
 pub spec fn History.has_line_for(self, item: Return) -> Bool {
   @holdings.get(item.design) is some(owned) and owned.lots.any(lot => {
@@ -239,7 +225,7 @@ pub fn History.accept(edit self, request: Request) -> Count {
   }
 
   claim every at in was.returns.size..@returns.size {
-    @returns[at].answers(request) and was.has_price_of(@returns[at])
+    request.is_answered_by(@returns[at]) and was.has_price_of(@returns[at])
   }
 
   claim @has_same_invoices(was)
@@ -265,11 +251,11 @@ pub fn History.accept(edit self, request: Request) -> Count {
   accepted
 }
 
-spec fn Return.answers(self, request: Request) -> Bool {
-  @season == request.season
-    and @report == request.report
-    and @design == request.design
-    and @kind == request.kind
+spec fn Request.is_answered_by(self, item: Return) -> Bool {
+  item.season == @season
+    and item.report == @report
+    and item.design == @design
+    and item.kind == @kind
 }
 
 pub spec fn History.has_price_of(self, item: Return) -> Bool {
@@ -292,10 +278,6 @@ pub fn History.mark_misprinted(edit self, design: Design) {
     if item.kind == :slow_seller { @allowance_used -= item.value }
     item.kind = :misprint
   }
-}
-
-pub spec fn Return.after_withdrawal(self, withdrawn: Design) -> Return {
-  if @design == withdrawn { Return { ..self, kind: :misprint } } else { self }
 }
 
 pub spec fn History.treats_as_misprints(self, withdrawn: Set<Design>) -> Bool {

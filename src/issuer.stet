@@ -1,8 +1,9 @@
 // Issues one shop's statements, and keeps the latest for each season.
 import ./entries { Design, SeasonId, ShopId }
-import ./history { History, Return }
+import ./history { History }
 import ./money { Amount }
 import ./orders { Orders }
+import ./returned { Return, exchange_cents }
 import ./statement { Cause, Refusal, Statement, Unlinked, if_changed, refusals_on }
 
 pub type Issuer {
@@ -26,7 +27,7 @@ pub fn Issuer.issue(
 ) -> Statement {
   proved require unlinked.is_empty()
     or (cause is :close(_)
-      and statement.exchange_cents(past.returns.filter(item => item.season == season))
+      and exchange_cents(past.returns.filter(item => item.season == season))
         > on_order.cents_for(season))
   claim @latest.get(season) == result and @has_kept_others(old self, season)
   claim @has_issued(old self, season, cause, past) and @is_current(season, past, on_order)

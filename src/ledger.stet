@@ -2,11 +2,11 @@
 import ./account { Account }
 import ./catalog { Catalog }
 import ./entries { Design, Entry, Invoice, Link, Order, Report, SeasonId, ShopId }
-import ./history
 import ./lot { Count }
 import ./money { Amount }
 import ./orders
 import ./rejection { Rejection }
+import ./returned { slow_seller_cents }
 import ./statement { Statement, if_changed }
 
 pub type Ledger { designs: Catalog, accounts: Map<ShopId, Account> }
@@ -545,8 +545,7 @@ pub fn Ledger.latest_statement(self, shop: ShopId, season: SeasonId) -> Statemen
 pub fn Ledger.allowance_left(self, shop: ShopId) -> Amount? {
   claim if @accounts.get(shop) is some(books) {
     result is some(left)
-      and left.units
-        == books.past.allowance_earned.units - history.slow_seller_cents(books.past.returns)
+      and left.units == books.past.allowance_earned.units - slow_seller_cents(books.past.returns)
   } else {
     result is none
   }

@@ -3,10 +3,10 @@
 import random
 import ./catalog { Kind }
 import ./entries { Design, Entry, InvoiceId, OrderId, ReportId, SeasonId, ShopId }
-import ./history { Return }
 import ./ledger { Ledger }
 import ./money { Money, Rate }
 import ./rejection { Rejection }
+import ./returned { Return }
 import ./statement { Cause, Reason, Refusal, Statement, Totals, Unlinked }
 
 // With so few of each, generated steps often meet.

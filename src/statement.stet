@@ -1,8 +1,9 @@
 // Works out a shop's credit for a season.
 import json { Json }
 import ./entries { Copies, Design, InvoiceId, OrderId, ReportId, SeasonId, ShopId }
-import ./history { History, Return }
+import ./history { History }
 import ./money { Amount, Money }
+import ./returned { Return, exchange_cents }
 
 // The entry that led to a statement.
 pub type Cause =
@@ -63,10 +64,6 @@ pub spec fn Totals.are_right_for(self, items: [Return]) -> Bool {
       == items.sum(item => if item.kind == :exchange { item.value.units } else { 0 })
     and @held.units == max(0, @needs_order.units - @ordered.units)
     and @credit.units == @accepted.units - @held.units
-}
-
-pub spec fn exchange_cents(items: [Return]) -> Int {
-  items.sum(item => if item.kind == :exchange { item.value.units } else { 0 })
 }
 
 // A shop always gets the credit that needs no order, however far its order shrinks. Beyond that,
