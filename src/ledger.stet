@@ -1,4 +1,6 @@
 // Keeps the books: the publisher's catalog, and an account for each shop.
+part proofs/ledger
+
 import ./account { Account }
 import ./catalog { Catalog }
 import ./entries { Design, Entry, Invoice, Link, Order, Report, SeasonId, ShopId }
@@ -43,63 +45,6 @@ pub type Ledger { designs: Catalog, accounts: Map<ShopId, Account> }
       }
     }
   }
-
-// A shop's allowance is used only by designs that haven't been withdrawn.
-pub proof fn misprints_use_no_allowance(ledger: Ledger, shop: ShopId) {
-  claim if ledger.accounts.get(shop) is some(books) {
-    books.past.allowance_used.units == books.past.returns.sum(item => {
-      is_ordinary = item.kind == :slow_seller and not ledger.designs.withdrawn.has(item.design)
-      if is_ordinary { item.value.units } else { 0 }
-    })
-  }
-}
-
-// A closed season's orders count only for what was invoiced against them.
-pub proof fn closed_orders_count_as_invoiced(ledger: Ledger, shop: ShopId, season: SeasonId) {
-  claim if ledger.designs.closed.has(season) and ledger.accounts.get(shop) is some(books) {
-    books.on_order.cents_for(season) == books.on_order.invoiced_for(season)
-  }
-}
-
-// In a closed season, a shop's exchange credit is the lesser of its exchanges' value and what was
-// invoiced against the season's orders.
-pub proof fn a_close_pays_for_what_was_invoiced(ledger: Ledger, shop: ShopId, season: SeasonId) {
-  claim if ledger.designs.closed.has(season) and ledger.latest(shop, season) is some(issued) {
-    issued.totals.credit.units
-      == issued.accepted.sum(item => if item.kind == :exchange { 0 } else { item.value.units })
-        + min(
-          issued.accepted.sum(item => if item.kind == :exchange { item.value.units } else { 0 }),
-          ledger.invoiced_cents(shop, season),
-        )
-  }
-
-  closed_orders_count_as_invoiced(ledger, shop, season)
-}
-
-// Credit never lapses in silence. If linking an invoice with no order would have added to what was
-// invoiced in the season, the close's statement names that invoice, and says how much.
-pub proof fn a_close_warns_of_each_missed_link(
-  was: Ledger,
-  season: SeasonId,
-  now: Ledger,
-  link: Link,
-) {
-  require now.has_closed(was, season)
-
-  spec missed = was.linked_cents(:link(link), link.shop, season)
-
-  claim if was.accounts.get(link.shop) is some(books)
-      and not books.on_order.deliveries.has(link.invoice)
-      and missed > 0
-      and now.latest(link.shop, season) is some(issued)
-      and issued.totals.held > 0 {
-    issued.unlinked.any(item => item.invoice == link.invoice and item.value.units == missed)
-  } by {
-    if was.accounts.get(link.shop) is some(before) and now.latest(link.shop, season) is some(sent) {
-      account.a_missed_link_is_listed(before, sent.unlinked, season, now.designs, link)
-    }
-  }
-}
 
 pub fn Ledger.new() -> Ledger {
   claim result.accounts.is_empty() and identical(result.designs, Catalog())
@@ -210,121 +155,34 @@ pub fn Ledger.record(edit self, entry: Entry) -> List<Statement> fails Rejection
   []
 }
 
-spec fn Ledger.rejects(self, entry: Entry) -> Bool {
-  match entry {
-    :shop(_) | :withdrawal(_) => false
-    :season(season) => @designs.rejects(season)
-    :invoice(invoice) => @accounts.get(invoice.shop)?.rejects_invoice(invoice, @designs) else true
-    :report(report) => not @designs.is_open(report.season)
-      or (@accounts.get(report.shop)?.rejects_report(report) else true)
-    :order(order) => not @designs.is_open(order.season)
-      or (@accounts.get(order.shop)?.on_order.rejects(order, @designs) else true)
-    :close(notice) => not @designs.is_open(notice.season)
-    :link(link) => @accounts.get(link.shop)?.rejects_link(link, @designs) else true
+// A shop's latest statement for a season, if it has reported in that season.
+pub fn Ledger.latest_statement(self, shop: ShopId, season: SeasonId) -> Statement? {
+  claim result == @latest(shop, season)
+
+  (try @accounts.get(shop)).statements.latest.get(season)
+}
+
+// What a shop can still get for slow sellers, or none if there's no such shop.
+pub fn Ledger.allowance_left(self, shop: ShopId) -> Amount? {
+  claim if @accounts.get(shop) is some(books) {
+    result is some(left)
+      and left.units == books.past.allowance_earned.units - slow_seller_cents(books.past.returns)
+  } else {
+    result is none
   }
+
+  @accounts.get(shop)?.past.allowance_left()
 }
 
-// What each kind of entry does. The details are in account.stet and catalog.stet.
-spec fn Ledger.has_recorded(self, was: Ledger, entry: Entry) -> Bool {
-  match entry {
-    :shop(shop) => @has_changed_only(was, shop.id)
-      and @accounts.get(shop.id) is some(books)
-      and if was.accounts.get(shop.id) is some(before) {
-        books.has_set_allowance(before, shop.allowance_percent)
-      } else {
-        books.is_blank() and books.allowance == shop.allowance_percent
-      }
-    :season(season) =>
-      @designs.has_announced(was.designs, season) and identical(@accounts, was.accounts)
-    :invoice(invoice) => @has_changed_only(was, invoice.shop)
-      and @accounts.get(invoice.shop) is some(books)
-      and was.accounts.get(invoice.shop) is some(before)
-      and books.has_added(before, invoice, @designs)
-    :report(report) => @has_changed_only(was, report.shop)
-      and @accounts.get(report.shop) is some(books)
-      and was.accounts.get(report.shop) is some(before)
-      and books.has_settled(before, report, @designs)
-    :order(order) => @has_changed_only(was, order.shop)
-      and @accounts.get(order.shop) is some(books)
-      and was.accounts.get(order.shop) is some(before)
-      and books.has_put(before, order, @designs)
-    :withdrawal(notice) => @has_withdrawn(was, notice.design)
-    :close(notice) => @has_closed(was, notice.season)
-    :link(link) => @has_linked(was, link)
+// The copies of a design that a shop bought and hasn't returned, or none if there's no such shop.
+pub fn Ledger.copies_left(self, shop: ShopId, design: Design) -> Count? {
+  claim if @accounts.get(shop) is some(books) {
+    result is some(left) and left == books.past.bought(design) - books.past.returned(design)
+  } else {
+    result is none
   }
-}
 
-spec fn Ledger.has_changed_only(self, was: Ledger, shop: ShopId) -> Bool {
-  identical(@designs, was.designs) and every other: ShopId {
-    other == shop or identical(@accounts.get(other), was.accounts.get(other))
-  }
-}
-
-spec fn Ledger.has_withdrawn(self, was: Ledger, design: Design) -> Bool {
-  @designs.has_withdrawn(was.designs, design)
-    and every shop: ShopId { @accounts.has(shop) == was.accounts.has(shop) }
-    and every shop, books in @accounts {
-      was.accounts.get(shop) is some(before) and books.has_withdrawn(before, design)
-    }
-}
-
-spec fn Ledger.has_closed(self, was: Ledger, season: SeasonId) -> Bool {
-  @designs.has_closed(was.designs, season)
-    and every shop: ShopId { @accounts.has(shop) == was.accounts.has(shop) }
-    and every shop, books in @accounts {
-      was.accounts.get(shop) is some(before) and books.has_closed(before, season, @designs)
-    }
-}
-
-spec fn Ledger.has_linked(self, was: Ledger, link: Link) -> Bool {
-  @has_changed_only(was, link.shop)
-    and @accounts.get(link.shop) is some(books)
-    and was.accounts.get(link.shop) is some(before)
-    and books.has_linked(before, link, @designs)
-}
-
-spec fn Ledger.has_sent(self, was: Ledger, sent: [Statement]) -> Bool {
-  every shop: ShopId {
-    every season: SeasonId {
-      sent_to(sent, shop, season) == if_changed(was.latest(shop, season), @latest(shop, season))
-    }
-  }
-}
-
-spec fn posted_cents(sent: [Statement], shop: ShopId, season: SeasonId) -> Int {
-  sent_to(sent, shop, season).sum(issued => issued.change.units)
-}
-
-spec fn sent_to(sent: [Statement], shop: ShopId, season: SeasonId) -> [Statement] {
-  sent.filter(issued => issued.shop == shop and issued.season == season)
-}
-
-spec fn Ledger.latest(self, shop: ShopId, season: SeasonId) -> read Statement? {
-  if @accounts.get(shop) is some(books) { books.statements.latest.get(season) } else { none }
-}
-
-spec fn Ledger.credit_cents(self, shop: ShopId, season: SeasonId) -> Int {
-  @latest(shop, season)?.totals.credit.units else 0
-}
-
-spec fn Ledger.invoiced_cents(self, shop: ShopId, season: SeasonId) -> Int {
-  @accounts.get(shop)?.on_order.invoiced_for(season) else 0
-}
-
-spec fn Ledger.delivered_cents(self, entry: Entry, shop: ShopId, season: SeasonId) -> Int {
-  :invoice(invoice) = entry else return 0
-  id = invoice.order else return 0
-  books = @accounts.get(shop) else return 0
-  is_counted = invoice.shop == shop
-    and books.on_order.placed.get(id)?.season == season
-    and not @designs.closed.has(season)
-  if is_counted { orders.matching_cents(invoice.lines, season, @designs) } else { 0 }
-}
-
-spec fn Ledger.linked_cents(self, entry: Entry, shop: ShopId, season: SeasonId) -> Int {
-  :link(link) = entry else return 0
-  books = @accounts.get(shop) else return 0
-  if link.shop == shop { books.cents_moved_by(link, @designs, season) } else { 0 }
+  @accounts.get(shop)?.past.left(design)
 }
 
 fn Ledger.add_invoice(edit self, invoice: Invoice) -> List<Statement> {
@@ -453,113 +311,179 @@ fn Ledger.link(edit self, link: Link) -> List<Statement> {
   corrected
 }
 
-proof fn postings_follow_the_credit(was: Ledger, entry: Entry, now: Ledger, sent: [Statement]) {
-  require now.has_recorded(was, entry) and now.has_sent(was, sent)
-  claim every shop: ShopId {
-    every season: SeasonId {
-      was.credit_cents(shop, season) + posted_cents(sent, shop, season)
-        == now.credit_cents(shop, season)
-    }
+// The rest of this file never runs. It has more that a caller can rely on, and then the terms that
+// the claims use.
+
+// A shop's allowance is used only by designs that haven't been withdrawn.
+pub proof fn misprints_use_no_allowance(ledger: Ledger, shop: ShopId) {
+  claim if ledger.accounts.get(shop) is some(books) {
+    books.past.allowance_used.units == books.past.returns.sum(item => {
+      is_ordinary = item.kind == :slow_seller and not ledger.designs.withdrawn.has(item.design)
+      if is_ordinary { item.value.units } else { 0 }
+    })
+  }
+}
+
+// A closed season's orders count only for what was invoiced against them.
+pub proof fn closed_orders_count_as_invoiced(ledger: Ledger, shop: ShopId, season: SeasonId) {
+  claim if ledger.designs.closed.has(season) and ledger.accounts.get(shop) is some(books) {
+    books.on_order.cents_for(season) == books.on_order.invoiced_for(season)
+  }
+}
+
+// In a closed season, a shop's exchange credit is the lesser of its exchanges' value and what was
+// invoiced against the season's orders.
+pub proof fn a_close_pays_for_what_was_invoiced(ledger: Ledger, shop: ShopId, season: SeasonId) {
+  claim if ledger.designs.closed.has(season) and ledger.latest(shop, season) is some(issued) {
+    issued.totals.credit.units
+      == issued.accepted.sum(item => if item.kind == :exchange { 0 } else { item.value.units })
+        + min(
+          issued.accepted.sum(item => if item.kind == :exchange { item.value.units } else { 0 }),
+          ledger.invoiced_cents(shop, season),
+        )
+  }
+
+  closed_orders_count_as_invoiced(ledger, shop, season)
+}
+
+// Credit never lapses in silence. If linking an invoice with no order would have added to what was
+// invoiced in the season, the close's statement names that invoice, and says how much.
+pub proof fn a_close_warns_of_each_missed_link(
+  was: Ledger,
+  season: SeasonId,
+  now: Ledger,
+  link: Link,
+) {
+  require now.has_closed(was, season)
+
+  spec missed = was.linked_cents(:link(link), link.shop, season)
+
+  claim if was.accounts.get(link.shop) is some(books)
+      and not books.on_order.deliveries.has(link.invoice)
+      and missed > 0
+      and now.latest(link.shop, season) is some(issued)
+      and issued.totals.held > 0 {
+    issued.unlinked.any(item => item.invoice == link.invoice and item.value.units == missed)
   } by {
-    prove now.latest(shop, season) == was.latest(shop, season)
-      or (now.latest(shop, season) is some(issued) and issued.follows(was.latest(shop, season)))
+    if was.accounts.get(link.shop) is some(before) and now.latest(link.shop, season) is some(sent) {
+      account.a_missed_link_is_listed(before, sent.unlinked, season, now.designs, link)
+    }
   }
 }
 
-proof fn only_deliveries_are_invoiced(was: Ledger, entry: Entry, now: Ledger) {
-  require now.has_recorded(was, entry)
-  claim every shop: ShopId {
+spec fn Ledger.rejects(self, entry: Entry) -> Bool {
+  match entry {
+    :shop(_) | :withdrawal(_) => false
+    :season(season) => @designs.rejects(season)
+    :invoice(invoice) => @accounts.get(invoice.shop)?.rejects_invoice(invoice, @designs) else true
+    :report(report) => not @designs.is_open(report.season)
+      or (@accounts.get(report.shop)?.rejects_report(report) else true)
+    :order(order) => not @designs.is_open(order.season)
+      or (@accounts.get(order.shop)?.on_order.rejects(order, @designs) else true)
+    :close(notice) => not @designs.is_open(notice.season)
+    :link(link) => @accounts.get(link.shop)?.rejects_link(link, @designs) else true
+  }
+}
+
+// What each kind of entry does. The details are in account.stet and catalog.stet.
+spec fn Ledger.has_recorded(self, was: Ledger, entry: Entry) -> Bool {
+  match entry {
+    :shop(shop) => @has_changed_only(was, shop.id)
+      and @accounts.get(shop.id) is some(books)
+      and if was.accounts.get(shop.id) is some(before) {
+        books.has_set_allowance(before, shop.allowance_percent)
+      } else {
+        books.is_blank() and books.allowance == shop.allowance_percent
+      }
+    :season(season) =>
+      @designs.has_announced(was.designs, season) and identical(@accounts, was.accounts)
+    :invoice(invoice) => @has_changed_only(was, invoice.shop)
+      and @accounts.get(invoice.shop) is some(books)
+      and was.accounts.get(invoice.shop) is some(before)
+      and books.has_added(before, invoice, @designs)
+    :report(report) => @has_changed_only(was, report.shop)
+      and @accounts.get(report.shop) is some(books)
+      and was.accounts.get(report.shop) is some(before)
+      and books.has_settled(before, report, @designs)
+    :order(order) => @has_changed_only(was, order.shop)
+      and @accounts.get(order.shop) is some(books)
+      and was.accounts.get(order.shop) is some(before)
+      and books.has_put(before, order, @designs)
+    :withdrawal(notice) => @has_withdrawn(was, notice.design)
+    :close(notice) => @has_closed(was, notice.season)
+    :link(link) => @has_linked(was, link)
+  }
+}
+
+spec fn Ledger.has_changed_only(self, was: Ledger, shop: ShopId) -> Bool {
+  identical(@designs, was.designs) and every other: ShopId {
+    other == shop or identical(@accounts.get(other), was.accounts.get(other))
+  }
+}
+
+spec fn Ledger.has_withdrawn(self, was: Ledger, design: Design) -> Bool {
+  @designs.has_withdrawn(was.designs, design)
+    and every shop: ShopId { @accounts.has(shop) == was.accounts.has(shop) }
+    and every shop, books in @accounts {
+      was.accounts.get(shop) is some(before) and books.has_withdrawn(before, design)
+    }
+}
+
+spec fn Ledger.has_closed(self, was: Ledger, season: SeasonId) -> Bool {
+  @designs.has_closed(was.designs, season)
+    and every shop: ShopId { @accounts.has(shop) == was.accounts.has(shop) }
+    and every shop, books in @accounts {
+      was.accounts.get(shop) is some(before) and books.has_closed(before, season, @designs)
+    }
+}
+
+spec fn Ledger.has_linked(self, was: Ledger, link: Link) -> Bool {
+  @has_changed_only(was, link.shop)
+    and @accounts.get(link.shop) is some(books)
+    and was.accounts.get(link.shop) is some(before)
+    and books.has_linked(before, link, @designs)
+}
+
+spec fn Ledger.has_sent(self, was: Ledger, sent: [Statement]) -> Bool {
+  every shop: ShopId {
     every season: SeasonId {
-      now.invoiced_cents(shop, season)
-        == was.invoiced_cents(shop, season)
-          + was.delivered_cents(entry, shop, season)
-          + was.linked_cents(entry, shop, season)
+      sent_to(sent, shop, season) == if_changed(was.latest(shop, season), @latest(shop, season))
     }
   }
 }
 
-proof fn closed_seasons_are_settled(was: Ledger, entry: Entry, now: Ledger) {
-  require now.has_recorded(was, entry) and not was.rejects(entry)
-  claim every season in was.designs.closed {
-    every shop: ShopId {
-      (entry is :withdrawal(_) or now.latest(shop, season) == was.latest(shop, season))
-        and now.credit_cents(shop, season) >= was.credit_cents(shop, season)
-    }
-  } by {
-    if entry is :withdrawal(notice)
-        and was.accounts.get(shop) is some(before)
-        and now.accounts.get(shop) is some(books) {
-      account.a_withdrawal_lowers_no_credit(before, notice.design, books, season)
-    }
-  }
+spec fn posted_cents(sent: [Statement], shop: ShopId, season: SeasonId) -> Int {
+  sent_to(sent, shop, season).sum(issued => issued.change.units)
 }
 
-proof fn closed_seasons_keep_their_invoices(was: Ledger, entry: Entry, now: Ledger) {
-  require now.has_recorded(was, entry) and not was.rejects(entry)
-  claim every season in was.designs.closed {
-    every shop: ShopId {
-      was.latest(shop, season) is none
-        or now.invoiced_cents(shop, season) == was.invoiced_cents(shop, season)
-    }
-  } by {
-    closed_seasons_are_settled(was, entry, now)
-    only_deliveries_are_invoiced(was, entry, now)
-    closed_orders_count_as_invoiced(was, shop, season)
-    closed_orders_count_as_invoiced(now, shop, season)
-    cases entry is :link(_)
-  }
+spec fn sent_to(sent: [Statement], shop: ShopId, season: SeasonId) -> [Statement] {
+  sent.filter(issued => issued.shop == shop and issued.season == season)
 }
 
-proof fn one_statement_is_sent(was: Ledger, now: Ledger, issued: Statement) {
-  require now.latest(issued.shop, issued.season) == issued
-  require issued.follows(was.latest(issued.shop, issued.season))
-  require every shop: ShopId {
-    every season: SeasonId {
-      (shop == issued.shop and season == issued.season)
-        or now.latest(shop, season) == was.latest(shop, season)
-    }
-  }
-
-  claim now.has_sent(was, [issued])
+spec fn Ledger.latest(self, shop: ShopId, season: SeasonId) -> read Statement? {
+  if @accounts.get(shop) is some(books) { books.statements.latest.get(season) } else { none }
 }
 
-proof fn sent_to_one_shop(earlier: [Statement], added: [Statement], receiver: ShopId) {
-  require every issued in added { issued.shop == receiver }
-  claim every shop: ShopId {
-    every season: SeasonId {
-      sent_to(earlier + added, shop, season)
-        == sent_to(earlier, shop, season)
-          + if shop == receiver { added.filter(issued => issued.season == season) } else { [] }
-    }
-  }
+spec fn Ledger.credit_cents(self, shop: ShopId, season: SeasonId) -> Int {
+  @latest(shop, season)?.totals.credit.units else 0
 }
 
-// A shop's latest statement for a season, if it has reported in that season.
-pub fn Ledger.latest_statement(self, shop: ShopId, season: SeasonId) -> Statement? {
-  claim result == @latest(shop, season)
-
-  (try @accounts.get(shop)).statements.latest.get(season)
+spec fn Ledger.invoiced_cents(self, shop: ShopId, season: SeasonId) -> Int {
+  @accounts.get(shop)?.on_order.invoiced_for(season) else 0
 }
 
-// What a shop can still get for slow sellers, or none if there's no such shop.
-pub fn Ledger.allowance_left(self, shop: ShopId) -> Amount? {
-  claim if @accounts.get(shop) is some(books) {
-    result is some(left)
-      and left.units == books.past.allowance_earned.units - slow_seller_cents(books.past.returns)
-  } else {
-    result is none
-  }
-
-  @accounts.get(shop)?.past.allowance_left()
+spec fn Ledger.delivered_cents(self, entry: Entry, shop: ShopId, season: SeasonId) -> Int {
+  :invoice(invoice) = entry else return 0
+  id = invoice.order else return 0
+  books = @accounts.get(shop) else return 0
+  is_counted = invoice.shop == shop
+    and books.on_order.placed.get(id)?.season == season
+    and not @designs.closed.has(season)
+  if is_counted { orders.matching_cents(invoice.lines, season, @designs) } else { 0 }
 }
 
-// The copies of a design that a shop bought and hasn't returned, or none if there's no such shop.
-pub fn Ledger.copies_left(self, shop: ShopId, design: Design) -> Count? {
-  claim if @accounts.get(shop) is some(books) {
-    result is some(left) and left == books.past.bought(design) - books.past.returned(design)
-  } else {
-    result is none
-  }
-
-  @accounts.get(shop)?.past.left(design)
+spec fn Ledger.linked_cents(self, entry: Entry, shop: ShopId, season: SeasonId) -> Int {
+  :link(link) = entry else return 0
+  books = @accounts.get(shop) else return 0
+  if link.shop == shop { books.cents_moved_by(link, @designs, season) } else { 0 }
 }
