@@ -22,9 +22,9 @@ pub type Account {
 }
   claim @statements.shop == @shop
   // However often it's linked, an invoice never counts for more than the shop paid on it.
-  claim every id, delivery in @on_order.deliveries {
+  claim every id, against in @on_order.against_order {
     @invoices.lines.get(id) is some(lines)
-      and delivery.value.units <= lines.sum(line => line.net_cents())
+      and against.value.units <= lines.sum(line => line.net_cents())
   }
   // Each return is on its own season's latest statement, and on no other's.
   claim every item in @past.returns { @statements.latest.has(item.season) }
@@ -94,7 +94,7 @@ pub fn Account.add_invoice(edit self, invoice: Invoice, designs: Catalog) -> Lis
   @invoices.add(invoice.id, invoice.lines)
   order = invoice.order else return []
   season = @on_order.placed[order].season
-  @on_order.fill(invoice.id, order, added)
+  @on_order.add_invoice(invoice.id, order, added)
   @statements.follow_orders(season, :invoice(invoice.id), @past, @on_order)
 }
 
@@ -112,7 +112,7 @@ pub spec fn Account.has_added(self, was: Account, invoice: Invoice, designs: Cat
       id == invoice.id or @invoices.lines.get(id) == was.invoices.lines.get(id)
     }
     and (if invoice.order is some(order) {
-      @on_order.has_filled(
+      @on_order.has_added_invoice(
         was.on_order,
         invoice.id,
         order,
@@ -143,7 +143,7 @@ pub fn Account.link(edit self, link: Link, designs: Catalog) -> List<Statement> 
 
   lines = @invoices.lines.get(link.invoice) else fail Rejection.unknown_invoice(link.invoice)
   joined = @on_order.placed.get(link.order)?.season else fail Rejection.unknown_order(link.order)
-  if @on_order.deliveries.get(link.invoice)?.order == link.order { return [] }
+  if @on_order.against_order.get(link.invoice)?.order == link.order { return [] }
   proof orders.a_linked_invoice_counts_in_full(
     @on_order,
     link,
@@ -316,7 +316,7 @@ pub proof fn a_missed_link_is_listed(
   spec missed = books.cents_moved_by(link, designs, season)
 
   require books.invoices.is_unlinked_list(listed, books.on_order, season, designs)
-  require not books.on_order.deliveries.has(link.invoice) and missed > 0
+  require not books.on_order.against_order.has(link.invoice) and missed > 0
 
   claim listed.any(item => item.invoice == link.invoice and item.value.units == missed)
 

@@ -149,7 +149,7 @@ test "a withdrawn slow seller keeps its credit, and frees its allowance" {
 }
 
 // Invoices copies at 5.00 each, after the discount.
-fn Account.deliver(
+fn Account.invoice(
   edit self,
   id: InvoiceId,
   order: entries.OrderId?,
@@ -160,22 +160,22 @@ fn Account.deliver(
   at_most_one(@add_invoice(Invoice { id, shop: "Thimble", order, lines }, designs()))
 }
 
-test "canceling the rest of an order keeps the credit for what was delivered" {
+test "canceling the rest of an order keeps the credit for what was invoiced" {
   var account = stocked()
   _ = account.order("P-1", "N", 8)
   _ = account.report("R-1", "X", 10)
-  expect account.deliver("I-2", "P-1", "N", 2) is none
-  expect account.deliver("I-3", "P-1", "N", 1) is none
+  expect account.invoice("I-2", "P-1", "N", 2) is none
+  expect account.invoice("I-3", "P-1", "N", 1) is none
   expect account.order("P-1", "N", 0)?.change == -25.00
   expect account.order("P-1", "N", 3) is none
 }
 
-test "an invoice beyond its own order releases credit, even if another order is unfilled" {
+test "an invoice beyond its own order releases credit, even if another order has none" {
   var account = stocked()
   _ = account.order("P-1", "N", 0)
   _ = account.order("P-2", "N", 4)
   _ = account.report("R-1", "X", 10)
-  expect account.deliver("I-2", "P-1", "N", 2) is some(issued)
+  expect account.invoice("I-2", "P-1", "N", 2) is some(issued)
     and issued.cause == :invoice("I-2")
     and issued.totals.ordered == 30.00
     and issued.change == 10.00
@@ -187,19 +187,19 @@ test "an invoice only counts if it names an order, and for that season's new des
   _ = account.order("P-1", "N", 0)
   _ = account.order("P-2", "F", 0, "Fall")
   _ = account.report("R-1", "X", 10)
-  expect account.deliver("I-2", none, "N", 8) is none
-  expect account.deliver("I-3", "P-1", each("S", "X", "F"), 8) is none
-  expect account.deliver("I-4", "P-2", "N", 8) is none
+  expect account.invoice("I-2", none, "N", 8) is none
+  expect account.invoice("I-3", "P-1", each("S", "X", "F"), 8) is none
+  expect account.invoice("I-4", "P-2", "N", 8) is none
   expect account.report("R-2", "X", 1, each("Spring", "Fall")).totals.ordered == 0
   expect account.past.left("N") == 16 and account.past.allowance_left() == 24.00
 }
 
-test "a rejected invoice adds no copies, fills no order and doesn't use up its id" {
+test "a rejected invoice adds no copies, counts against no order and doesn't use up its id" {
   var account = stocked()
   most = Int.max_value() / 1000
   _ = account.order("P-1", "N", 0)
-  expect account.deliver("I-2", "P-9", "N", 1) fails :unknown_order("P-9")
-  expect account.deliver("I-1", "P-1", "N", 1) fails :repeated_invoice(_)
+  expect account.invoice("I-2", "P-9", "N", 1) fails :unknown_order("P-9")
+  expect account.invoice("I-1", "P-1", "N", 1) fails :repeated_invoice(_)
 
   // This fits the season's orders, but not the shop's total of copies.
   lines: List<Line> = [
@@ -213,21 +213,21 @@ test "a rejected invoice adds no copies, fills no order and doesn't use up its i
   // This fits the shop's totals, but not the season's orders.
   _ = account.order("P-2", "N", most)
   _ = account.order("P-3", "N", most)
-  expect account.deliver("I-2", "P-1", "N", 2) fails :too_large
+  expect account.invoice("I-2", "P-1", "N", 2) fails :too_large
   expect account.past.left("N") == 0 and account.past.allowance_left() == 12.00
 
-  expect account.deliver("I-2", "P-1", "N", 1) is none
-  expect account.deliver("I-3", "P-2", "N", 2) is none
+  expect account.invoice("I-2", "P-1", "N", 1) is none
+  expect account.invoice("I-3", "P-2", "N", 2) is none
   expect account.report("R-1", "X", 1).totals.ordered.units == (2 * most + 1) * 500
 }
 
 test "an invoice's lines are kept, with what it counts for against its order" {
   var account = stocked()
   _ = account.order("P-1", "N", 1)
-  _ = account.deliver("I-2", "P-1", "N", 3)
+  _ = account.invoice("I-2", "P-1", "N", 3)
   expect account.invoices.lines["I-1"].map(line => line.design) == ["O", "X", "S"]
-  expect account.on_order.deliveries.get("I-1") is none
-  expect account.on_order.deliveries["I-2"] == orders.Delivery { order: "P-1", value: 15.00 }
+  expect account.on_order.against_order.get("I-1") is none
+  expect account.on_order.against_order["I-2"] == orders.AgainstOrder { order: "P-1", value: 15.00 }
 }
 
 fn Account.move(edit self, invoice: InvoiceId, order: entries.OrderId) -> List<Statement> {
@@ -241,9 +241,9 @@ test "a link is only too large if the season's orders are once the invoice has m
   _ = account.order("P-2", "N", 0)
   _ = account.order("P-3", "N", most)
   _ = account.order("P-4", "N", most)
-  _ = account.deliver("I-2", "P-1", "N", 1)
-  _ = account.deliver("I-3", "P-3", "N", 1)
-  _ = account.deliver("I-4", none, "N", 1)
+  _ = account.invoice("I-2", "P-1", "N", 1)
+  _ = account.invoice("I-3", "P-3", "N", 1)
+  _ = account.invoice("I-4", none, "N", 1)
   _ = account.report("R-1", "X", 10)
 
   // The season has no room for another copy.

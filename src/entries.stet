@@ -68,11 +68,11 @@ pub data Season {
 pub data Invoice {
   id: InvoiceId,
   shop: ShopId,
-  order: OrderId? = none,  // The order that it fills. A link can set or change it later.
+  order: OrderId? = none,  // The order that it's against. A link can set or change it later.
   lines: List<Line>,
 }
 
-// The publisher's notice that an earlier invoice fills this order, and no longer any other.
+// The publisher's notice that an earlier invoice is against this order, and no longer any other.
 pub data Link { shop: ShopId, invoice: InvoiceId, order: OrderId }
 
 // A shop's count of the envelopes that it wants to return.

@@ -34,7 +34,7 @@ pub fn Invoices.unlinked(
       item.value.units == @unlinked_cents(item.invoice, on_order, season, designs)
     }
 
-    if on_order.deliveries.has(invoice) { continue }
+    if on_order.against_order.has(invoice) { continue }
     value = matching_total(@lines[invoice], season, designs) catch _ { never }
     if value > 0 { listed.push(Unlinked { invoice, value }) }
   }
@@ -66,5 +66,5 @@ spec fn Invoices.unlinked_cents(
   designs: Catalog,
 ) -> Int {
   lines = @lines.get(id) else return 0
-  if on_order.deliveries.has(id) { 0 } else { matching_cents(lines, season, designs) }
+  if on_order.against_order.has(id) { 0 } else { matching_cents(lines, season, designs) }
 }

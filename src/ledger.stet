@@ -31,10 +31,10 @@ pub type Ledger { designs: Catalog, accounts: Map<ShopId, Account> }
   claim every _, books in @accounts {
     every season, latest in books.statements.latest { latest.closed == @designs.closed.has(season) }
   }
-  // Each of a closed season's orders is canceled, so it counts only for what's invoiced against it.
+  // A closed season's orders promise nothing more, so only what's invoiced against them counts.
   claim every _, books in @accounts {
     every _, order in books.on_order.placed {
-      if @designs.closed.has(order.season) { order.new_designs == 0 }
+      if @designs.closed.has(order.season) { order.promised == 0 }
     }
   }
   // Once a design is withdrawn, no further season has it as new, and none that had it loses it.
@@ -91,12 +91,12 @@ pub fn Ledger.record(edit self, entry: Entry) -> List<Statement> fails Rejection
       every season: SeasonId {
         @invoiced_cents(shop, season)
           == (old self).invoiced_cents(shop, season)
-            + (old self).delivered_cents(entry, shop, season)
-            + (old self).linked_cents(entry, shop, season)
+            + (old self).cents_added_by(entry, shop, season)
+            + (old self).cents_moved_by(entry, shop, season)
       }
     }
   } by {
-    only_deliveries_are_invoiced(old self, entry, self)
+    only_invoices_against_orders_count(old self, entry, self)
   }
 
   // Once a season is closed, only a withdrawal changes its statements, and no credit in it falls.
@@ -356,10 +356,10 @@ pub proof fn a_close_warns_of_each_missed_link(
 ) {
   require now.has_closed(was, season)
 
-  spec missed = was.linked_cents(:link(link), link.shop, season)
+  spec missed = was.cents_moved_by(:link(link), link.shop, season)
 
   claim if was.accounts.get(link.shop) is some(books)
-      and not books.on_order.deliveries.has(link.invoice)
+      and not books.on_order.against_order.has(link.invoice)
       and missed > 0
       and now.latest(link.shop, season) is some(issued)
       and issued.totals.held > 0 {
@@ -472,7 +472,7 @@ spec fn Ledger.invoiced_cents(self, shop: ShopId, season: SeasonId) -> Int {
   @accounts.get(shop)?.on_order.invoiced_for(season) else 0
 }
 
-spec fn Ledger.delivered_cents(self, entry: Entry, shop: ShopId, season: SeasonId) -> Int {
+spec fn Ledger.cents_added_by(self, entry: Entry, shop: ShopId, season: SeasonId) -> Int {
   :invoice(invoice) = entry else return 0
   id = invoice.order else return 0
   books = @accounts.get(shop) else return 0
@@ -482,7 +482,7 @@ spec fn Ledger.delivered_cents(self, entry: Entry, shop: ShopId, season: SeasonI
   if is_counted { orders.matching_cents(invoice.lines, season, @designs) } else { 0 }
 }
 
-spec fn Ledger.linked_cents(self, entry: Entry, shop: ShopId, season: SeasonId) -> Int {
+spec fn Ledger.cents_moved_by(self, entry: Entry, shop: ShopId, season: SeasonId) -> Int {
   :link(link) = entry else return 0
   books = @accounts.get(shop) else return 0
   if link.shop == shop { books.cents_moved_by(link, @designs, season) } else { 0 }

@@ -219,7 +219,7 @@ test "a withdrawal doesn't reopen refused copies, but a new report can" {
   expect last.change == 28.00 and last.allowance_left == 3.00 and last.refused == first.refused
 }
 
-fn summer_delivery(id: entries.InvoiceId, copies: Int) -> Entry {
+fn invoice_against_p1(id: entries.InvoiceId, copies: Int) -> Entry {
   lines: List<Line> = [Line { design: "N", copies, price: 4.00 }]
   :invoice(Invoice { id, shop: "Thimble", order: "P-1", lines })
 }
@@ -227,7 +227,7 @@ fn summer_delivery(id: entries.InvoiceId, copies: Int) -> Entry {
 test "the close pays for what was invoiced, up to the exchanges' value" {
   var ledger = matched_exchange()
   copies = each(1, 10, 11)
-  _ = ledger.record(summer_delivery("I-3", copies))
+  _ = ledger.record(invoice_against_p1("I-3", copies))
   expect ledger.record(:close(Close { season: "Summer" })) is [issued]
     and issued.totals.ordered.units == 400 * copies
     and issued.totals.credit.units == 400 * min(copies, 10)
@@ -239,9 +239,9 @@ test "a late invoice adds copies, but no credit, even if the season had no room 
   most = Int.max_value() / 400
   lines: List<Line> = [Line { design: "N", copies: most - 10, price: 4.00 }]
   _ = ledger.record(:order(Order { id: "P-2", shop: "Thimble", season: "Summer", lines }))
-  expect ledger.record(summer_delivery("I-3", 11)) fails :too_large
+  expect ledger.record(invoice_against_p1("I-3", 11)) fails :too_large
   last = ledger.record(:close(Close { season: "Summer" }))[0]
-  expect ledger.record(summer_delivery("I-3", 11)).is_empty()
+  expect ledger.record(invoice_against_p1("I-3", 11)).is_empty()
   expect ledger.copies_left("Thimble", "N") == 11 and ledger.allowance_left("Thimble") == 24.80
   expect ledger.latest_statement("Thimble", "Summer") == last
 
@@ -269,7 +269,7 @@ fn summer_and_fall() -> Ledger {
   _ = ledger.record(:order(Order { id: "P-2", shop: "Thimble", season: "Summer", lines: [] }))
   _ = ledger.record(:order(Order { id: "P-3", shop: "Thimble", season: "Fall", lines: [] }))
   _ = ledger.record(report("R-2", "Thimble", 1, "Fall"))
-  _ = ledger.record(summer_delivery("I-3", 3))
+  _ = ledger.record(invoice_against_p1("I-3", 3))
   lines: List<Line> = [Line { ..ten_copies, design: "N" }]
   _ = ledger.record(:invoice(Invoice { id: "I-4", shop: "Thimble", lines }))
   ledger
@@ -302,7 +302,7 @@ test "an invoice that counted at the close can move within its season, but still
 test "a late invoice never counts in its closed season, but can leave for an open one" {
   var ledger = summer_and_fall()
   last = ledger.record(:close(Close { season: "Summer" }))[0]
-  _ = ledger.record(summer_delivery("I-5", 2))
+  _ = ledger.record(invoice_against_p1("I-5", 2))
   expect ledger.record(link("I-5", "P-1")).is_empty()
   expect ledger.record(link("I-5", "P-2")) fails :closed_season("Summer")
   expect ledger.record(link("I-5", "P-3")) is [issued]
@@ -330,7 +330,7 @@ test "an invoice can leave a closed season in which the shop never reported" {
 
 test "a close lists the largest invoice, though the season had no room to link it" {
   var ledger = matched_exchange()
-  _ = ledger.record(summer_delivery("I-3", 1))
+  _ = ledger.record(invoice_against_p1("I-3", 1))
   _ = ledger.record(:order(Order { id: "P-2", shop: "Thimble", season: "Summer", lines: [] }))
   _ = ledger.record(summer_order(1000))
   most = Int.max_value() - 8400

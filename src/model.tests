@@ -46,7 +46,7 @@ type Step =
   | buy(Store, Basket)
   | report(Store, Term, Pile)
   | order(Store, Term, Slot, Basket)
-  | fill(Store, Term, Slot, Basket)  // This is an invoice that names an order.
+  | buy_against(Store, Term, Slot, Basket)  // This is an invoice that names an order.
   | set_percent(Store, Share)
   | withdraw(Pattern)
   | close(Term)
@@ -189,7 +189,7 @@ fn Model.buy(edit self, store: Store, basket: Basket, number: Int) {
   }
 }
 
-fn Model.fill(edit self, store: Store, order: OrderId, basket: Basket, number: Int) {
+fn Model.buy_against(edit self, store: Store, order: OrderId, basket: Basket, number: Int) {
   term = @term_of(store, order) else panic("an invoice with a fault isn't applied")
   before = @ordered(store, term)
   @buy(store, basket, number)
@@ -345,7 +345,7 @@ fn Model.faults(self, step: Step, number: Int) -> List<Rejection> {
   if step is :buy(store, _)
       | :report(store, _, _)
       | :order(store, _, _, _)
-      | :fill(store, _, _, _)
+      | :buy_against(store, _, _, _)
       | :link(store, _, _, _) {
     if not @percent.has(store) { faults.push(:unknown_shop(store.id)) }
   }
@@ -370,7 +370,7 @@ fn Model.faults(self, step: Step, number: Int) -> List<Rejection> {
       if faults.is_empty() and misprint is some(item) { faults.push(:already_withdrawn(item.0.id)) }
     }
     :buy(_, _) => if is_repeat { faults.push(:repeated_invoice(invoice_id(number))) }
-    :fill(store, term, slot, _) => {
+    :buy_against(store, term, slot, _) => {
       id = order_id(term, slot)
       if is_repeat { faults.push(:repeated_invoice(invoice_id(number))) }
       if @term_of(store, id) is none { faults.push(:unknown_order(id)) }
@@ -409,7 +409,8 @@ fn Model.apply(edit self, step: Step, number: Int) {
   match step {
     :announce(term, notice) => @notices[term] = notice
     :buy(store, basket) => @buy(store, basket, number)
-    :fill(store, term, slot, basket) => @fill(store, order_id(term, slot), basket, number)
+    :buy_against(store, term, slot, basket) =>
+      @buy_against(store, order_id(term, slot), basket, number)
     :report(store, term, pile) => {
       for line, (pattern, copies) in pile {
         @send_back(store, term, pattern, copies, Place { number, line })
@@ -455,7 +456,7 @@ fn entry_of(step: Step, number: Int) -> Entry {
     })
     :buy(store, basket) =>
       :invoice(entries.Invoice { id: invoice_id(number), shop: store.id, lines: lines_of(basket) })
-    :fill(store, term, slot, basket) => :invoice(entries.Invoice {
+    :buy_against(store, term, slot, basket) => :invoice(entries.Invoice {
       id: invoice_id(number),
       shop: store.id,
       order: order_id(term, slot),
@@ -610,7 +611,7 @@ fn random_move(edit rng: random.Rng) -> Move {
     17..=25 => :report(store, term, basket.map(goods => (goods.pattern, goods.copies)))
     26..=35 => :order(store, term, pick(edit rng, Slot.all), basket)
     36 => :withdraw(pick(edit rng, Pattern.all))
-    37..=46 => :fill(store, term, pick(edit rng, Slot.all), basket)
+    37..=46 => :buy_against(store, term, pick(edit rng, Slot.all), basket)
     else => return :resend(u8(rng.below(256)))
   })
 }

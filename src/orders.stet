@@ -7,23 +7,24 @@ import ./rejection { Rejection }
 // An order belongs to one season, so neither it nor its invoices can release credit twice.
 pub data Placed {
   season: SeasonId,
-  // The value of the new designs in its latest version, or 0 once it's closed.
-  new_designs: Amount,
+  // The value of the new designs in its latest version. The close sets this to zero, since only
+  // invoices count from then on.
+  promised: Amount,
   invoiced: Amount,  // The value of the new designs on the invoices that are against it.
 }
 
 // An order counts for the greater of its latest version and what's invoiced against it.
-pub spec fn Placed.cents(self) -> Int { max(@new_designs.units, @invoiced.units) }
+pub spec fn Placed.cents(self) -> Int { max(@promised.units, @invoiced.units) }
 
 fn Placed.value(self) -> Amount {
-  if @invoiced > @new_designs { @invoiced } else { @new_designs }
+  if @invoiced > @promised { @invoiced } else { @promised }
 }
 
 // Changes what's invoiced against the order, and its season's total along with it.
 fn Placed.set_invoiced(edit self, invoiced: Amount, edit totals: Map<SeasonId, Amount>) {
   proved require 0
     <= (totals.get(@season)?.units else 0) - @cents()
-    <= Int.max_value() - max(@new_designs.units, invoiced.units)
+    <= Int.max_value() - max(@promised.units, invoiced.units)
 
   edit total = totals.get_or_insert(@season, 0)
   total -= @value()
@@ -32,24 +33,31 @@ fn Placed.set_invoiced(edit self, invoiced: Amount, edit totals: Map<SeasonId, A
 }
 
 // The one order that an invoice is against, and what it counts for there.
-pub data Delivery { order: OrderId, value: Amount }
+//
+// An invoice that names its order after the close counts for nothing, and is kept with a value of
+// zero. If it were left out, it would seem to have no order. Another season's close would then list
+// it as unlinked, and a link to its own order would be taken for a move.
+pub data AgainstOrder { order: OrderId, value: Amount }
 
 pub type Orders {
   pub readonly placed: Map<OrderId, Placed>,
-  pub readonly deliveries: Map<InvoiceId, Delivery>,
+  // This has each invoice that's against an order. Any other is unlinked.
+  pub readonly against_order: Map<InvoiceId, AgainstOrder>,
   // Each season's total is kept, since adding up its orders for every entry would be slow.
   totals: Map<SeasonId, Amount>,
 }
   claim every season: SeasonId { @cents_for(season) <= Int.max_value() }
   claim every season: SeasonId { @cents_for(season) == (@totals.get(season)?.units else 0) }
   // Each invoice counts once, against one order, and nothing else counts as invoiced.
-  claim every _, delivery in @deliveries { @placed.has(delivery.order) }
+  claim every _, against in @against_order { @placed.has(against.order) }
   claim every id: OrderId {
-    @invoiced_against(id) == @deliveries.values()
-      .sum(delivery => if delivery.order == id { delivery.value.units } else { 0 })
+    @invoiced_against(id) == @against_order.values()
+      .sum(against => if against.order == id { against.value.units } else { 0 })
   }
 
-pub fn Orders.new() -> Orders { Orders { placed: Map(), deliveries: Map(), totals: Map() } }
+pub fn Orders.new() -> Orders {
+  Orders { placed: Map(), against_order: Map(), totals: Map() }
+}
 
 pub spec fn Orders.cents_for(self, season: SeasonId) -> Int {
   @placed.values().sum(order => if order.season == season { order.cents() } else { 0 })
@@ -78,8 +86,8 @@ pub fn Orders.put(edit self, order: Order, designs: Catalog) {
     invoiced = earlier.invoiced
   }
 
-  new_designs = matching_total(order.lines, order.season, designs)
-  latest = Placed { season: order.season, new_designs, invoiced }
+  promised = matching_total(order.lines, order.season, designs)
+  latest = Placed { season: order.season, promised, invoiced }
   total = others.checked_add(latest.value()) else fail Rejection.too_large
   @totals[order.season] = total
   @placed[order.id] = latest
@@ -124,7 +132,7 @@ pub spec fn Orders.rejects(self, order: Order, designs: Catalog) -> Bool {
 pub spec fn Orders.has_put(self, was: Orders, order: Order, designs: Catalog) -> Bool {
   @placed.get(order.id) is some(kept)
     and kept.season == order.season
-    and kept.new_designs.units == matching_cents(order.lines, order.season, designs)
+    and kept.promised.units == matching_cents(order.lines, order.season, designs)
     and kept.invoiced.units == was.invoiced_against(order.id)
     and every other: OrderId {
       other == order.id or @placed.get(other) == was.placed.get(other)
@@ -137,12 +145,12 @@ pub spec fn Orders.has_put(self, was: Orders, order: Order, designs: Catalog) ->
 }
 
 spec fn Orders.has_same_invoices(self, was: Orders) -> Bool {
-  identical(@deliveries, was.deliveries)
+  identical(@against_order, was.against_order)
     and every season: SeasonId { @invoiced_for(season) == was.invoiced_for(season) }
 }
 
-// Works out what an invoice adds to the order that it names. This is apart from `fill`, since the
-// invoice may yet be rejected for something else.
+// Works out what an invoice adds to the order that it names. This is apart from `add_invoice`,
+// since the invoice may yet be rejected for something else.
 pub fn Orders.check_invoice(self, invoice: Invoice, designs: Catalog) -> Amount {
   claim fails == @rejects_invoice(invoice, designs)
   claim if succeeds { result.units == @cents_added_by(invoice, designs) }
@@ -152,7 +160,7 @@ pub fn Orders.check_invoice(self, invoice: Invoice, designs: Catalog) -> Amount 
   if designs.closed.has(order.season) { return 0 }
   added = matching_total(invoice.lines, order.season, designs)
   invoiced = order.invoiced.checked_add(added) else fail Rejection.too_large
-  if invoiced <= order.new_designs { return added }
+  if invoiced <= order.promised { return added }
   others = @total_for(order.season) - order.value()
   if others.checked_add(invoiced) is none { fail Rejection.too_large }
   added
@@ -171,46 +179,44 @@ pub spec fn Orders.rejects_invoice(self, invoice: Invoice, designs: Catalog) -> 
   id = invoice.order else return false
   order = @placed.get(id) else return true
   (not designs.closed.has(order.season) and invoice.lines.any(line => line.is_too_large()))
-    or not @can_fill(id, @cents_added_by(invoice, designs))
+    or not @has_room_for(id, @cents_added_by(invoice, designs))
 }
 
-pub spec fn Orders.can_fill(self, id: OrderId, cents: Int) -> Bool {
-  @placed.get(id) is some(order) and @cents_once_filled(order, cents) <= Int.max_value()
+pub spec fn Orders.has_room_for(self, id: OrderId, cents: Int) -> Bool {
+  @placed.get(id) is some(order) and @cents_once_invoiced(order, cents) <= Int.max_value()
 }
 
 // The total of an order's season, once that much more has been invoiced against the order.
-spec fn Orders.cents_once_filled(self, order: Placed, cents: Int) -> Int {
-  @cents_for(order.season)
-    - order.cents()
-    + max(order.new_designs.units, order.invoiced.units + cents)
+spec fn Orders.cents_once_invoiced(self, order: Placed, cents: Int) -> Int {
+  @cents_for(order.season) - order.cents() + max(order.promised.units, order.invoiced.units + cents)
 }
 
-// Adds to what's invoiced against an order.
-pub fn Orders.fill(edit self, invoice: InvoiceId, id: OrderId, added: Amount) {
-  proved require @can_fill(id, added.units) and not @deliveries.has(invoice)
-  claim @has_filled(old self, invoice, id, added.units)
+// Puts an invoice against an order, where it counts for `added`.
+pub fn Orders.add_invoice(edit self, invoice: InvoiceId, id: OrderId, added: Amount) {
+  proved require @has_room_for(id, added.units) and not @against_order.has(invoice)
+  claim @has_added_invoice(old self, invoice, id, added.units)
 
-  @deliveries[invoice] = Delivery { order: id, value: added }
+  @against_order[invoice] = AgainstOrder { order: id, value: added }
   edit order = @placed.get(id) else never
   order.set_invoiced(order.invoiced + added, edit @totals)
 }
 
 // The order has that much more invoiced against it, and no other order or season has changed.
-pub spec fn Orders.has_filled(
+pub spec fn Orders.has_added_invoice(
   self,
   was: Orders,
   invoice: InvoiceId,
   id: OrderId,
   cents: Int,
 ) -> Bool {
-  @has_delivered(was, invoice, id, cents)
+  @has_put_against(was, invoice, id, cents)
     and @placed.get(id) is some(kept)
     and was.placed.get(id) is some(before)
     and kept.season == before.season
-    and kept.new_designs == before.new_designs
+    and kept.promised == before.promised
     and kept.invoiced.units == before.invoiced.units + cents
     and every other: OrderId { other == id or @placed.get(other) == was.placed.get(other) }
-    and @cents_for(kept.season) == was.cents_once_filled(before, cents)
+    and @cents_for(kept.season) == was.cents_once_invoiced(before, cents)
     and every other: SeasonId {
       other == kept.season or @cents_for(other) == was.cents_for(other)
     }
@@ -221,24 +227,24 @@ pub spec fn Orders.has_filled(
 }
 
 // The invoice counts for that much against the order, and no other invoice has moved.
-spec fn Orders.has_delivered(
+spec fn Orders.has_put_against(
   self,
   was: Orders,
   invoice: InvoiceId,
   id: OrderId,
   cents: Int,
 ) -> Bool {
-  @deliveries.get(invoice) is some(delivery)
-    and delivery.order == id
-    and delivery.value.units == cents
+  @against_order.get(invoice) is some(against)
+    and against.order == id
+    and against.value.units == cents
     and every other: InvoiceId {
-      other == invoice or @deliveries.get(other) == was.deliveries.get(other)
+      other == invoice or @against_order.get(other) == was.against_order.get(other)
     }
 }
 
 // The season of the order that an invoice is against, if it has one.
 pub fn Orders.season_of(self, invoice: InvoiceId) -> SeasonId? {
-  @placed.get((try @deliveries.get(invoice)).order)?.season
+  @placed.get((try @against_order.get(invoice)).order)?.season
 }
 
 // What a season's orders would count for once an invoice has left any order that it has, and counts
@@ -251,7 +257,7 @@ pub fn Orders.total_once_linked(self, link: Link, value: Amount, season: SeasonI
   }
 
   var total = @total_for(season)
-  if @deliveries.get(link.invoice) is some(earlier) {
+  if @against_order.get(link.invoice) is some(earlier) {
     left = @placed.get(earlier.order) else never
     if left.season == season {
       total -= left.value()
@@ -268,7 +274,7 @@ pub fn Orders.total_once_linked(self, link: Link, value: Amount, season: SeasonI
 
 // Whether the link is to one of the shop's orders, and not the one that its invoice already has.
 pub spec fn Orders.is_move(self, link: Link) -> Bool {
-  @placed.has(link.order) and @deliveries.get(link.invoice)?.order != link.order
+  @placed.has(link.order) and @against_order.get(link.invoice)?.order != link.order
 }
 
 pub spec fn Orders.cents_once_linked(self, link: Link, cents: Int, season: SeasonId) -> Int {
@@ -277,7 +283,7 @@ pub spec fn Orders.cents_once_linked(self, link: Link, cents: Int, season: Seaso
 
 // A season's total once an invoice has been taken from any order that it's against.
 spec fn Orders.cents_without(self, invoice: InvoiceId, season: SeasonId) -> Int {
-  earlier = @deliveries.get(invoice) else return @cents_for(season)
+  earlier = @against_order.get(invoice) else return @cents_for(season)
   @cents_for(season) + @effect_of(earlier.order, -earlier.value.units, season)
 }
 
@@ -285,7 +291,7 @@ spec fn Orders.cents_without(self, invoice: InvoiceId, season: SeasonId) -> Int 
 spec fn Orders.effect_of(self, id: OrderId, cents: Int, season: SeasonId) -> Int {
   order = @placed.get(id) else return 0
   if order.season != season { return 0 }
-  max(order.new_designs.units, order.invoiced.units + cents) - order.cents()
+  max(order.promised.units, order.invoiced.units + cents) - order.cents()
 }
 
 pub proof fn a_linked_invoice_counts_in_full(
@@ -305,7 +311,7 @@ pub fn Orders.link(edit self, link: Link, value: Amount) {
   claim @has_linked(old self, link, value.units)
 
   @remove_invoice(link.invoice)
-  @fill(link.invoice, link.order, value)
+  @add_invoice(link.invoice, link.order, value)
 }
 
 // Takes an invoice from any order that it's against.
@@ -313,12 +319,12 @@ fn Orders.remove_invoice(edit self, invoice: InvoiceId) {
   spec was = old self
 
   claim every other: InvoiceId {
-    @deliveries.get(other) == if other == invoice { none } else { was.deliveries.get(other) }
+    @against_order.get(other) == if other == invoice { none } else { was.against_order.get(other) }
   }
 
   claim @has_same_versions(was)
   claim every id: OrderId {
-    was.deliveries.get(invoice)?.order == id or @placed.get(id) == was.placed.get(id)
+    was.against_order.get(invoice)?.order == id or @placed.get(id) == was.placed.get(id)
   }
 
   claim every season: SeasonId { @cents_for(season) == was.cents_without(invoice, season) }
@@ -326,21 +332,21 @@ fn Orders.remove_invoice(edit self, invoice: InvoiceId) {
     @invoiced_for(season) == was.invoiced_for(season) - was.counted_in(invoice, season)
   }
 
-  earlier = @deliveries.swap_remove(invoice) else return
+  earlier = @against_order.swap_remove(invoice) else return
   edit order = @placed.get(earlier.order) else never
   order.set_invoiced(order.invoiced - earlier.value, edit @totals)
 }
 
 // What the invoice counts for in a season.
 pub spec fn Orders.counted_in(self, invoice: InvoiceId, season: SeasonId) -> Int {
-  delivery = @deliveries.get(invoice) else return 0
-  if @placed.get(delivery.order)?.season == season { delivery.value.units } else { 0 }
+  against = @against_order.get(invoice) else return 0
+  if @placed.get(against.order)?.season == season { against.value.units } else { 0 }
 }
 
 // The invoice counts against its new order alone, and each order keeps its season and its latest
 // version.
 pub spec fn Orders.has_linked(self, was: Orders, link: Link, cents: Int) -> Bool {
-  @has_delivered(was, link.invoice, link.order, cents)
+  @has_put_against(was, link.invoice, link.order, cents)
     and @has_same_versions(was)
     and every season: SeasonId {
       @cents_for(season) == was.cents_once_linked(link, cents, season)
@@ -356,18 +362,18 @@ pub spec fn Orders.has_linked(self, was: Orders, link: Link, cents: Int) -> Bool
 spec fn Orders.has_same_versions(self, was: Orders) -> Bool {
   every id: OrderId {
     @placed.get(id)?.season == was.placed.get(id)?.season
-      and @placed.get(id)?.new_designs == was.placed.get(id)?.new_designs
+      and @placed.get(id)?.promised == was.placed.get(id)?.promised
   }
 }
 
-// Cancels what's left of a season's orders, so that each counts only for what was invoiced.
+// Makes each of a season's orders count only for what was invoiced against it.
 pub fn Orders.close(edit self, season: SeasonId) {
   claim @has_closed(old self, season)
 
   for _, edit order in @placed {
     if order.season != season { continue }
     @totals.get_or_insert(season, 0) -= order.value() - order.invoiced
-    order.new_designs = 0
+    order.promised = 0
   }
 }
 
@@ -378,8 +384,7 @@ pub spec fn Orders.has_closed(self, was: Orders, season: SeasonId) -> Bool {
     and every id: OrderId { @placed.has(id) == was.placed.has(id) }
     and every id, kept in @placed {
       was.placed.get(id) is some(before)
-        and kept
-          == if before.season == season { Placed { ..before, new_designs: 0 } } else { before }
+        and kept == if before.season == season { Placed { ..before, promised: 0 } } else { before }
     }
     and every other: SeasonId {
       @cents_for(other)

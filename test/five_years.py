@@ -5,7 +5,7 @@ import sys
 sys.dont_write_bytecode = True
 import peak
 
-SHOPS, SEASONS, DESIGNS, DELIVERIES = 500, 10, 200, 26
+SHOPS, SEASONS, DESIGNS, INVOICES = 500, 10, 200, 26
 
 
 def entries():
@@ -17,20 +17,20 @@ def entries():
         designs = [f"design-{number}-{n}" for n in range(DESIGNS)]
         bought = [dict(design=d, copies=3, price=6) for d in designs]
         leftovers = [dict(design=d, copies=2) for d in designs]
-        delivered = [dict(design=new, copies=3, price=6)]
+        replacements = [dict(design=new, copies=3, price=6)]
         yield dict(type="season", id=season, new=[new], exchange=designs)
         for shop in shops:
             yield dict(type="invoice", id=f"I-{number}", shop=shop, lines=bought)
             yield dict(type="order", id=order, shop=shop, season=season, lines=[])
             yield dict(type="report", id=f"R-{number}", shop=shop, season=season, lines=leftovers)
-            for n in range(DELIVERIES):
-                yield dict(type="invoice", id=f"I-{number}-{n}", shop=shop, order=order, lines=delivered)
+            for n in range(INVOICES):
+                yield dict(type="invoice", id=f"I-{number}-{n}", shop=shop, order=order, lines=replacements)
 
 
 peak.write_journal(entries())
 for as_json, from_stdin in ((True, False), (False, True)):
     code, statements, size, memory = peak.settle(as_json, from_stdin)
-    assert (code, statements) == (0, SHOPS * SEASONS * (1 + DELIVERIES)), (code, statements)
+    assert (code, statements) == (0, SHOPS * SEASONS * (1 + INVOICES)), (code, statements)
     assert memory < 2e9, f"{size:,} bytes of statements took {memory:,} bytes of memory"
 
 with open("journal", "a") as journal:

@@ -14,14 +14,14 @@ proof fn postings_follow_the_credit(was: Ledger, entry: Entry, now: Ledger, sent
   }
 }
 
-proof fn only_deliveries_are_invoiced(was: Ledger, entry: Entry, now: Ledger) {
+proof fn only_invoices_against_orders_count(was: Ledger, entry: Entry, now: Ledger) {
   require now.has_recorded(was, entry)
   claim every shop: ShopId {
     every season: SeasonId {
       now.invoiced_cents(shop, season)
         == was.invoiced_cents(shop, season)
-          + was.delivered_cents(entry, shop, season)
-          + was.linked_cents(entry, shop, season)
+          + was.cents_added_by(entry, shop, season)
+          + was.cents_moved_by(entry, shop, season)
     }
   }
 }
@@ -51,7 +51,7 @@ proof fn closed_seasons_keep_their_invoices(was: Ledger, entry: Entry, now: Ledg
     }
   } by {
     closed_seasons_are_settled(was, entry, now)
-    only_deliveries_are_invoiced(was, entry, now)
+    only_invoices_against_orders_count(was, entry, now)
     closed_orders_count_as_invoiced(was, shop, season)
     closed_orders_count_as_invoiced(now, shop, season)
     cases entry is :link(_)
