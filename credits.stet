@@ -12,7 +12,7 @@ import ./src/rejection
 import ./src/returned
 import ./src/statement
 
-// The books, which only `record` can change, and its reasons for rejecting an entry.
+// The ledger, which only `record` can change, and its reasons for rejecting an entry.
 pub type Ledger = ledger.Ledger
 pub type Rejection = rejection.Rejection
 

@@ -151,20 +151,23 @@ pub fn Account.link(edit self, link: Link, designs: Catalog) -> List<Statement> 
     joined,
   )
   value = orders.matching_total(lines, joined, designs)
-  left = @on_order.season_of(link.invoice) else joined
-  if left != joined { @check_link(link, value, left) }
+
+  // An invoice with no order leaves no season. Like a move within a season, its link can only
+  // affect the season that it joins, so it's treated as one.
+  former = @on_order.season_of(link.invoice) else joined
+  if former != joined { @check_link(link, value, former) }
   @check_link(link, value, joined)
 
   @on_order.link(link, value)
   prove every season: SeasonId {
-    season == left
+    season == former
       or season == joined
       or @on_order.cents_for(season) == (old @on_order).cents_for(season)
   }
 
   cause: Cause = :invoice(link.invoice)
-  var corrected = @statements.follow_orders(left, cause, @past, @on_order)
-  if left != joined {
+  var corrected = @statements.follow_orders(former, cause, @past, @on_order)
+  if former != joined {
     corrected.append(@statements.follow_orders(joined, cause, @past, @on_order))
   }
 
@@ -185,12 +188,12 @@ fn Account.check_link(self, link: Link, value: Amount, season: SeasonId) {
 pub spec fn Account.rejects_link(self, link: Link, designs: Catalog) -> Bool {
   lines = @invoices.lines.get(link.invoice) else return true
   joined = @on_order.placed.get(link.order)?.season else return true
-  left = @on_order.season_of(link.invoice) else joined
+  former = @on_order.season_of(link.invoice) else joined
   cents = orders.matching_cents(lines, joined, designs)
   @on_order.is_move(link)
     and (lines.any(line => line.is_too_large())
       or @on_order.cents_once_linked(link, cents, joined) > Int.max_value()
-      or @would_reopen(link, cents, left)
+      or @would_reopen(link, cents, former)
       or @would_reopen(link, cents, joined))
 }
 
@@ -291,7 +294,7 @@ pub fn Account.close(edit self, season: SeasonId, designs: Catalog) -> Statement
 }
 
 // The season's statement has been reissued even if its credit is the same, and its copies stay
-// returned. If any credit lapsed, it lists the invoices that were overlooked.
+// returned. If any credit lapsed, it lists the unlinked invoices.
 pub spec fn Account.has_closed(self, was: Account, season: SeasonId, designs: Catalog) -> Bool {
   @on_order.has_closed(was.on_order, season)
     and (if was.statements.latest.has(season) {
@@ -306,21 +309,21 @@ pub spec fn Account.has_closed(self, was: Account, season: SeasonId, designs: Ca
     and identical(self, Account { ..was, on_order: @on_order, statements: @statements })
 }
 
-pub proof fn a_missed_link_is_listed(
-  books: Account,
+pub proof fn an_unlinked_invoice_is_listed(
+  account: Account,
   listed: [Unlinked],
   season: SeasonId,
   designs: Catalog,
   link: Link,
 ) {
-  spec missed = books.cents_moved_by(link, designs, season)
+  spec cents = account.cents_moved_by(link, designs, season)
 
-  require books.invoices.is_unlinked_list(listed, books.on_order, season, designs)
-  require not books.on_order.against_order.has(link.invoice) and missed > 0
+  require account.invoices.is_unlinked_list(listed, account.on_order, season, designs)
+  require not account.on_order.against_order.has(link.invoice) and cents > 0
 
-  claim listed.any(item => item.invoice == link.invoice and item.value.units == missed)
+  claim listed.any(item => item.invoice == link.invoice and item.value.units == cents)
 
-  prove books.invoices.lines.keys().has(link.invoice)
+  prove account.invoices.lines.keys().has(link.invoice)
 }
 
 // Treats earlier returns of a design as misprints, and corrects the statements that they're on.

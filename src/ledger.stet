@@ -1,7 +1,7 @@
-// Keeps the books: the publisher's catalog, and an account for each shop.
+// Keeps the publisher's catalog, and an account for each shop.
 part proofs/ledger
 
-import ./account { Account }
+import ./account { Account, a_withdrawal_lowers_no_credit, an_unlinked_invoice_is_listed }
 import ./catalog { Catalog }
 import ./entries { Design, Entry, Invoice, Link, Order, Report, SeasonId, ShopId }
 import ./lot { Count }
@@ -12,28 +12,30 @@ import ./returned { slow_seller_cents }
 import ./statement { Statement, if_changed }
 
 pub type Ledger { designs: Catalog, accounts: Map<ShopId, Account> }
-  claim every shop, books in @accounts { books.shop == shop }
+  claim every shop, account in @accounts { account.shop == shop }
   // Every return of a withdrawn design counts as a misprint, whichever came first. No other does.
-  claim every _, books in @accounts { books.past.treats_as_misprints(@designs.withdrawn) }
+  claim every _, account in @accounts { account.past.treats_as_misprints(@designs.withdrawn) }
   // An exchange is matched against the season that retired its design, or a later one.
-  claim every _, books in @accounts {
-    every item in books.past.returns {
+  claim every _, account in @accounts {
+    every item in account.past.returns {
       if item.kind == :exchange { @designs.can_exchange(item.season, item.design) }
     }
   }
   // So an order for a design never releases that design's own exchange credit.
-  claim every _, books in @accounts {
-    every item in books.past.returns {
+  claim every _, account in @accounts {
+    every item in account.past.returns {
       if item.kind == :exchange { not @designs.is_new(item.season, item.design) }
     }
   }
   // A latest statement says that it's closed just when its season is.
-  claim every _, books in @accounts {
-    every season, latest in books.statements.latest { latest.closed == @designs.closed.has(season) }
+  claim every _, account in @accounts {
+    every season, latest in account.statements.latest {
+      latest.closed == @designs.closed.has(season)
+    }
   }
   // A closed season's orders promise nothing more, so only what's invoiced against them counts.
-  claim every _, books in @accounts {
-    every _, order in books.on_order.placed {
+  claim every _, account in @accounts {
+    every _, order in account.on_order.placed {
       if @designs.closed.has(order.season) { order.promised == 0 }
     }
   }
@@ -140,8 +142,8 @@ pub fn Ledger.record(edit self, entry: Entry) -> List<Statement> fails Rejection
 
   match entry {
     :shop(shop) => {
-      edit books = @accounts.get_or_insert(shop.id, Account(shop.id, shop.allowance_percent))
-      books.set_allowance(shop.allowance_percent)
+      edit account = @accounts.get_or_insert(shop.id, Account(shop.id, shop.allowance_percent))
+      account.set_allowance(shop.allowance_percent)
     }
     :season(season) => @designs.announce(season)
     :invoice(invoice) => return @add_invoice(invoice)
@@ -164,9 +166,10 @@ pub fn Ledger.latest_statement(self, shop: ShopId, season: SeasonId) -> Statemen
 
 // What a shop can still get for slow sellers, or none if there's no such shop.
 pub fn Ledger.allowance_left(self, shop: ShopId) -> Amount? {
-  claim if @accounts.get(shop) is some(books) {
-    result is some(left)
-      and left.units == books.past.allowance_earned.units - slow_seller_cents(books.past.returns)
+  claim if @accounts.get(shop) is some(account) {
+    result is some(remaining)
+      and remaining.units
+        == account.past.allowance_earned.units - slow_seller_cents(account.past.returns)
   } else {
     result is none
   }
@@ -176,8 +179,9 @@ pub fn Ledger.allowance_left(self, shop: ShopId) -> Amount? {
 
 // The copies of a design that a shop bought and hasn't returned, or none if there's no such shop.
 pub fn Ledger.copies_left(self, shop: ShopId, design: Design) -> Count? {
-  claim if @accounts.get(shop) is some(books) {
-    result is some(left) and left == books.past.bought(design) - books.past.returned(design)
+  claim if @accounts.get(shop) is some(account) {
+    result is some(remaining)
+      and remaining == account.past.bought(design) - account.past.returned(design)
   } else {
     result is none
   }
@@ -190,8 +194,8 @@ fn Ledger.add_invoice(edit self, invoice: Invoice) -> List<Statement> {
   claim if fails { identical(self, old self) } else { @has_recorded(old self, :invoice(invoice)) }
   claim if succeeds { @has_sent(old self, result) }
 
-  edit books = @accounts.get(invoice.shop) else fail Rejection.unknown_shop(invoice.shop)
-  corrected = books.add_invoice(invoice, @designs)
+  edit account = @accounts.get(invoice.shop) else fail Rejection.unknown_shop(invoice.shop)
+  corrected = account.add_invoice(invoice, @designs)
   proof sent_to_one_shop([], corrected, invoice.shop)
   corrected
 }
@@ -202,8 +206,8 @@ fn Ledger.settle(edit self, report: Report) -> List<Statement> {
   claim if succeeds { @has_sent(old self, result) }
 
   @designs.check_open(report.season)
-  edit books = @accounts.get(report.shop) else fail Rejection.unknown_shop(report.shop)
-  issued = books.settle(report, @designs)
+  edit account = @accounts.get(report.shop) else fail Rejection.unknown_shop(report.shop)
+  issued = account.settle(report, @designs)
   proof one_statement_is_sent(old self, self, issued)
   [issued]
 }
@@ -214,8 +218,8 @@ fn Ledger.put_order(edit self, order: Order) -> List<Statement> {
   claim if succeeds { @has_sent(old self, result) }
 
   @designs.check_open(order.season)
-  edit books = @accounts.get(order.shop) else fail Rejection.unknown_shop(order.shop)
-  corrected = books.put_order(order, @designs)
+  edit account = @accounts.get(order.shop) else fail Rejection.unknown_shop(order.shop)
+  corrected = account.put_order(order, @designs)
   proof sent_to_one_shop([], corrected, order.shop)
   corrected
 }
@@ -226,7 +230,7 @@ fn Ledger.withdraw(edit self, design: Design) -> List<Statement> {
 
   @designs.withdraw(design)
   var corrected = List<Statement>()
-  for _, edit books in @accounts {
+  for _, edit account in @accounts {
     invariant every shop, kept in @accounts {
       if _rest.has(shop) {
         kept.past.treats_as_misprints(old @designs.withdrawn)
@@ -254,10 +258,10 @@ fn Ledger.withdraw(edit self, design: Design) -> List<Statement> {
       }
     }
 
-    issued = books.withdraw(design)
-    proof sent_to_one_shop(corrected, issued, books.shop)
+    issued = account.withdraw(design)
+    proof sent_to_one_shop(corrected, issued, account.shop)
     corrected.append(issued)
-    prove books.past.treats_as_misprints(@designs.withdrawn)
+    prove account.past.treats_as_misprints(@designs.withdrawn)
   }
 
   corrected
@@ -270,7 +274,7 @@ fn Ledger.close(edit self, season: SeasonId) -> List<Statement> {
 
   @designs.close(season)
   var closing = List<Statement>()
-  for _, edit books in @accounts {
+  for _, edit account in @accounts {
     invariant every shop: ShopId { @accounts.has(shop) == (old @accounts).has(shop) }
     invariant every shop, kept in @accounts {
       (old @accounts).get(shop) is some(before)
@@ -290,10 +294,10 @@ fn Ledger.close(edit self, season: SeasonId) -> List<Statement> {
       }
     }
 
-    spec before = books
-    issued = books.close(season, @designs) else continue
+    spec before = account
+    issued = account.close(season, @designs) else continue
     prove issued.season == season and issued != before.statements.latest.get(season)
-    proof sent_to_one_shop(closing, [issued], books.shop)
+    proof sent_to_one_shop(closing, [issued], account.shop)
     closing.push(issued)
   }
 
@@ -305,8 +309,8 @@ fn Ledger.link(edit self, link: Link) -> List<Statement> {
   claim if fails { identical(self, old self) } else { @has_linked(old self, link) }
   claim if succeeds { @has_sent(old self, result) }
 
-  edit books = @accounts.get(link.shop) else fail Rejection.unknown_shop(link.shop)
-  corrected = books.link(link, @designs)
+  edit account = @accounts.get(link.shop) else fail Rejection.unknown_shop(link.shop)
+  corrected = account.link(link, @designs)
   proof sent_to_one_shop([], corrected, link.shop)
   corrected
 }
@@ -316,8 +320,8 @@ fn Ledger.link(edit self, link: Link) -> List<Statement> {
 
 // A shop's allowance is used only by designs that haven't been withdrawn.
 pub proof fn misprints_use_no_allowance(ledger: Ledger, shop: ShopId) {
-  claim if ledger.accounts.get(shop) is some(books) {
-    books.past.allowance_used.units == books.past.returns.sum(item => {
+  claim if ledger.accounts.get(shop) is some(account) {
+    account.past.allowance_used.units == account.past.returns.sum(item => {
       is_ordinary = item.kind == :slow_seller and not ledger.designs.withdrawn.has(item.design)
       if is_ordinary { item.value.units } else { 0 }
     })
@@ -326,8 +330,8 @@ pub proof fn misprints_use_no_allowance(ledger: Ledger, shop: ShopId) {
 
 // A closed season's orders count only for what was invoiced against them.
 pub proof fn closed_orders_count_as_invoiced(ledger: Ledger, shop: ShopId, season: SeasonId) {
-  claim if ledger.designs.closed.has(season) and ledger.accounts.get(shop) is some(books) {
-    books.on_order.cents_for(season) == books.on_order.invoiced_for(season)
+  claim if ledger.designs.closed.has(season) and ledger.accounts.get(shop) is some(account) {
+    account.on_order.cents_for(season) == account.on_order.invoiced_for(season)
   }
 }
 
@@ -348,7 +352,7 @@ pub proof fn a_close_pays_for_what_was_invoiced(ledger: Ledger, shop: ShopId, se
 
 // Credit never lapses in silence. If linking an invoice with no order would have added to what was
 // invoiced in the season, the close's statement names that invoice, and says how much.
-pub proof fn a_close_warns_of_each_missed_link(
+pub proof fn a_close_lists_each_unlinked_invoice(
   was: Ledger,
   season: SeasonId,
   now: Ledger,
@@ -356,17 +360,17 @@ pub proof fn a_close_warns_of_each_missed_link(
 ) {
   require now.has_closed(was, season)
 
-  spec missed = was.cents_moved_by(:link(link), link.shop, season)
+  spec cents = was.cents_moved_by(:link(link), link.shop, season)
 
-  claim if was.accounts.get(link.shop) is some(books)
-      and not books.on_order.against_order.has(link.invoice)
-      and missed > 0
+  claim if was.accounts.get(link.shop) is some(account)
+      and not account.on_order.against_order.has(link.invoice)
+      and cents > 0
       and now.latest(link.shop, season) is some(issued)
       and issued.totals.held > 0 {
-    issued.unlinked.any(item => item.invoice == link.invoice and item.value.units == missed)
+    issued.unlinked.any(item => item.invoice == link.invoice and item.value.units == cents)
   } by {
     if was.accounts.get(link.shop) is some(before) and now.latest(link.shop, season) is some(sent) {
-      account.a_missed_link_is_listed(before, sent.unlinked, season, now.designs, link)
+      an_unlinked_invoice_is_listed(before, sent.unlinked, season, now.designs, link)
     }
   }
 }
@@ -389,26 +393,26 @@ spec fn Ledger.rejects(self, entry: Entry) -> Bool {
 spec fn Ledger.has_recorded(self, was: Ledger, entry: Entry) -> Bool {
   match entry {
     :shop(shop) => @has_changed_only(was, shop.id)
-      and @accounts.get(shop.id) is some(books)
+      and @accounts.get(shop.id) is some(account)
       and if was.accounts.get(shop.id) is some(before) {
-        books.has_set_allowance(before, shop.allowance_percent)
+        account.has_set_allowance(before, shop.allowance_percent)
       } else {
-        books.is_blank() and books.allowance == shop.allowance_percent
+        account.is_blank() and account.allowance == shop.allowance_percent
       }
     :season(season) =>
       @designs.has_announced(was.designs, season) and identical(@accounts, was.accounts)
     :invoice(invoice) => @has_changed_only(was, invoice.shop)
-      and @accounts.get(invoice.shop) is some(books)
+      and @accounts.get(invoice.shop) is some(account)
       and was.accounts.get(invoice.shop) is some(before)
-      and books.has_added(before, invoice, @designs)
+      and account.has_added(before, invoice, @designs)
     :report(report) => @has_changed_only(was, report.shop)
-      and @accounts.get(report.shop) is some(books)
+      and @accounts.get(report.shop) is some(account)
       and was.accounts.get(report.shop) is some(before)
-      and books.has_settled(before, report, @designs)
+      and account.has_settled(before, report, @designs)
     :order(order) => @has_changed_only(was, order.shop)
-      and @accounts.get(order.shop) is some(books)
+      and @accounts.get(order.shop) is some(account)
       and was.accounts.get(order.shop) is some(before)
-      and books.has_put(before, order, @designs)
+      and account.has_put(before, order, @designs)
     :withdrawal(notice) => @has_withdrawn(was, notice.design)
     :close(notice) => @has_closed(was, notice.season)
     :link(link) => @has_linked(was, link)
@@ -424,24 +428,24 @@ spec fn Ledger.has_changed_only(self, was: Ledger, shop: ShopId) -> Bool {
 spec fn Ledger.has_withdrawn(self, was: Ledger, design: Design) -> Bool {
   @designs.has_withdrawn(was.designs, design)
     and every shop: ShopId { @accounts.has(shop) == was.accounts.has(shop) }
-    and every shop, books in @accounts {
-      was.accounts.get(shop) is some(before) and books.has_withdrawn(before, design)
+    and every shop, account in @accounts {
+      was.accounts.get(shop) is some(before) and account.has_withdrawn(before, design)
     }
 }
 
 spec fn Ledger.has_closed(self, was: Ledger, season: SeasonId) -> Bool {
   @designs.has_closed(was.designs, season)
     and every shop: ShopId { @accounts.has(shop) == was.accounts.has(shop) }
-    and every shop, books in @accounts {
-      was.accounts.get(shop) is some(before) and books.has_closed(before, season, @designs)
+    and every shop, account in @accounts {
+      was.accounts.get(shop) is some(before) and account.has_closed(before, season, @designs)
     }
 }
 
 spec fn Ledger.has_linked(self, was: Ledger, link: Link) -> Bool {
   @has_changed_only(was, link.shop)
-    and @accounts.get(link.shop) is some(books)
+    and @accounts.get(link.shop) is some(account)
     and was.accounts.get(link.shop) is some(before)
-    and books.has_linked(before, link, @designs)
+    and account.has_linked(before, link, @designs)
 }
 
 spec fn Ledger.has_sent(self, was: Ledger, sent: [Statement]) -> Bool {
@@ -461,7 +465,7 @@ spec fn sent_to(sent: [Statement], shop: ShopId, season: SeasonId) -> [Statement
 }
 
 spec fn Ledger.latest(self, shop: ShopId, season: SeasonId) -> read Statement? {
-  if @accounts.get(shop) is some(books) { books.statements.latest.get(season) } else { none }
+  if @accounts.get(shop) is some(account) { account.statements.latest.get(season) } else { none }
 }
 
 spec fn Ledger.credit_cents(self, shop: ShopId, season: SeasonId) -> Int {
@@ -475,15 +479,15 @@ spec fn Ledger.invoiced_cents(self, shop: ShopId, season: SeasonId) -> Int {
 spec fn Ledger.cents_added_by(self, entry: Entry, shop: ShopId, season: SeasonId) -> Int {
   :invoice(invoice) = entry else return 0
   id = invoice.order else return 0
-  books = @accounts.get(shop) else return 0
+  account = @accounts.get(shop) else return 0
   is_counted = invoice.shop == shop
-    and books.on_order.placed.get(id)?.season == season
+    and account.on_order.placed.get(id)?.season == season
     and not @designs.closed.has(season)
   if is_counted { orders.matching_cents(invoice.lines, season, @designs) } else { 0 }
 }
 
 spec fn Ledger.cents_moved_by(self, entry: Entry, shop: ShopId, season: SeasonId) -> Int {
   :link(link) = entry else return 0
-  books = @accounts.get(shop) else return 0
-  if link.shop == shop { books.cents_moved_by(link, @designs, season) } else { 0 }
+  account = @accounts.get(shop) else return 0
+  if link.shop == shop { account.cents_moved_by(link, @designs, season) } else { 0 }
 }

@@ -40,7 +40,7 @@ fn read_journal(options: Options) -> List<Entry> {
     json.decode_strict<Entry> never failed and Ledger.record never failed
   }
 
-  var books = Ledger(), journal = List<Entry>(), line_number = 0
+  var ledger = Ledger(), journal = List<Entry>(), line_number = 0
   io.reader_or_stdin(options.journal?.path()).each_line(line => {
     line_number += 1
     if line.trim().is_empty() { return }
@@ -51,7 +51,7 @@ fn read_journal(options: Options) -> List<Entry> {
       fail BadEntry { line_number, reason: "{e}".replace("line 1: ", "") }
     }
 
-    _ = books.record(entry) catch e { fail BadEntry { line_number, reason: "{e}" } }
+    _ = ledger.record(entry) catch e { fail BadEntry { line_number, reason: "{e}" } }
     journal.push(entry)
   })
 
@@ -60,9 +60,9 @@ fn read_journal(options: Options) -> List<Entry> {
 
 // Records the entries again in a new ledger, and prints the statements as they're issued.
 fn print_statements(take journal: List<Entry>, as_json: Bool) {
-  var books = Ledger(), output = "", is_first = true
+  var ledger = Ledger(), output = "", is_first = true
   for entry in take journal {
-    statements = books.record(entry) catch _ { panic("a ledger has accepted these same entries") }
+    statements = ledger.record(entry) catch _ { panic("a ledger has accepted these same entries") }
     for issued in statements {
       if as_json {
         output.add("{json.encode(issued)}\n")

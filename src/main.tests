@@ -21,8 +21,11 @@ fn long_journal() -> Text {
 }
 
 pub fn statements_of(lines: [Text]) -> List<Statement> {
-  var books = Ledger(), issued = List<Statement>()
-  for line in lines { issued.append(books.record(json.decode_strict<Entry>(line))) }
+  var ledger = Ledger(), issued = List<Statement>()
+  for line in lines {
+    issued.append(ledger.record(json.decode_strict<Entry>(line)))
+  }
+
   issued
 }
 
@@ -39,11 +42,11 @@ test "the demo is settled from a file or from standard input" {
 }
 
 test "a damaged journal is either settled or rejected" (position: u16, new_byte: u8) {
-  var damaged = copy spring_file.bytes, books = Ledger()
+  var damaged = copy spring_file.bytes, ledger = Ledger()
   damaged[Int(position) % spring_file.size] = new_byte
   for line in damaged.split('\n') {
     entry = json.decode_strict<Entry>(line) catch _ { continue }
-    issued = books.record(entry) catch _ { continue }
+    issued = ledger.record(entry) catch _ { continue }
     expect issued.all(sent => printout.text(sent).contains("Credit for the season"))
   }
 }

@@ -199,14 +199,15 @@ fn Model.buy_against(edit self, store: Store, order: OrderId, basket: Basket, nu
   }
 }
 
-// Does as the ticket says, even in a closed season. `faults` decides whether that's allowed.
+// Moves the invoice, and corrects each season whose total changes, starting with its former one. It
+// does so even in a closed season, and `faults` decides whether that's allowed.
 fn Model.link(edit self, store: Store, number: Int, order: OrderId) {
   billed = @invoices[number]
   if billed.order == order { return }
-  left = if billed.order is some(earlier) { @term_of(store, earlier) } else { none }
+  former = if billed.order is some(earlier) { @term_of(store, earlier) } else { none }
   before = Term.all.map(term => @ordered(store, term))
   @invoices[number] = Billed { store, basket: billed.basket, order }
-  for term in Term.all.sorted_by(term => term != left) {
+  for term in Term.all.sorted_by(term => term != former) {
     if @ordered(store, term) != before[Int(term)] and @latest(store, term) is not none {
       @send_statement(store, term, :invoice(invoice_id(number)))
     }
@@ -499,17 +500,17 @@ fn sheet_of(issued: Statement) -> Sheet {
   }
 }
 
-fn expect_queries_agree(books: Ledger, model: Model, store: Store) {
+fn expect_queries_agree(ledger: Ledger, model: Model, store: Store) {
   is_open = model.percent.has(store)
-  expect books.allowance_left(store.id)?.units
+  expect ledger.allowance_left(store.id)?.units
     == if is_open { model.allowance_left(store) } else { none }
   for pattern in Pattern.all {
     left = model.in_stock.count(envelope => envelope.store == store and envelope.pattern == pattern)
-    expect books.copies_left(store.id, pattern.id) == if is_open { left } else { none }
+    expect ledger.copies_left(store.id, pattern.id) == if is_open { left } else { none }
   }
 
   for term in Term.all {
-    expect books.latest_statement(store.id, term.id).map(sheet_of) == model.latest(store, term)
+    expect ledger.latest_statement(store.id, term.id).map(sheet_of) == model.latest(store, term)
   }
 }
 
@@ -544,7 +545,7 @@ fn Model.choose_link(self, store: Store, which_invoice: Int, which_order: Int) -
 
 // Makes each move in a new ledger and in a new model, and compares the two after every one.
 fn expect_agreement(moves: [Move]) {
-  var books = Ledger(), model = Model {}, sent = List<Sheet>(), steps = List<Step>()
+  var ledger = Ledger(), model = Model {}, sent = List<Sheet>(), steps = List<Step>()
   for move in moves {
     if move is :fresh(step) { steps.push(step) }
     if move is :relink(store, invoice, order) {
@@ -556,7 +557,7 @@ fn expect_agreement(moves: [Move]) {
     before = sent.size
     faults = model.faults(steps[number], number)
     var rejection: Rejection? = none
-    issued = books.record(entry_of(steps[number], number)) catch e {
+    issued = ledger.record(entry_of(steps[number], number)) catch e {
       rejection = e
       []
     }
@@ -567,7 +568,7 @@ fn expect_agreement(moves: [Move]) {
     sent.append(issued.map(sheet_of))
     expect sent[before..] == model.sent[before..]
     for store in Store.all {
-      expect_queries_agree(books, model, store)
+      expect_queries_agree(ledger, model, store)
       for term in Term.all { expect_postings_are_current(sent, model, store, term) }
     }
   }

@@ -31,7 +31,7 @@ import acme/credits
 $2
 
 fn main() {
-  var books = credits.Ledger()
+  var ledger = credits.Ledger()
   $3
 }
 END
@@ -42,9 +42,9 @@ END
   fi
 }
 
-refused private-field '' 'books.accounts.clear()'
-refused private-field '' 'books.designs.withdraw("coat")'
-refused not-public '' '_ = books.withdraw("coat")'
+refused private-field '' 'ledger.accounts.clear()'
+refused private-field '' 'ledger.designs.withdraw("coat")'
+refused not-public '' '_ = ledger.withdraw("coat")'
 refused not-public '' '_ = credits.Statement.issue()'
-refused unmet-trait 'import json' 'books = json.decode<credits.Ledger>("")'
+refused unmet-trait 'import json' 'ledger = json.decode<credits.Ledger>("")'
 refused unknown-module 'import acme/credits/src/ledger' ''

@@ -22,7 +22,7 @@ fn report(id: credits.ReportId) -> credits.Report {
 
 // The shop has returned its ten coats, and has an order that covers their credit.
 fn settled() -> Ledger {
-  var books = Ledger()
+  var ledger = Ledger()
   half: credits.Percent = 50
   coats = Line { ..line("coat", 10, 12.00), discount_percent: half }
   entries: List<Entry> = [
@@ -34,13 +34,13 @@ fn settled() -> Ledger {
     :report(report("R-1")),
   ]
 
-  for entry in entries { _ = books.record(entry) }
-  books
+  for entry in entries { _ = ledger.record(entry) }
+  ledger
 }
 
 fn correction() -> Statement {
-  var books = settled()
-  books.record(:order(order("P-1", 5)))[0]
+  var ledger = settled()
+  ledger.record(:order(order("P-1", 5)))[0]
 }
 
 test "a caller can read each field of a statement" {
@@ -80,58 +80,58 @@ test "a caller can lay a statement out" {
 }
 
 test "a caller can tie an invoice to its order" {
-  var books = settled()
+  var ledger = settled()
   filled = credits.Invoice { id: "I-2", shop, order: "P-1", lines: [line("dress", 11, 7.00)] }
-  expect books.record(:invoice(filled)) is [issued]
+  expect ledger.record(:invoice(filled)) is [issued]
     and issued.cause == credits.Cause.invoice("I-2")
     and issued.totals.ordered == 77.00
     and credits.text(issued).lines()[1] == "Issued for invoice I-2"
 }
 
 test "a caller can link an invoice to its order afterward" {
-  var books = settled()
-  _ = books.record(invoice("I-2", [line("dress", 11, 7.00)]))
-  expect books.record(:link(credits.Link { shop, invoice: "I-2", order: "P-1" })) is [issued]
+  var ledger = settled()
+  _ = ledger.record(invoice("I-2", [line("dress", 11, 7.00)]))
+  expect ledger.record(:link(credits.Link { shop, invoice: "I-2", order: "P-1" })) is [issued]
     and issued.cause == credits.Cause.invoice("I-2")
     and issued.totals.ordered == 77.00
     and credits.text(issued).lines()[1] == "Issued for invoice I-2"
 }
 
 test "a caller can close a season, and see that its statement is closed" {
-  var books = settled()
-  expect books.record(:close(credits.Close { season })) is [issued]
+  var ledger = settled()
+  expect ledger.record(:close(credits.Close { season })) is [issued]
     and issued.closed
     and issued.cause == credits.Cause.close(season)
     and issued.change == -60.00
-  expect books.latest_statement(shop, season)?.closed == true
+  expect ledger.latest_statement(shop, season)?.closed == true
 }
 
-test "a caller can read which invoices a close overlooked" {
-  var books = settled()
-  _ = books.record(invoice("I-2", [line("dress", 2, 7.00), line("vest", 1, 4.00)]))
-  expect books.record(:close(credits.Close { season })) is [issued]
+test "a caller can read a close's unlinked invoices" {
+  var ledger = settled()
+  _ = ledger.record(invoice("I-2", [line("dress", 2, 7.00), line("vest", 1, 4.00)]))
+  expect ledger.record(:close(credits.Close { season })) is [issued]
     and issued.unlinked == [credits.Unlinked { invoice: "I-2", value: 14.00 }]
-    and books.latest_statement(shop, season) == issued
+    and ledger.latest_statement(shop, season) == issued
 }
 
-test "a caller can try a close in a copy of the books, and then link what it lists" {
-  var books = settled()
-  _ = books.record(invoice("I-2", [line("dress", 2, 7.00)]))
-  var trial = copy books
+test "a caller can try a close in a copy of the ledger, and then link what it lists" {
+  var ledger = settled()
+  _ = ledger.record(invoice("I-2", [line("dress", 2, 7.00)]))
+  var trial = copy ledger
   for item in trial.record(:close(credits.Close { season }))[0].unlinked {
-    _ = books.record(:link(credits.Link { shop, invoice: item.invoice, order: "P-1" }))
+    _ = ledger.record(:link(credits.Link { shop, invoice: item.invoice, order: "P-1" }))
   }
 
-  expect books.record(:close(credits.Close { season })) is [issued]
+  expect ledger.record(:close(credits.Close { season })) is [issued]
     and issued.totals.credit == 14.00
     and issued.unlinked.is_empty()
 }
 
 test "a caller can ask the three questions" {
-  books = settled()
-  vests: credits.Count? = books.copies_left(shop, "vest")
-  expect vests == 5 and books.allowance_left(shop) == 8.00
-  expect books.latest_statement(shop, season)?.totals.credit == 60.00
+  ledger = settled()
+  vests: credits.Count? = ledger.copies_left(shop, "vest")
+  expect vests == 5 and ledger.allowance_left(shop) == 8.00
+  expect ledger.latest_statement(shop, season)?.totals.credit == 60.00
 }
 
 // This has no `else`, so a new kind of rejection has to be added here.
@@ -154,10 +154,10 @@ fn culprit(rejection: Rejection) -> Text {
 }
 
 test "a caller can tell rejections apart" {
-  var books = settled()
-  _ = books.record(:season(credits.Season { id: "Fall" }))
-  _ = books.record(:season(credits.Season { id: "Summer" }))
-  _ = books.record(:close(credits.Close { season: "Summer" }))
+  var ledger = settled()
+  _ = ledger.record(:season(credits.Season { id: "Fall" }))
+  _ = ledger.record(:season(credits.Season { id: "Summer" }))
+  _ = ledger.record(:close(credits.Close { season: "Summer" }))
   cases: List<(Entry, Text)> = [
     (:report(credits.Report { ..report("R-2"), shop: "Bobbin" }), "unknown shop Bobbin"),
     (:report(credits.Report { ..report("R-2"), season: "W" }), "unknown season W"),
@@ -181,7 +181,7 @@ test "a caller can tell rejections apart" {
 
   for (entry, expected) in cases {
     var found = "nothing"
-    _ = books.record(entry) catch e { found = culprit(e) }
+    _ = ledger.record(entry) catch e { found = culprit(e) }
     expect found == expected
   }
 }

@@ -36,8 +36,8 @@ proof fn closed_seasons_are_settled(was: Ledger, entry: Entry, now: Ledger) {
   } by {
     if entry is :withdrawal(notice)
         and was.accounts.get(shop) is some(before)
-        and now.accounts.get(shop) is some(books) {
-      account.a_withdrawal_lowers_no_credit(before, notice.design, books, season)
+        and now.accounts.get(shop) is some(account) {
+      a_withdrawal_lowers_no_credit(before, notice.design, account, season)
     }
   }
 }
