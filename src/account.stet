@@ -1,7 +1,9 @@
 // Settles one shop's documents, and keeps its statements up to date.
 import ./acceptance { accept_report, is_answered }
 import ./catalog { Catalog }
-import ./entries { Design, Invoice, InvoiceId, Link, Order, Report, ReportId, SeasonId, ShopId }
+import ./entries {
+  Design, Invoice, InvoiceId, Link, Order, Report, ReportId, SeasonId, ShopId, has_oversized_line,
+}
 import ./history { History }
 import ./invoices { Invoices }
 import ./issuer { Issuer }
@@ -191,7 +193,7 @@ pub spec fn Account.rejects_link(self, link: Link, designs: Catalog) -> Bool {
   former = @on_order.season_of(link.invoice) else joined
   cents = orders.matching_cents(lines, joined, designs)
   @on_order.is_move(link)
-    and (lines.any(line => line.is_too_large())
+    and (has_oversized_line(lines)
       or @on_order.cents_once_linked(link, cents, joined) > Int.max_value()
       or @would_reopen(link, cents, former)
       or @would_reopen(link, cents, joined))

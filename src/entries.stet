@@ -103,17 +103,16 @@ pub spec fn Line.net_cents(self) -> Int {
   (@price.units * @copies * (1_000_000 - @discount_percent.units) + 500_000) / 1_000_000
 }
 
-// Whether each line's price, and the net total of them all, fits in an Amount.
+pub spec fn has_oversized_line(lines: [Line]) -> Bool { lines.any(line => line.is_too_large()) }
+
+// Whether each line before its discount, and the net total of them all, fits in an Amount.
 pub spec fn can_add_up(lines: [Line]) -> Bool {
-  not lines.any(line => line.is_too_large())
-    and lines.sum(line => line.net_cents()) <= Int.max_value()
+  not has_oversized_line(lines) and lines.sum(line => line.net_cents()) <= Int.max_value()
 }
 
 // What some lines cost together, or none if that's too large to work out.
 pub fn net_total(lines: [Line]) -> Amount? {
-  claim (result is none)
-    == (lines.any(line => line.is_too_large())
-      or lines.sum(line => line.net_cents()) > Int.max_value())
+  claim (result is none) == not can_add_up(lines)
   claim if result is some(total) { total.units == lines.sum(line => line.net_cents()) }
 
   var total: Amount = 0

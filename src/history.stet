@@ -1,11 +1,11 @@
 // Keeps what one shop has bought and returned, and its allowance for slow sellers.
 import ./catalog { Kind }
-import ./entries { Copies, Design, InvoiceId, Line, ReportId, SeasonId }
+import ./entries { Copies, Design, InvoiceId, Line, ReportId, SeasonId, has_oversized_line }
 import ./holding { Holding }
 import ./lot { Count, Lot, Purchase }
 import ./money { Amount, Percent }
 import ./rejection { Rejection }
-import ./returned { Return, slow_seller_cents }
+import ./returned { Return, slow_seller_cents, total_cents }
 
 // Some copies of one design that a shop has asked to return.
 pub data Request { season: SeasonId, report: ReportId, design: Design, kind: Kind, copies: Copies }
@@ -22,8 +22,7 @@ pub type History {
   claim @total_bought == @holdings.values().sum(owned => owned.bought())
   claim @total_paid.units == @holdings.values().sum(owned => owned.paid_cents())
   claim @allowance_earned <= @total_paid
-  claim @returns.sum(item => item.value.units)
-    == @holdings.values().sum(owned => owned.credited_cents())
+  claim total_cents(@returns) == @holdings.values().sum(owned => owned.credited_cents())
   // The returns that statements list agree with the lots that they came from.
   claim every design: Design {
     @returned(design) == (@holdings.get(design)?.returned() else 0)
@@ -73,7 +72,7 @@ pub proof fn never_more_than_was_bought(history: History, design: Design) {
 
 // So a statement's totals can't overflow.
 pub proof fn all_credit_fits(history: History) {
-  claim history.returns.sum(item => item.value.units) <= Int.max_value()
+  claim total_cents(history.returns) <= Int.max_value()
 
   prove every owned in history.holdings.values() { owned.credited_cents() <= owned.paid_cents() }
 }
@@ -94,6 +93,10 @@ pub fn History.left(self, design: Design) -> Count {
 pub fn History.has_bought(self, design: Design) -> Bool { @holdings.has(design) }
 
 pub fn History.allowance_left(self) -> Amount { @allowance_earned - @allowance_used }
+
+pub spec fn History.allowance_left_cents(self) -> Int {
+  @allowance_earned.units - slow_seller_cents(@returns)
+}
 
 pub fn History.add_invoice(edit self, invoice: InvoiceId, lines: [Line], allowance: Percent) {
   claim fails == (old self).has_no_room_for(lines)
@@ -157,7 +160,7 @@ proof fn one_more_line(invoice: InvoiceId, lines: [Line], at: Int) {
 }
 
 pub spec fn History.has_no_room_for(self, lines: [Line]) -> Bool {
-  lines.any(line => line.is_too_large())
+  has_oversized_line(lines)
     or @total_paid.units + lines.sum(line => line.net_cents()) > Int.max_value()
     or @total_bought + lines.sum(line => line.copies) > Int.max_value()
 }

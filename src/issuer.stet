@@ -53,7 +53,7 @@ pub spec fn Issuer.has_issued(
     and issued.follows(was.latest.get(season))
     and issued.cause == cause
     and issued.closed == (cause is :close(_) or (was.latest.get(season)?.closed else false))
-    and issued.allowance_left.units == past.allowance_earned.units - past.allowance_used.units
+    and issued.allowance_left.units == past.allowance_left_cents()
 }
 
 // The same, for an entry that can't change which copies were refused.

@@ -8,7 +8,7 @@ import ./lot { Count }
 import ./money { Amount }
 import ./orders
 import ./rejection { Rejection }
-import ./returned { slow_seller_cents }
+import ./returned { exchange_cents, unconditional_cents }
 import ./statement { Statement, if_changed }
 
 pub type Ledger { designs: Catalog, accounts: Map<ShopId, Account> }
@@ -167,9 +167,7 @@ pub fn Ledger.latest_statement(self, shop: ShopId, season: SeasonId) -> Statemen
 // What a shop can still get for slow sellers, or none if there's no such shop.
 pub fn Ledger.allowance_left(self, shop: ShopId) -> Amount? {
   claim if @accounts.get(shop) is some(account) {
-    result is some(remaining)
-      and remaining.units
-        == account.past.allowance_earned.units - slow_seller_cents(account.past.returns)
+    result is some(remaining) and remaining.units == account.past.allowance_left_cents()
   } else {
     result is none
   }
@@ -340,11 +338,8 @@ pub proof fn closed_orders_count_as_invoiced(ledger: Ledger, shop: ShopId, seaso
 pub proof fn a_close_pays_for_what_was_invoiced(ledger: Ledger, shop: ShopId, season: SeasonId) {
   claim if ledger.designs.closed.has(season) and ledger.latest(shop, season) is some(issued) {
     issued.totals.credit.units
-      == issued.accepted.sum(item => if item.kind == :exchange { 0 } else { item.value.units })
-        + min(
-          issued.accepted.sum(item => if item.kind == :exchange { item.value.units } else { 0 }),
-          ledger.invoiced_cents(shop, season),
-        )
+      == unconditional_cents(issued.accepted)
+        + min(exchange_cents(issued.accepted), ledger.invoiced_cents(shop, season))
   }
 
   closed_orders_count_as_invoiced(ledger, shop, season)

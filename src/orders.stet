@@ -1,6 +1,6 @@
 // Keeps the value of one shop's orders for new designs, and of what's invoiced against them.
 import ./catalog { Catalog }
-import ./entries { Invoice, InvoiceId, Line, Link, Order, OrderId, SeasonId }
+import ./entries { Invoice, InvoiceId, Line, Link, Order, OrderId, SeasonId, has_oversized_line }
 import ./money { Amount }
 import ./rejection { Rejection }
 
@@ -95,8 +95,7 @@ pub fn Orders.put(edit self, order: Order, designs: Catalog) {
 
 pub fn matching_total(lines: [Line], season: SeasonId, designs: Catalog) -> Amount {
   claim fails
-    == (lines.any(line => line.is_too_large())
-      or matching_cents(lines, season, designs) > Int.max_value())
+    == (has_oversized_line(lines) or matching_cents(lines, season, designs) > Int.max_value())
   claim if succeeds { result.units == matching_cents(lines, season, designs) }
 
   if lines.any(line => line.net() is none) { fail Rejection.too_large }
@@ -124,7 +123,7 @@ pub spec fn Orders.cents_with(self, order: Order, designs: Catalog) -> Int {
 
 pub spec fn Orders.rejects(self, order: Order, designs: Catalog) -> Bool {
   (@placed.get(order.id) is some(earlier) and earlier.season != order.season)
-    or order.lines.any(line => line.is_too_large())
+    or has_oversized_line(order.lines)
     or @cents_with(order, designs) > Int.max_value()
 }
 
@@ -178,7 +177,7 @@ pub spec fn Orders.cents_added_by(self, invoice: Invoice, designs: Catalog) -> I
 pub spec fn Orders.rejects_invoice(self, invoice: Invoice, designs: Catalog) -> Bool {
   id = invoice.order else return false
   order = @placed.get(id) else return true
-  (not designs.closed.has(order.season) and invoice.lines.any(line => line.is_too_large()))
+  (not designs.closed.has(order.season) and has_oversized_line(invoice.lines))
     or not @has_room_for(id, @cents_added_by(invoice, designs))
 }
 

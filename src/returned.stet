@@ -18,12 +18,21 @@ pub spec fn Return.after_withdrawal(self, withdrawn: Design) -> Return {
   if @design == withdrawn { Return { ..self, kind: :misprint } } else { self }
 }
 
-pub spec fn slow_seller_cents(items: [Return]) -> Int {
-  items.sum(item => if item.kind == :slow_seller { item.value.units } else { 0 })
-}
+pub spec fn total_cents(items: [Return]) -> Int { items.sum(item => item.value.units) }
 
+// The credit that needs a matching order.
 pub spec fn exchange_cents(items: [Return]) -> Int {
   items.sum(item => if item.kind == :exchange { item.value.units } else { 0 })
+}
+
+// The credit that needs none.
+pub spec fn unconditional_cents(items: [Return]) -> Int {
+  items.sum(item => if item.kind == :exchange { 0 } else { item.value.units })
+}
+
+// The credit that comes out of the allowance.
+pub spec fn slow_seller_cents(items: [Return]) -> Int {
+  items.sum(item => if item.kind == :slow_seller { item.value.units } else { 0 })
 }
 
 pub proof fn untouched_seasons_are_the_same(items: [Return], design: Design) {
@@ -40,9 +49,8 @@ pub proof fn misprints_keep_their_value(items: [Return], season: SeasonId, desig
   spec corrected =
     items.map(item => item.after_withdrawal(design)).filter(item => item.season == season)
 
-  claim corrected.sum(item => item.value.units) == listed.sum(item => item.value.units)
-  claim corrected.sum(item => if item.kind == :exchange { item.value.units } else { 0 })
-    <= listed.sum(item => if item.kind == :exchange { item.value.units } else { 0 })
+  claim total_cents(corrected) == total_cents(listed)
+  claim exchange_cents(corrected) <= exchange_cents(listed)
 }
 
 pub proof fn other_seasons_are_the_same(was: [Return], now: [Return], season: SeasonId) {

@@ -3,7 +3,7 @@ import json { Json }
 import ./entries { Copies, Design, InvoiceId, OrderId, ReportId, SeasonId, ShopId }
 import ./history { History }
 import ./money { Amount, Money }
-import ./returned { Return, exchange_cents }
+import ./returned { Return, exchange_cents, total_cents, unconditional_cents }
 
 // The entry that led to a statement.
 pub type Cause =
@@ -59,9 +59,8 @@ pub type Statement {
 pub Statement is Json { omits_defaults = true }
 
 pub spec fn Totals.are_right_for(self, items: [Return]) -> Bool {
-  @accepted.units == items.sum(item => item.value.units)
-    and @needs_order.units
-      == items.sum(item => if item.kind == :exchange { item.value.units } else { 0 })
+  @accepted.units == total_cents(items)
+    and @needs_order.units == exchange_cents(items)
     and @held.units == max(0, @needs_order.units - @ordered.units)
     and @credit.units == @accepted.units - @held.units
 }
@@ -69,24 +68,20 @@ pub spec fn Totals.are_right_for(self, items: [Return]) -> Bool {
 // A shop always gets the credit that needs no order, however far its order shrinks. Beyond that,
 // the publisher never pays more than is on order, or more than the copies are worth.
 pub proof fn neither_side_is_cheated(statement: Statement) {
-  spec unconditional =
-    statement.accepted.sum(item => if item.kind == :exchange { 0 } else { item.value.units })
+  spec unconditional = unconditional_cents(statement.accepted)
 
   claim unconditional
     <= statement.totals.credit.units
     <= unconditional + statement.totals.ordered.units
-  claim statement.totals.credit.units <= statement.accepted.sum(item => item.value.units)
+  claim statement.totals.credit.units <= total_cents(statement.accepted)
 }
 
 fn Totals.new(items: [Return], ordered: Amount) -> Totals {
-  proved require items.sum(item => item.value.units) <= Int.max_value()
+  proved require total_cents(items) <= Int.max_value()
   claim result.are_right_for(items) and result.ordered == ordered
 
   accepted = items.sum(item => item.value)
-  prove every n in 0..=items.size {
-    items[..n].sum(item => if item.kind == :exchange { item.value.units } else { 0 })
-      <= accepted.units
-  }
+  prove every n in 0..=items.size { exchange_cents(items[..n]) <= accepted.units }
 
   needs_order = items.sum(item => if item.kind == :exchange { item.value } else { 0 })
   held: Amount = if needs_order > ordered { needs_order - ordered } else { 0 }
@@ -110,7 +105,7 @@ internal fn Statement.issue(
   claim result.shop == shop and result.season == season and result.totals.ordered == ordered
   claim result.accepted == past.returns.filter(item => item.season == season)
   claim result.follows(previous) and result.cause == cause
-  claim result.allowance_left.units == past.allowance_earned.units - past.allowance_used.units
+  claim result.allowance_left.units == past.allowance_left_cents()
   claim result.closed == (cause is :close(_) or (previous?.closed else false))
   claim result.refused == refusals_on(previous) + newly_refused and result.unlinked == unlinked
 
