@@ -31,15 +31,15 @@ pub type History {
     @credited_cents(design) == (@holdings.get(design)?.credited_cents() else 0)
   }
   // Each return is at the net price of a line for its design, on the invoice that it names.
-  claim every item in @returns { @has_line_for(item) }
+  claim every item in @returns { @is_fair_share(item) }
   // Only slow sellers use the allowance, and they never use more than was earned.
   claim @allowance_used.units == slow_seller_cents(@returns)
   claim @allowance_used <= @allowance_earned
 
-pub spec fn History.has_line_for(self, item: Return) -> Bool {
-  @holdings.get(item.design) is some(owned) and owned.lots.any(lot => {
-    lot.invoice == item.invoice and lot.purchase().has_share(item.copies, item.value.units)
-  })
+// The return is a fair share of one of the shop's lots. That's true of every return, at all times.
+spec fn History.is_fair_share(self, item: Return) -> Bool {
+  @holdings.get(item.design) is some(owned)
+    and owned.lots.any(lot => lot.is_fair_share(item.invoice, item.copies, item.value))
 }
 
 pub fn History.new() -> History { History {} }
@@ -228,7 +228,7 @@ pub fn History.accept(edit self, request: Request) -> Count {
   }
 
   claim every at in was.returns.size..@returns.size {
-    request.is_answered_by(@returns[at]) and was.has_price_of(@returns[at])
+    request.is_answered_by(@returns[at]) and was.is_next_value(@returns[at])
   }
 
   claim @has_same_invoices(was)
@@ -261,10 +261,11 @@ spec fn Request.is_answered_by(self, item: Return) -> Bool {
     and item.kind == @kind
 }
 
-pub spec fn History.has_price_of(self, item: Return) -> Bool {
-  @holdings.get(item.design) is some(owned) and owned.lots.any(lot => {
-    lot.invoice == item.invoice and item.value.units == lot.cents_for(item.copies)
-  })
+// The return is exactly what one of the shop's lots would give next. That's true just before it's
+// accepted.
+spec fn History.is_next_value(self, item: Return) -> Bool {
+  @holdings.get(item.design) is some(owned)
+    and owned.lots.any(lot => lot.is_next_value(item.invoice, item.copies, item.value))
 }
 
 // Turns every earlier return of a design into a misprint, and gives back the allowance that they

@@ -54,7 +54,7 @@ pub fn Holding.take_back(edit self, wanted: Count, budget: Amount?) -> List<Port
   }
 
   // Each portion is valued at the price of a lot from the invoice that it names.
-  claim every portion in result { was.lots.any(lot => is_priced_by(portion, lot)) }
+  claim every portion in result { was.lots.any(lot => portion.comes_from(lot)) }
 
   // No lot is touched while an older one has copies left.
   claim @lots.size == was.lots.size
@@ -80,14 +80,14 @@ pub fn Holding.take_back(edit self, wanted: Count, budget: Amount?) -> List<Port
     invariant @returned() == was.returned() + wanted - missing and @bought() == was.bought()
     invariant @credited_cents() == was.credited_cents() + spent.units
       and @paid_cents() == was.paid_cents()
-    invariant every portion in portions { was.lots.any(each => is_priced_by(portion, each)) }
+    invariant every portion in portions { was.lots.any(each => portion.comes_from(each)) }
 
     offered = min(missing, lot.left())
     copies = if budget is some(limit) { lot.most_within(offered, limit - spent) } else { offered }
     if copies > 0 {
       value = lot.take_back(copies)
       portions.push(Portion { invoice: lot.invoice, copies, value })
-      prove is_priced_by(portions[portions.size - 1], was.lots[at])
+      prove portions[portions.size - 1].comes_from(was.lots[at])
       missing -= copies
       prove spent.units + value.units <= @credited_cents() <= @paid_cents()
       spent += value
@@ -102,8 +102,7 @@ pub fn Holding.take_back(edit self, wanted: Count, budget: Amount?) -> List<Port
   portions
 }
 
-pub spec fn is_priced_by(portion: Portion, lot: Lot) -> Bool {
-  portion.invoice == lot.invoice
-    and portion.value.units == lot.cents_for(portion.copies)
-    and lot.purchase().has_share(portion.copies, portion.value.units)
+// One and the same lot passes both checks of the portion's value. History's claims use each.
+pub spec fn Portion.comes_from(self, lot: Lot) -> Bool {
+  lot.is_next_value(@invoice, @copies, @value) and lot.is_fair_share(@invoice, @copies, @value)
 }

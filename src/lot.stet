@@ -56,6 +56,17 @@ pub spec fn Lot.cents_for(self, copies: Int) -> Int {
   @paid.units * (@returned + copies) / @bought - @credited.units
 }
 
+// Claims check a return's value in two ways, and need both. This one gives the very cent. But that
+// depends on how many copies came back before, so it only holds at the time of the return.
+pub spec fn Lot.is_next_value(self, invoice: InvoiceId, copies: Int, value: Amount) -> Bool {
+  invoice == @invoice and value.units == @cents_for(copies)
+}
+
+// This one leaves the rounding open, and so holds for good, whatever is returned later.
+pub spec fn Lot.is_fair_share(self, invoice: InvoiceId, copies: Int, value: Amount) -> Bool {
+  invoice == @invoice and @purchase().has_share(copies, value.units)
+}
+
 // The most copies, up to `wanted`, whose value is within the budget.
 pub fn Lot.most_within(self, wanted: Count, budget: Amount) -> Count {
   require wanted <= @left()
