@@ -35,8 +35,8 @@ fn Placed.set_invoiced(edit self, invoiced: Amount, edit totals: Map<SeasonId, A
 // The one order that an invoice is against, and what it counts for there.
 //
 // An invoice that names its order after the close counts for nothing, and is kept with a value of
-// zero. If it were former out, it would seem to have no order. Another season's close would then
-// list it as unlinked, and a link to its own order would be taken for a move.
+// zero. If it were omitted, it would seem to have no order. Another season's close would then list
+// it as unlinked, and a link to its own order would be taken for a move.
 pub data AgainstOrder { order: OrderId, value: Amount }
 
 pub type Orders {
@@ -246,9 +246,8 @@ pub fn Orders.season_of(self, invoice: InvoiceId) -> SeasonId? {
   @placed.get((try @against_order.get(invoice)).order)?.season
 }
 
-// What a season's orders would count for once an invoice has former any order that it has, and
-// counts for `value` against another. This is apart from `link`, since the link may yet be
-// rejected.
+// What a season's orders would count for once an invoice has moved to another order, where it
+// counts for `value`. This is apart from `link`, since the link may yet be rejected.
 pub fn Orders.total_once_linked(self, link: Link, value: Amount, season: SeasonId) -> Amount {
   proved require @is_move(link)
   claim fails == (@cents_once_linked(link, value.units, season) > Int.max_value())

@@ -81,8 +81,8 @@ test "a caller can lay a statement out" {
 
 test "a caller can tie an invoice to its order" {
   var ledger = settled()
-  filled = credits.Invoice { id: "I-2", shop, order: "P-1", lines: [line("dress", 11, 7.00)] }
-  expect ledger.record(:invoice(filled)) is [issued]
+  dresses = credits.Invoice { id: "I-2", shop, order: "P-1", lines: [line("dress", 11, 7.00)] }
+  expect ledger.record(:invoice(dresses)) is [issued]
     and issued.cause == credits.Cause.invoice("I-2")
     and issued.totals.ordered == 77.00
     and credits.text(issued).lines()[1] == "Issued for invoice I-2"
