@@ -98,9 +98,17 @@ pub fn matching_total(lines: [Line], season: SeasonId, designs: Catalog) -> Amou
     == (has_oversized_line(lines) or matching_cents(lines, season, designs) > Int.max_value())
   claim if succeeds { result.units == matching_cents(lines, season, designs) }
 
-  if lines.any(line => line.net() is none) { fail Rejection.too_large }
-  matching = lines.filter(line => designs.is_new(season, line.design))
-  entries.net_total(matching) else fail Rejection.too_large
+  var total: Amount = 0
+  for at, line in lines {
+    invariant total.units == matching_cents(lines[..at], season, designs)
+
+    net = line.net() else fail Rejection.too_large
+    if designs.is_new(season, line.design) {
+      total = total.checked_add(net) else fail Rejection.too_large
+    }
+  }
+
+  total
 }
 
 // Only the season's new designs count, at their net prices.
