@@ -73,12 +73,6 @@ pub spec fn Account.has_set_allowance(self, was: Account, allowance: Percent) ->
   identical(self, Account { ..was, allowance })
 }
 
-spec fn Account.has_followed_orders(self, was: Account, cause: Cause) -> Bool {
-  every season: SeasonId {
-    @statements.has_followed_orders(was.statements, season, cause, @past, @on_order)
-  }
-}
-
 // Returns a corrected statement, if the invoice changes what its order's season counts for.
 pub fn Account.add_invoice(edit self, invoice: Invoice, designs: Catalog) -> List<Statement> {
   claim fails == (old self).rejects_invoice(invoice, designs)
@@ -133,6 +127,13 @@ pub spec fn Account.has_added(self, was: Account, invoice: Invoice, designs: Cat
     })
 }
 
+// Each season whose total of orders changed has been corrected, and no other.
+spec fn Account.has_followed_orders(self, was: Account, cause: Cause) -> Bool {
+  every season: SeasonId {
+    @statements.has_followed_orders(was.statements, season, cause, @past, @on_order)
+  }
+}
+
 // Moves an invoice to an order. Returns a correction for each season whose statement that puts out
 // of date, starting with the season that the invoice leaves.
 pub fn Account.link(edit self, link: Link, designs: Catalog) -> List<Statement> {
@@ -171,6 +172,13 @@ pub fn Account.link(edit self, link: Link, designs: Catalog) -> List<Statement> 
   var corrected = @statements.follow_orders(former, cause, @past, @on_order)
   if former != joined {
     corrected.append(@statements.follow_orders(joined, cause, @past, @on_order))
+  }
+
+  prove every season: SeasonId {
+    @statements.has_followed_orders(old @statements, season, cause, @past, @on_order)
+  } by {
+    cases season == former
+    cases season == joined
   }
 
   corrected
@@ -234,7 +242,7 @@ pub spec fn Account.cents_moved_by(self, link: Link, designs: Catalog, season: S
 pub fn Account.settle(edit self, report: Report, designs: Catalog) -> Statement {
   claim fails == (old self).rejects_report(report)
   claim if fails { identical(self, old self) } else { @has_settled(old self, report, designs) }
-  claim if succeeds { @statements.latest.get(report.season) == result }
+  claim if succeeds { @statements.has_sent(old @statements, [result]) }
   claim if (old @past).treats_as_misprints(designs.withdrawn) {
     @past.treats_as_misprints(designs.withdrawn)
   }

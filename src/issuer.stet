@@ -33,6 +33,7 @@ pub fn Issuer.issue(
   claim @has_issued(old self, season, cause, past) and @is_current(season, past, on_order)
   claim result.refused == refusals_on((old @latest).get(season)) + newly_refused
   claim result.unlinked == unlinked
+  claim @has_sent(old self, [result])
 
   previous: read Statement? = @latest.get(season)
   ordered = on_order.total_for(season)

@@ -206,7 +206,7 @@ fn Ledger.settle(edit self, report: Report) -> List<Statement> {
   @designs.check_open(report.season)
   edit account = @accounts.get(report.shop) else fail Rejection.unknown_shop(report.shop)
   issued = account.settle(report, @designs)
-  proof one_statement_is_sent(old self, self, issued)
+  proof sent_to_one_shop([], [issued], report.shop)
   [issued]
 }
 

@@ -58,19 +58,6 @@ proof fn closed_seasons_keep_their_invoices(was: Ledger, entry: Entry, now: Ledg
   }
 }
 
-proof fn one_statement_is_sent(was: Ledger, now: Ledger, issued: Statement) {
-  require now.latest(issued.shop, issued.season) == issued
-  require issued.follows(was.latest(issued.shop, issued.season))
-  require every shop: ShopId {
-    every season: SeasonId {
-      (shop == issued.shop and season == issued.season)
-        or now.latest(shop, season) == was.latest(shop, season)
-    }
-  }
-
-  claim now.has_sent(was, [issued])
-}
-
 proof fn sent_to_one_shop(earlier: [Statement], added: [Statement], receiver: ShopId) {
   require every issued in added { issued.shop == receiver }
   claim every shop: ShopId {
