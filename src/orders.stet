@@ -26,10 +26,9 @@ fn Placed.set_invoiced(edit self, invoiced: Amount, edit totals: Map<SeasonId, A
     <= (totals.get(@season)?.units else 0) - @cents()
     <= Int.max_value() - max(@promised.units, invoiced.units)
 
-  edit total = totals.get_or_insert(@season, 0)
-  total -= @value()
+  before = @value()
   @invoiced = invoiced
-  total += @value()
+  if @value() != before { totals.get_or_insert(@season, 0) += @value() - before }
 }
 
 // The one order that an invoice is against, and what it counts for there.
