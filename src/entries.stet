@@ -122,9 +122,3 @@ pub fn net_total(lines: [Line]) -> Amount? {
 
 expect Line { design: "A", copies: 3, price: 9.95, discount_percent: 45 }.net() == 16.42
 expect Line { design: "A", copies: Int.max_value(), price: 0.02 }.net() is none
-
-test "no name or id is empty, or has a stray space" {
-  name = each("", " ", "A ", " A")
-  expect Design.of(name) is none and ShopId.of(name) is none and SeasonId.of(name) is none
-  expect InvoiceId.of(name) is none and ReportId.of(name) is none and OrderId.of(name) is none
-}

@@ -21,6 +21,8 @@ fn expect_every_kind_of_name(name: Str, is_allowed: Bool) {
   expect (OrderId.of(name) is not none) == is_allowed
 }
 
+test "a name can't be empty, or just a space" { expect_every_kind_of_name(each("", " "), false) }
+
 test "a name can have any character but a formatting one, or a space at either end" {
   set_time_limit(120s)
   for code in 0..=0x10ffff {

@@ -15,13 +15,19 @@ fn two_shops() -> Ledger {
   ledger
 }
 
-fn report(id: entries.ReportId, shop: ShopId, copies: Int, season: SeasonId = "Spring") -> Entry {
-  :report(Report { id, shop, season, lines: [Leftover { design: "A", copies }] })
+fn report(
+  id: entries.ReportId,
+  shop: ShopId,
+  design: Design,
+  copies: Int,
+  season: SeasonId = "Spring",
+) -> Entry {
+  :report(Report { id, shop, season, lines: [Leftover { design, copies }] })
 }
 
 test "one shop's returns leave another's copies and allowance alone" {
   var ledger = two_shops()
-  expect ledger.record(report("R-1", "Thimble", 2)) is [issued] and issued.change == 8.00
+  expect ledger.record(report("R-1", "Thimble", "A", 2)) is [issued] and issued.change == 8.00
   expect ledger.allowance_left("Thimble") == 0 and ledger.copies_left("Thimble", "A") == 8
   expect ledger.allowance_left("Bobbin") == 8.00 and ledger.copies_left("Bobbin", "A") == 10
   expect ledger.latest_statement("Bobbin", "Spring") is none
@@ -29,11 +35,12 @@ test "one shop's returns leave another's copies and allowance alone" {
 
 test "a withdrawal reaches every shop, and refused copies can then be reported again" {
   var ledger = two_shops()
-  _ = ledger.record(report("R-1", "Thimble", 10))
-  _ = ledger.record(report("R-1", "Bobbin", 1))
+  _ = ledger.record(report("R-1", "Thimble", "A", 10))
+  _ = ledger.record(report("R-1", "Bobbin", "A", 1))
   corrected = ledger.record(:withdrawal(Withdrawal { design: "A" }))
   expect corrected.map(issued => issued.shop) == ["Thimble", "Bobbin"]
-  expect ledger.record(report("R-2", "Thimble", 8)) is [issued] and issued.totals.credit == 40.00
+  expect ledger.record(report("R-2", "Thimble", "A", 8)) is [issued]
+    and issued.totals.credit == 40.00
   expect ledger.allowance_left(each("Thimble", "Bobbin")) == 8.00
 }
 
@@ -55,8 +62,8 @@ test "an entry for an unknown shop or season is rejected" {
     season: "Fall",
   })) fails :unknown_season(_)
 
-  expect ledger.record(report("R-1", "Thimbel", 1)) fails :unknown_shop(_)
-  expect ledger.record(report("R-1", "Thimble", 1, "Fall")) fails :unknown_season(_)
+  expect ledger.record(report("R-1", "Thimbel", "A", 1)) fails :unknown_shop(_)
+  expect ledger.record(report("R-1", "Thimble", "A", 1, "Fall")) fails :unknown_season(_)
   invoice = Invoice { id: "I-2", shop: "Thimbel", lines: [] }
   expect ledger.record(:invoice(invoice)) fails :unknown_shop(_)
   expect ledger.allowance_left("Thimbel") is none
@@ -68,8 +75,8 @@ test "the largest invoice is credited once, however often it's reported" {
   _ = ledger.record(:shop(Shop { id: "Chain", allowance_percent: 100 }))
   lines: List<Line> = [Line { design: "A", copies: most, price: 0.01 }]
   _ = ledger.record(:invoice(Invoice { id: "I-1", shop: "Chain", lines }))
-  expect ledger.record(report("R-1", "Chain", most))[0].change.units == most
-  expect ledger.record(report("R-2", "Chain", most))[0].change == 0
+  expect ledger.record(report("R-1", "Chain", "A", most))[0].change.units == most
+  expect ledger.record(report("R-2", "Chain", "A", most))[0].change == 0
 }
 
 // Thimble has returned its ten copies of X, which is retired for exchange, and has an order that
@@ -80,14 +87,7 @@ fn matched_exchange() -> Ledger {
   lines: List<Line> = [Line { ..ten_copies, design: "X" }]
   _ = ledger.record(:invoice(Invoice { id: "I-2", shop: "Thimble", lines }))
   _ = ledger.record(summer_order(10))
-  unsold = Leftover { design: "X", copies: 10 }
-  _ = ledger.record(:report(Report {
-    id: "R-1",
-    shop: "Thimble",
-    season: "Summer",
-    lines: [unsold],
-  }))
-
+  _ = ledger.record(report("R-1", "Thimble", "X", 10, "Summer"))
   ledger
 }
 
@@ -127,19 +127,19 @@ test "a correction shows the allowance as it stands, after invoices and other se
   _ = ledger.record(:invoice(Invoice { id: "I-3", shop: "Thimble", lines: [ten_copies] }))
   expect ledger.latest_statement("Thimble", "Summer")?.allowance_left == 16.00
   expect ledger.record(summer_order(9))[0].allowance_left == 24.00
-  _ = ledger.record(report("R-2", "Thimble", 1))
+  _ = ledger.record(report("R-2", "Thimble", "A", 1))
   expect ledger.record(summer_order(8))[0].allowance_left == 20.00
 }
 
 test "a slow seller stays one if its design is retired later" {
   var ledger = two_shops()
-  _ = ledger.record(report("R-1", "Thimble", 2))
+  _ = ledger.record(report("R-1", "Thimble", "A", 2))
   expect ledger.record(:season(Season { id: "Fall", exchange: ["A"] })).is_empty()
-  spring = ledger.record(report("R-2", "Thimble", 3))[0]
+  spring = ledger.record(report("R-2", "Thimble", "A", 3))[0]
   expect spring.accepted.map(item => item.kind) == [:slow_seller]
   expect spring.totals.credit == 8.00 and spring.totals.held == 0 and spring.allowance_left == 0
 
-  fall = ledger.record(report("R-3", "Thimble", 3, "Fall"))[0]
+  fall = ledger.record(report("R-3", "Thimble", "A", 3, "Fall"))[0]
   expect fall.accepted.map(item => item.kind) == [:exchange]
   expect fall.totals.credit == 0 and fall.totals.held == 12.00 and fall.allowance_left == 0
 }
@@ -156,26 +156,22 @@ fn retired_in_the_fall() -> Ledger {
   ledger
 }
 
-fn report_of_n(id: entries.ReportId, season: SeasonId, copies: Int = 10) -> Entry {
-  :report(Report { id, shop: "Thimble", season, lines: [Leftover { design: "N", copies }] })
-}
-
 test "the order that bought a design doesn't count as its replacement" {
   var ledger = retired_in_the_fall()
-  expect ledger.record(report_of_n("R-1", "Summer"))[0].totals.credit == 0
+  expect ledger.record(report("R-1", "Thimble", "N", 10, "Summer"))[0].totals.credit == 0
 }
 
 test "a report for an earlier season doesn't cost a shop its exchange" {
   var ledger = retired_in_the_fall()
-  _ = ledger.record(report_of_n("R-1", "Spring"))
+  _ = ledger.record(report("R-1", "Thimble", "N", 10, "Spring"))
   lines: List<Line> = [Line { ..ten_copies, design: "F" }]
   _ = ledger.record(:order(Order { id: "P-2", shop: "Thimble", season: "Fall", lines }))
-  expect ledger.record(report_of_n("R-2", "Fall"))[0].totals.credit == 40.00
+  expect ledger.record(report("R-2", "Thimble", "N", 10, "Fall"))[0].totals.credit == 40.00
 }
 
 test "copies that are reported too early are refused, and the statement says why" {
   var ledger = retired_in_the_fall()
-  issued = ledger.record(report_of_n("R-1", "Summer", 12))[0]
+  issued = ledger.record(report("R-1", "Thimble", "N", 12, "Summer"))[0]
   expect issued.refused.map(refusal => (Int(refusal.copies), refusal.reason.label)) == [
     (10, "retired for exchange in a later season"),
     (2, "more than were bought and not yet returned"),
@@ -185,7 +181,8 @@ test "copies that are reported too early are refused, and the statement says why
 test "a misprint is accepted in any season, even if it was retired for exchange" {
   var ledger = retired_in_the_fall()
   _ = ledger.record(:withdrawal(Withdrawal { design: "N" }))
-  expect ledger.record(report_of_n("R-1", each("Spring", "Summer", "Fall")))[0].change == 40.00
+  season: SeasonId = each("Spring", "Summer", "Fall")
+  expect ledger.record(report("R-1", "Thimble", "N", 10, season))[0].change == 40.00
 }
 
 test "a withdrawal doesn't reopen refused copies, but a new report can" {
@@ -253,8 +250,8 @@ test "a season is closed to a shop that opens later, and an earlier season stays
   var ledger = matched_exchange()
   _ = ledger.record(:close(Close { season: "Summer" }))
   _ = ledger.record(:shop(Shop { id: "Reel", allowance_percent: 10 }))
-  expect ledger.record(report("R-1", "Reel", 1, "Summer")) fails :closed_season("Summer")
-  expect ledger.record(report("R-1", "Reel", 1, "Spring")) is [issued] and not issued.closed
+  expect ledger.record(report("R-1", "Reel", "A", 1, "Summer")) fails :closed_season("Summer")
+  expect ledger.record(report("R-1", "Reel", "A", 1, "Spring")) is [issued] and not issued.closed
 }
 
 fn link(invoice: entries.InvoiceId, order: entries.OrderId) -> Entry {
@@ -268,7 +265,7 @@ fn summer_and_fall() -> Ledger {
   _ = ledger.record(:season(Season { id: "Fall", new: ["N", "F"] }))
   _ = ledger.record(:order(Order { id: "P-2", shop: "Thimble", season: "Summer", lines: [] }))
   _ = ledger.record(:order(Order { id: "P-3", shop: "Thimble", season: "Fall", lines: [] }))
-  _ = ledger.record(report("R-2", "Thimble", 1, "Fall"))
+  _ = ledger.record(report("R-2", "Thimble", "A", 1, "Fall"))
   _ = ledger.record(invoice_against_p1("I-3", 3))
   lines: List<Line> = [Line { ..ten_copies, design: "N" }]
   _ = ledger.record(:invoice(Invoice { id: "I-4", shop: "Thimble", lines }))
