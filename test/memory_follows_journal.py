@@ -8,7 +8,7 @@ import os
 import sys
 
 sys.dont_write_bytecode = True
-import peak
+import program
 
 ROWS, REPEATS = 2000, 1000
 designs = [f"design-{n}" for n in range(ROWS)]
@@ -34,11 +34,11 @@ corrections = dict(
 )
 
 for kind, nth in corrections.items():
-    peak.write_journal(opening + [dict(type=kind, **nth(n)) for n in range(REPEATS)])
+    program.write_journal(opening + [dict(type=kind, **nth(n)) for n in range(REPEATS)])
     allowed = 40_000_000 + 20 * os.path.getsize("journal")
     for as_json, from_stdin in itertools.product((False, True), repeat=2):
         case = f"{kind}, {as_json=}, {from_stdin=}"
-        code, statements, size, memory = peak.settle(as_json, from_stdin)
+        code, statements, size, memory = program.measure(as_json, from_stdin)
         assert (code, statements) == (0, 1 + REPEATS), (case, code, statements)
         assert size > 2 * allowed, f"{case}: the output is too short to tell"
         assert memory < allowed, f"{case}: took {memory:,} bytes, where {allowed:,} should do"

@@ -1,4 +1,4 @@
-"""Runs the built program, and measures the most memory that it held."""
+"""Helpers for the other scripts, which write a journal and run the built program on it."""
 import json
 import os
 import subprocess
@@ -9,7 +9,7 @@ def write_journal(entries):
         journal.writelines(json.dumps(entry, separators=(",", ":")) + "\n" for entry in entries)
 
 
-def settle(as_json, from_stdin):
+def measure(as_json, from_stdin):
     """Returns the exit code, the number of statements, their bytes, and the peak memory in bytes."""
     command = [os.environ["PROGRAM"]] + ["--json"] * as_json
     with subprocess.Popen(["cat", "journal" if from_stdin else os.devnull], stdout=subprocess.PIPE) as cat:

@@ -3,7 +3,7 @@
 import sys
 
 sys.dont_write_bytecode = True
-import peak
+import program
 
 SHOPS, SEASONS, DESIGNS, INVOICES = 500, 10, 200, 26
 
@@ -27,13 +27,13 @@ def entries():
                 yield dict(type="invoice", id=f"I-{number}-{n}", shop=shop, order=order, lines=replacements)
 
 
-peak.write_journal(entries())
+program.write_journal(entries())
 for as_json, from_stdin in ((True, False), (False, True)):
-    code, statements, size, memory = peak.settle(as_json, from_stdin)
+    code, statements, size, memory = program.measure(as_json, from_stdin)
     assert (code, statements) == (0, SHOPS * SEASONS * (1 + INVOICES)), (code, statements)
     assert memory < 2e9, f"{size:,} bytes of statements took {memory:,} bytes of memory"
 
 with open("journal", "a") as journal:
     journal.write('{"type":"close","season":"Season 10"}\n')
-code, _, size, memory = peak.settle(as_json=True, from_stdin=True)
+code, _, size, memory = program.measure(as_json=True, from_stdin=True)
 assert (code, size) == (1, 0) and memory < 2e9, (code, size, memory)

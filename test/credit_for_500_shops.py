@@ -5,6 +5,10 @@ import decimal
 import json
 import os
 import subprocess
+import sys
+
+sys.dont_write_bytecode = True
+import program
 
 SHOPS, SEASONS, DESIGNS = 500, 10, 100
 
@@ -36,9 +40,7 @@ def entries():
         yield dict(type="close", season=season)
 
 
-with open("journal", "w") as journal:
-    journal.writelines(json.dumps(entry) + "\n" for entry in entries())
-
+program.write_journal(entries())
 posted, at_close = collections.Counter(), collections.Counter()
 with subprocess.Popen([os.environ["PROGRAM"], "--json", "journal"], stdout=subprocess.PIPE) as run:
     for line in run.stdout:
