@@ -1,67 +1,201 @@
 # Discontinued Pattern Credits
 
-A library, with a small command, that settles a publisher's buyback of sewing patterns. It checks a
-shop's leftover envelopes against its invoices, earlier returns and allowance, values the accepted
-copies, and holds back credit that needs a matching order. If that order shrinks, it issues a
-corrected statement, and closing the season settles it on what was really invoiced.
-[NOTES.md](NOTES.md) has the choices that were made where the spec is silent.
+Each season, a publisher of sewing patterns retires designs that shops have already paid for, and buys
+back their leftover envelopes. This library, with its small command, works out what each shop is owed.
+You give it the invoices, the orders and the shops' reports of leftovers. It gives you a *statement* to
+send to each shop, and a corrected one whenever that shop's credit changes.
 
-| A returned design is | Its terms | Uses the allowance | Needs a matching order |
-|-|-|-|-|
-| withdrawn for a printing error | `misprint` | no | no |
-| retired outright | `outright` | no | no |
-| retired for exchange | `exchange` | no | yes |
-| anything else | `slow_seller` | yes | no |
+## How the buyback works
 
-A design that's retired for exchange has to be reported under the season that retired it, or a later
-one. Under an earlier season its copies are refused, and the shop can report them again.
+A shop can only return copies that it bought and hasn't already returned. Each earns its *net* price,
+which is what the shop paid after any discount, so free copies earn nothing. The rest depends on the
+design:
+
+- A design that's retired *outright* is credited at once.
+- A design that's retired for *exchange* is credited only as far as the shop orders the season's new
+  designs to replace it. The rest of its credit is *held back*. When the publisher closes the season,
+  any of that credit which isn't matched by invoiced replacements *lapses*, and the shop loses it.
+- A *misprint* is a design that the publisher has withdrawn for a printing error. It's credited at once.
+- Any other design is a *slow seller*, and is credited only within the shop's *allowance*. That's a sum
+  of money, to which each invoice adds the shop's agreed percentage of its net total. Only slow sellers
+  use it up.
+
+## One season, from its first invoice to its close
+
+The command reads a *journal*, which is a file with one JSON entry on each line, in the order that things
+happened. It prints every statement that those entries give rise to. It saves nothing, so you add to the
+end of the journal and run it again.
+
+To follow along, run `stet build` in this folder, which builds the command as `tmp/main`.
+
+### Invoice the shop, and announce the season
+
+A shop called Thimble opens an account, and buys 100 coat patterns at 6.00. The publisher then announces
+its fall season, which retires the coat for exchange and brings in a dress.
+
+```sh
+cat > tmp/books.jsonl <<'END'
+{"type":"shop","id":"Thimble","allowance_percent":10}
+{"type":"invoice","id":"I-1","shop":"Thimble","lines":[{"design":"coat","copies":100,"price":6}]}
+{"type":"season","id":"Fall","new":["dress"],"exchange":["coat"]}
+END
+```
+
+### Take its order and its report
+
+Thimble orders 100 dresses, and reports that all of its coats are left over.
+
+```sh
+cat >> tmp/books.jsonl <<'END'
+{"type":"order","id":"P-1","shop":"Thimble","season":"Fall","lines":[{"design":"dress","copies":100,"price":6}]}
+{"type":"report","id":"R-1","shop":"Thimble","season":"Fall","lines":[{"design":"coat","copies":100}]}
+END
+tmp/main tmp/books.jsonl
+```
+
+The order covers the coats, so nothing is held back:
+
+```text
+Thimble, Fall: statement 1
+Issued for report R-1
+
+Accepted  Copies  Report  Invoice  Terms      Value
+coat         100  R-1     I-1      exchange  600.00
+
+Value of accepted copies  600.00
+  Needs a matching order  600.00
+  New designs on order    600.00
+Held back                   0.00
+Credit for the season     600.00
+Allowance left             60.00
+```
+
+Send that to the shop, and *post* the 600.00, which means entering it on the shop's account in your own
+bookkeeping. Each statement covers all of one shop's returns in one season, and replaces the one before
+it. So for a later one, post only its change, which is shown as "Credited now" or "Charged back now".
+Every run prints the earlier statements again, so post each shop, season and number only once.
+
+If Thimble now cut its order, you would enter P-1 again with the lines that remain. A corrected statement
+would then charge back the credit that was no longer matched.
+
+### Invoice the replacements
+
+Only 80 dresses are sent. Their invoice should say `"order":"P-1"`, which would put it *against* that
+order. This one leaves that out by mistake.
+
+```sh
+cat >> tmp/books.jsonl <<'END'
+{"type":"invoice","id":"I-2","shop":"Thimble","lines":[{"design":"dress","copies":80,"price":6}]}
+END
+```
+
+### Close the season
+
+At the close, each order counts only for what was invoiced against it. An invoice with no order counts
+for nothing, even if it's for the very designs that were ordered, and so does one that's recorded after
+the close. A close can't be undone, so check that every replacement invoice is in the journal, and then
+try the close without adding it. Don't send or post anything from a trial.
+
+```sh
+close='{"type":"close","season":"Fall"}'
+echo "$close" | cat tmp/books.jsonl - | tmp/main
+```
+
+The trial's last statement lapses all 600.00. Just before its totals, it lists the *unlinked* invoices,
+which are those with no order that would have counted:
+
+```text
+Invoice with no order  New designs
+I-2                         480.00
+```
+
+If a listed invoice was a replacement, add a *link*, which puts it against one of the season's orders. If
+the shop has none, first add an order with empty `lines`. An invoice that's against the wrong order isn't
+listed, so look for those yourself. Try the close again until it's right, and only then add it:
+
+```sh
+echo '{"type":"link","shop":"Thimble","invoice":"I-2","order":"P-1"}' >> tmp/books.jsonl
+echo "$close" | cat tmp/books.jsonl - | tmp/main
+echo "$close" >> tmp/books.jsonl
+tmp/main tmp/books.jsonl
+```
+
+Thimble keeps 480.00, and only 120.00 lapses. Send this statement, and post -120.00:
+
+```text
+Thimble, Fall: statement 2, which corrects statement 1
+Issued for the close of the season
+This season is closed.
+
+Accepted  Copies  Report  Invoice  Terms      Value
+coat         100  R-1     I-1      exchange  600.00
+
+Value of accepted copies  600.00
+  Needs a matching order  600.00
+  New designs invoiced    480.00
+Lapsed                    120.00
+Credit for the season     480.00
+Credited before           600.00
+Charged back now          120.00
+Allowance left            108.00
+```
+
+## Slips that a journal can't show
+
+The command rejects an entry that's malformed, or that contradicts an earlier one. These slips look like
+sound entries, so they're accepted without a warning.
+
+| The slip | What happens | What to do |
+|-|-|-|
+| A `shop` entry has a misspelled id. | It opens a second account, and the real shop keeps its old percentage. | Correct the line. |
+| A season has a misspelled new design. | Orders and invoices for the real design count for nothing, so exchange credit is held back, and then lapses. | Correct the line. |
+| A retirement or a withdrawal has a misspelled design. | The real design keeps the terms that it had, which are usually a slow seller's. | Correct the line. |
+| An invoice is entered under two ids, such as `I-1` and `i-1`. | It counts as two purchases. | Remove one line. |
+| The same envelopes are counted again, on a report with a new id. | Each report adds to the earlier ones, and no entry undoes one. So they're credited again, up to the copies that the shop bought. | Correct or remove the line. |
+| A report names the wrong season. | The copies that are accepted stay in that season, and their exchange credit can lapse there. | Correct the line. |
+| A replacement invoice has no order, or the wrong one. | Credit can lapse at the close. Until then, an invoice against the wrong order can count on top of the right order. | Add a link before the close. If it's too late, insert the link above the close's line. |
+| An order's old version, or an old link, is entered again. | It counts as the latest. So an order that was cut or canceled releases its credit again. | While the season is open, enter the right one again. |
+| The journal has lost its last lines. | The rest is settled as if it were whole, so the latest corrections are missing. | Restore the lines. |
+
+### What to post after an edit
+
+The rule of posting each statement's change once holds only while lines are added at the end of the
+journal. If you insert, change, move or remove a line, the command numbers the statements afresh. It
+can't know what you've posted, so a number that you've posted may now have another amount, or be gone.
+
+After such an edit, don't post any statement's change. Instead, for each shop and season, post the latest
+statement's credit, or zero if there's none, less all that you've posted for it. Do that for every shop
+and season that has a statement or a posting, since one edit can reach several.
+
+Say that you had closed Fall above without the link, and posted 600.00 and then -600.00. With the link
+put before the close, statement 2 has a credit of 480.00. Your postings come to 0.00, so post 480.00.
+
+From then on, count just the edited journal's statements as posted. Post the change of each one that a
+later line adds, even if its number was used before the edit.
 
 ## The command
 
-    stet build
     tmp/main demo/spring.jsonl
     tmp/main --json < demo/spring.jsonl
 
-It reads a *journal*, which has one JSON entry on each line in the order that things happened, and
-prints every statement that they give rise to. It saves nothing, so add to the journal and run it
-again. This is the demo:
+The command reads the file that you name, or else standard input. [This demo](demo/spring.jsonl) has
+misprints, slow sellers, refused copies and an order that's cut, and it prints
+[these statements](demo/spring.txt).
 
-```json
-{"type":"shop","id":"Thimble","allowance_percent":10}
-{"type":"invoice","id":"I-1","shop":"Thimble","lines":[{"design":"coat","copies":10,"price":12.00,"discount_percent":50},{"design":"coat","copies":2,"price":0}]}
-{"type":"invoice","id":"I-2","shop":"Thimble","lines":[{"design":"skirt","copies":10,"price":4.00},{"design":"apron","copies":5,"price":3.00}]}
-{"type":"season","id":"Spring 2027","new":["dress"],"exchange":["coat"]}
-{"type":"withdrawal","design":"apron"}
-{"type":"order","id":"P-1","shop":"Thimble","season":"Spring 2027","lines":[{"design":"dress","copies":10,"price":7.00}]}
-{"type":"report","id":"R-1","shop":"Thimble","season":"Spring 2027","lines":[{"design":"coat","copies":13},{"design":"apron","copies":5},{"design":"skirt","copies":4}]}
-{"type":"order","id":"P-1","shop":"Thimble","season":"Spring 2027","lines":[{"design":"dress","copies":5,"price":7.00}]}
-```
+With `--json`, each statement is one line of JSON. Its `change` is the amount to post, `ordered` is what
+the season's orders count for, and `held` is what's held back.
 
-Its last entry halves the order, and so the second of its two statements is a correction:
+The exit code is 1 for a bad entry, 2 for bad arguments or unreadable input, and 3 for lost output.
+A bad entry is named by its line, and then no statements are printed. For that, the command reads the
+journal once and settles it twice: first to check it, and then to print. It holds the entries and the
+shops' accounts in memory, but not the output, and writes no file. Ten seasons of 200 designs for 500
+shops, with 26 corrections each, print 3.3 GB of JSON in about 7 seconds and 900 MB.
 
-```text
-Thimble, Spring 2027: statement 2, which corrects statement 1
-Issued for order P-1
+## The rules in detail
 
-Accepted  Copies  Report  Invoice  Terms        Value
-coat          10  R-1     I-1      exchange     60.00
-coat           2  R-1     I-1      exchange      0.00
-apron          5  R-1     I-2      misprint     15.00
-skirt          2  R-1     I-2      slow seller   8.00
+[NOTES.md](NOTES.md) has the finer points, such as how amounts are rounded.
 
-Refused  Copies  Report  Reason
-coat          1  R-1     more than were bought and not yet returned
-skirt         2  R-1     over the allowance for slow sellers
-
-Value of accepted copies  83.00
-  Needs a matching order  60.00
-  New designs on order    35.00
-Held back                 25.00
-Credit for the season     58.00
-Credited before           83.00
-Charged back now          25.00
-Allowance left             3.50
-```
+### Entries
 
 | `type` | Fields | What it does |
 |-|-|-|
@@ -80,130 +214,68 @@ A season, an invoice or a report whose id has been used is rejected.
 
 A name or an id can't be empty, or begin or end with a space of any kind. Nor can it hold an
 invisible formatting character (Unicode's category Cf) anywhere, such as a direction mark, a soft
-hyphen or a zero-width space or joiner. All else is compared exactly. So `i-1` and `I-1` are two
-ids, as are any others that only look alike, and an invoice that's entered under both counts twice.
+hyphen or a zero-width space or joiner. All else is compared exactly, so names that only look alike
+are different.
 
-A statement covers all of one shop's returns in one season, and replaces the one before it. So post
-only its `change`, and only once for each shop, season and `number`. **That rule holds only while
-lines are added at the end of the journal.** After any other edit, see
-[Editing the journal](#editing-the-journal).
+### Reports and statements
 
-After a season's first report, there's a new statement for each further report, each order, invoice or
-link that changes `ordered`, the close, and the first withdrawal of each design that was accepted.
+A shop's first report in a season brings its first statement. There's then a new one for each further
+report, each order, invoice or link that changes `ordered`, the close, and the first withdrawal of each
+design that was accepted. In JSON, the `kind` of an accepted copy is `outright`, `exchange`, `misprint`
+or `slow_seller`.
 
-**Each report adds to the earlier ones, and no entry undoes a report or moves it to another season.**
-So a recount of the same envelopes under a new id is credited again, up to the copies that the shop
-bought. Copies that are accepted under the wrong season stay there, and their exchange credit can lapse
-there. The journal can't show either slip. The cure is to correct or remove the report's line, and
-then post as [Editing the journal](#editing-the-journal) says.
+A design that's retired for exchange has to be reported under the season that retired it, or a later
+one. Under an earlier season its copies are refused, and the shop can report them again.
 
-The exit code is 1 for a bad entry, 2 for bad arguments or unreadable input, and 3 for lost output.
-A bad entry is named by its line, and then no statements are printed. For that, the command reads the
-journal once and settles it twice: first to check it, and then to print. It holds the entries and the
-books in memory, but not the output, and writes no file. Ten seasons of 200 designs for 500 shops,
-with 26 corrections each, print 3.3 GB of JSON in about 7 seconds and 900 MB.
+### What an order counts for
 
-## Invoices against orders, and the close
+Only the lines for its season's new designs count, at their net prices. What's *invoiced against* an
+order is the value of those lines on all the invoices that are against it, whether or not the order
+listed them, and even if they're later returned.
 
-```json
-{"type":"invoice","id":"I-3","shop":"Thimble","order":"P-1","lines":[{"design":"dress","copies":2,"price":7.00}]}
-{"type":"close","season":"Spring 2027"}
-```
+While the season is open, each order counts for the greater of that and its latest version. `ordered` is
+the sum over the season's orders, and each cent of it releases a cent of the season's exchange credit.
+The numbers of copies needn't match.
 
-What's *invoiced against* an order is the net value of the lines for its season's new designs, on all
-the invoices that are against it, whether or not the order listed them, and even if they're later
-returned. While the season is open, each order counts for the greater of that and its latest version.
-`ordered` is the sum over the season's orders.
+### Links
 
-**An invoice with no order doesn't count until it's linked to one,** even if it's for the very designs
-that were ordered. Nor does one that's recorded after the close. So before you close a season, check
-that each of its replacement invoices is in the journal and has the right order, and
-[try the close](#trying-a-close). A close can't be undone, and a link can't correct it.
+After a link, the invoice is against the order that it names, and no longer against any that it had. It
+counts by the new designs of that order's season, at its own net prices. The order may be canceled, or
+newer than the invoice. An invoice can be linked again, and a link to the order that it already has does
+nothing, even after the close.
 
-At the close, each order counts only for what was invoiced against it. Exchange credit beyond that
-lapses, and its copies stay returned. Added to the demo, the two entries above leave 14.00 of the
-coats' 60.00, and 46.00 lapses. Seasons can be closed in any order.
+Each season whose `ordered` changes gets a statement, if the shop has reported in it, starting with the
+season that the invoice leaves. A move within a season goes by its net effect, and issues one at most.
+These statements name the invoice as their cause, as in "Issued for invoice I-2".
+
+### The close
+
+Once a season is closed, each of its orders counts for just what was invoiced against it, even if that's
+more than was ordered. Exchange credit beyond that lapses, and its copies stay returned, so they can't be
+reported again. Seasons can be closed in any order.
 
 Each shop that has a statement in the season gets another, even if its credit is the same, in the
 order that the shops opened. From then on the season's statements say "This season is closed.", and
 show "New designs invoiced" and "Lapsed". In JSON they end with `"closed":true`, and `held` is what
-lapsed. After the close:
+lapsed.
+
+If any of a shop's credit lapses, the close's statement lists each of its invoices that has no order, and
+whose lines for the season's new designs are worth more than zero. They're in the order that they were
+recorded, even if that was before the season was announced, and each has the whole value that a link
+would count. In JSON that's `"unlinked":[{"invoice":"I-2","value":480.00}]`, just before `"closed"`. An
+empty list gives no table and no field. No other statement has the list, not even a later correction.
+
+After the close:
 
 - A report, an order or another close for the season is rejected.
-- A link is rejected if it would change `ordered` on the shop's statement for the season, whether the
-  invoice is joining or leaving. One that counted for nothing there can still be linked elsewhere.
-- A late invoice that names one of its orders adds copies and allowance, and issues no statement.
+- A late invoice that names one of its orders adds copies and allowance. It counts for nothing against
+  that order, and issues no statement.
+- A link is rejected, with "season Fall is closed", just when it would change `ordered` on the shop's
+  statement for the season, whether the invoice is joining or leaving. So an invoice that counted at the
+  close can move between the season's orders, and one that counted for nothing can leave. If the shop
+  never reported in the season, its invoices can come and go freely.
 - A withdrawal still reaches its returns, and credits even the lapsed ones as misprints.
 - The designs that it retired can be reported under a later season that's open.
-
-## Linking an invoice afterward
-
-```json
-{"type":"link","shop":"Thimble","invoice":"I-2","order":"P-1"}
-```
-
-From then on the invoice is against that order, and no longer against any that it had. It counts by
-the new designs of that order's season, at its own net prices. The order may be canceled, or newer
-than the invoice. An invoice can be linked again, and a link to the order that it has does nothing.
-
-Each season whose `ordered` changes gets a statement, if the shop has reported in it, starting with
-the season that the invoice leaves. A move within a season issues one at most. Their cause is the
-invoice, as in "Issued for invoice I-2".
-
-## Trying a close
-
-When a close lapses some of a shop's credit, its statement lists each of that shop's invoices that has
-no order, and whose lines for the season's new designs are worth more than zero. They're in the order
-that they were recorded, even if that was before the season was announced, and each has the value that
-a link would count. No other statement has the list, not even a later correction.
-
-By then it's too late to link them, so try the close first without adding it to the journal. Here a
-shop has returned 600.00 of coats, and its replacements came on I-2, which named no order:
-
-```sh
-cp demo/fall.jsonl tmp/books.jsonl
-close='{"type":"close","season":"Fall"}'
-echo "$close" | cat tmp/books.jsonl - | tmp/main
-```
-
-**Don't send or post anything from a trial.** Its last statement lapses all 600.00, and has this just
-before the totals:
-
-```text
-Invoice with no order  New designs
-I-2                         480.00
-```
-
-In JSON that's `"unlinked":[{"invoice":"I-2","value":480.00}]`, just before `"closed"`. An empty list
-gives no table and no field.
-
-Link each listed invoice that was a replacement to one of the season's orders. If the shop has none,
-first add one with empty `lines`. An invoice that's against the wrong order isn't listed, so look for
-those yourself. Try the close again until it's right, and only then add it and send the statements:
-
-```sh
-echo '{"type":"link","shop":"Thimble","invoice":"I-2","order":"P-1"}' >> tmp/books.jsonl
-echo "$close" | cat tmp/books.jsonl - | tmp/main
-echo "$close" >> tmp/books.jsonl
-tmp/main tmp/books.jsonl
-```
-
-Now the shop keeps 480.00, and only 120.00 lapses.
-
-## Editing the journal
-
-The command can't know what you've posted. If you insert, change, move or remove a line, it numbers
-the statements afresh, so a number that you've posted may now have another amount, or be gone.
-
-After such an edit, don't post any statement's `change`. Instead, **for each shop and season, post the
-latest statement's credit, or zero if there's none, less all that you've posted for it.** Do that for
-every shop and season that has a statement or a posting, since one edit can reach several.
-
-Say that you had closed Fall above without the link, and posted 600.00 and then -600.00. With the link
-put before the close, statement 2 has a credit of 480.00. Your postings come to 0.00, so post 480.00.
-
-From then on, count just the edited journal's statements as posted. Post the `change` of each one that
-a later line adds, even if its number was used before the edit.
 
 ## The library
 
@@ -228,16 +300,16 @@ fn main() {
     :report(Report { id: "R-1", shop: "Thimble", season: "Fall", lines: [unsold] }),
   ]
 
-  var books = Ledger()
+  var ledger = Ledger()
   for entry in journal {
-    for issued in books.record(entry) {
+    for issued in ledger.record(entry) {
       Console.print(credits.text(issued))
       Console.print("Post {issued.change} to {issued.shop}.")
     }
   }
 
-  _ = books.record(journal[1]) catch :repeated_invoice(id) {
-    Console.print("Invoice {id} is already in the books.")
+  _ = ledger.record(journal[1]) catch :repeated_invoice(id) {
+    Console.print("Invoice {id} is already in the ledger.")
   }
 }
 ```
@@ -256,20 +328,20 @@ Credit for the season     24.00
 Allowance left             6.00
 
 Post 24.00 to Thimble.
-Invoice I-1 is already in the books.
+Invoice I-1 is already in the ledger.
 ```
 
 [credits.stet](credits.stet) lists all that you can import.
 
-- `Ledger()` makes empty books, and only `record(entry)` can change them. It returns the statements
+- `Ledger()` makes an empty ledger, and only `record(entry)` can change it. It returns the statements
   that the entry gives rise to, or fails with a `Rejection`, which has
   [a case for each reason](src/rejection.stet).
 - An `Entry` has a case for each `type` in the table above, with the same fields.
 - A `Statement` has [the fields](src/statement.stet) that `--json` prints, and
   `credits.text(statement)` lays it out. Its `closed` is false while the season is open, and its
   `unlinked` is a list of `Unlinked`, which is empty wherever `--json` leaves it out.
-- To try a close, record it in a copy of the books, as in `var trial = copy books`.
-- The books answer `latest_statement(shop, season)`, `allowance_left(shop)` and
+- To try a close, record it in a copy of the ledger, as in `var trial = copy ledger`.
+- The ledger answers `latest_statement(shop, season)`, `allowance_left(shop)` and
   `copies_left(shop, design)`. Each is none if there's no such shop or statement.
 
 Inside this project, write `import credits`. `stet run demo/library.stet` runs a program that does,
@@ -356,7 +428,8 @@ library saves nothing, so they can't stop a caller from posting the statements o
 ## What's only tested
 
 A model that follows single envelopes predicts every field of every statement, and each rejection,
-over generated journals. It's the widest check of the first three here.
+over generated journals. It's the widest check of the first three jobs below. These are tested, and not
+proved:
 
 - That slow sellers can use all of the allowance, line by line, and that a report takes the oldest
   copies first. That's proved for one design and a given budget, but not for a whole report.
@@ -368,7 +441,7 @@ over generated journals. It's the widest check of the first three here.
   doesn't crash the command.
 - That the command's memory grows with the journal, and not with the output.
 - That another project can add the library, do all that "The library" describes, and change the
-  books in no other way.
+  ledger in no other way.
 
 ## What's checked at run time
 
