@@ -227,15 +227,23 @@ or `slow_seller`.
 A design that's retired for exchange has to be reported under the season that retired it, or a later
 one. Under an earlier season its copies are refused, and the shop can report them again.
 
+A withdrawal also reaches copies that were returned before it. They become misprints, which gives back
+their allowance and releases their held credit.
+
+A statement shows the allowance that was left when it was issued. A change in the allowance alone
+doesn't lead to a new one.
+
 ### What an order counts for
 
-Only the lines for its season's new designs count, at their net prices. What's *invoiced against* an
-order is the value of those lines on all the invoices that are against it, whether or not the order
-listed them, and even if they're later returned.
+An order adds no copies and no allowance until it's invoiced. Only its lines for the season's new designs
+count, at their net prices, and they count even if those designs are later retired or withdrawn.
 
-While the season is open, each order counts for the greater of that and its latest version. `ordered` is
-the sum over the season's orders, and each cent of it releases a cent of the season's exchange credit.
-The numbers of copies needn't match.
+What's *invoiced against* an order is the net value of the season's new designs on all the invoices that
+are against it, whether or not the order listed them, and even if they're later returned. While the
+season is open, each order counts for the greater of that and its latest version.
+
+`ordered` is the sum over the season's orders. Each cent of it releases a cent of the season's exchange
+credit, so the numbers of copies needn't match.
 
 ### Links
 
