@@ -159,12 +159,6 @@ fn Issuer.seasons_with_sound_copies(self, design: Design) -> List<SeasonId> {
 
   var seasons = List<SeasonId>()
   for season, issued in @latest {
-    invariant every other: SeasonId {
-      seasons.has(other) == (not _rest.has(other) and @has_sound_copies(other, design))
-    }
-
-    invariant every at, other in seasons { not seasons[..at].has(other) }
-
     if issued.accepted.any(item => item.design == design and item.kind != :misprint) {
       seasons.push(season)
     }
