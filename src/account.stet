@@ -14,7 +14,6 @@ import ./returned
 import ./statement { Cause, Statement, Unlinked, refusals_on }
 
 pub type Account {
-  pub readonly shop: ShopId,
   pub readonly allowance: Percent,
   pub readonly past: History,
   pub readonly on_order: Orders,
@@ -22,7 +21,7 @@ pub type Account {
   reports: Set<ReportId> = Set(),
   pub readonly statements: Issuer,
 }
-  claim @statements.shop == @shop
+  claim every method { @statements.shop == (old @statements).shop }
   // However often it's linked, an invoice never counts for more than the shop paid on it.
   claim every id, against in @on_order.against_order {
     @invoices.lines.get(id) is some(lines)
@@ -37,10 +36,9 @@ pub type Account {
   }
 
 pub fn Account.new(shop: ShopId, allowance: Percent) -> Account {
-  claim result.shop == shop and result.allowance == allowance and result.is_blank()
+  claim result.statements.shop == shop and result.allowance == allowance and result.is_blank()
 
   Account {
-    shop,
     allowance,
     past: History(),
     on_order: Orders(),
@@ -89,8 +87,8 @@ pub fn Account.add_invoice(edit self, invoice: Invoice, designs: Catalog) -> Lis
   @past.add_invoice(invoice.id, invoice.lines, @allowance)
   @invoices.add(invoice.id, invoice.lines)
   order = invoice.order else return []
-  season = @on_order.placed[order].season
   @on_order.add_invoice(invoice.id, order, added)
+  season = @on_order.placed[order].season
   @statements.follow_orders(season, :invoice(invoice.id), @past, @on_order)
 }
 

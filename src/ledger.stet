@@ -12,7 +12,7 @@ import ./returned { exchange_cents, unconditional_cents }
 import ./statement { Statement, if_changed }
 
 pub type Ledger { designs: Catalog, accounts: Map<ShopId, Account> }
-  claim every shop, account in @accounts { account.shop == shop }
+  claim every shop, account in @accounts { account.statements.shop == shop }
   // Every return of a withdrawn design counts as a misprint, whichever came first. No other does.
   claim every _, account in @accounts { account.past.treats_as_misprints(@designs.withdrawn) }
   // An exchange is matched against the season that retired its design, or a later one.
@@ -257,7 +257,7 @@ fn Ledger.withdraw(edit self, design: Design) -> List<Statement> {
     }
 
     issued = account.withdraw(design)
-    proof sent_to_one_shop(corrected, issued, account.shop)
+    proof sent_to_one_shop(corrected, issued, account.statements.shop)
     corrected.append(issued)
     prove account.past.treats_as_misprints(@designs.withdrawn)
   }
@@ -295,7 +295,7 @@ fn Ledger.close(edit self, season: SeasonId) -> List<Statement> {
     spec before = account
     issued = account.close(season, @designs) else continue
     prove issued.season == season and issued != before.statements.latest.get(season)
-    proof sent_to_one_shop(closing, [issued], account.shop)
+    proof sent_to_one_shop(closing, [issued], account.statements.shop)
     closing.push(issued)
   }
 

@@ -16,8 +16,11 @@ pub data Placed {
 // An order counts for the greater of its latest version and what's invoiced against it.
 pub spec fn Placed.cents(self) -> Int { max(@promised.units, @invoiced.units) }
 
-fn Placed.value(self) -> Amount {
-  if @invoiced > @promised { @invoiced } else { @promised }
+fn Placed.value(self) -> Amount { @value_with(@invoiced) }
+
+// What the order would count for, if this were what's invoiced against it.
+fn Placed.value_with(self, invoiced: Amount) -> Amount {
+  if invoiced > @promised { invoiced } else { @promised }
 }
 
 // Changes what's invoiced against the order, and its season's total along with it.
@@ -267,7 +270,7 @@ pub fn Orders.total_once_linked(self, link: Link, value: Amount, season: SeasonI
     former = @placed.get(earlier.order) else never
     if former.season == season {
       total -= former.value()
-      total += Placed { ..former, invoiced: former.invoiced - earlier.value }.value()
+      total += former.value_with(former.invoiced - earlier.value)
     }
   }
 
@@ -275,7 +278,7 @@ pub fn Orders.total_once_linked(self, link: Link, value: Amount, season: SeasonI
   if joined.season != season { return total }
   invoiced = joined.invoiced.checked_add(value) else fail Rejection.too_large
   others = total - joined.value()
-  others.checked_add(Placed { ..joined, invoiced }.value()) else fail Rejection.too_large
+  others.checked_add(joined.value_with(invoiced)) else fail Rejection.too_large
 }
 
 // Whether the link is to one of the shop's orders, and not the one that its invoice already has.
