@@ -28,7 +28,9 @@ pub type OrderId = distinct Text
     has_bare_ends(it), "can't be empty, or begin or end with a space"
 
 // A formatting character or a stray space would let a repeated document pass as a new one.
-fn has_no_formatting(text: Str) -> Bool { not text.chars.any(c => unicode.category(c) == :format) }
+fn has_no_formatting(text: Str) -> Bool {
+  text.is_ascii() or not text.chars.any(c => unicode.category(c) == :format)
+}
 
 fn has_bare_ends(text: Str) -> Bool { not text.is_empty() and unicode.trim(text).size == text.size }
 
